@@ -1,0 +1,82 @@
+// Days, spans of days, and the dates that come round every year.
+import time { Date }
+
+// A day, counted from 1 January 1970. The range is wider than a Date's, so that a birthday or the
+// end of a season can be worked out for any date.
+pub type Day = Int where -4_000_000 <= it <= 4_000_000
+
+// The end of a spell that has no end date. It's later than any date, birthday or season.
+pub const forever: Day = 4_000_000
+
+// Wide enough for any date's year plus any Age.
+pub type Year = Int where -10 <= it <= 10_500
+
+pub type Age = u8
+
+// The days from `start` up to, but not including, `end`. It's empty unless start < end.
+pub data Span { start: Day, end: Day }
+
+// Both dates are included, as they are in a contract. With no last date, the span never ends.
+pub fn Span.of_dates(first: Date, last: Date?) -> Span {
+  end = if last is some(date) { date.day_number() + 1 } else { forever }
+  Span { start: first.day_number(), end }
+}
+
+pub fn Span.size(self) -> Int { max(@end - @start, 0) }
+
+pub fn Span.has(self, day: Int) -> Bool { @start <= day < @end }
+
+pub fn Span.contains(self, other: Span) -> Bool { @start <= other.start and other.end <= @end }
+
+pub fn Span.overlap(self, other: Span) -> Span {
+  claim every day: Day { result.has(day) == (@has(day) and other.has(day)) }
+
+  Span { start: max(@start, other.start), end: min(@end, other.end) }
+}
+
+pub fn Span.before(self, day: Day) -> Span { Span { start: @start, end: min(@end, day) } }
+
+// A date in every year, written as 07-01. So it can't be 29 February.
+pub data MonthDay { month: time.Month, day: time.Day } where day <= time.days_in_month(2001, month)
+
+pub MonthDay is Shown {
+  fn text(self) -> Text { "{@month.zero_pad(2)}-{@day.zero_pad(2)}" }
+}
+
+pub MonthDay is FromText {
+  misfit = "must be a month and a day that every year has, such as 07-01"
+
+  fn read(text: Str) -> MonthDay? {
+    date = try Date.read("2001-{text}")
+    MonthDay { month: date.month, day: date.day }
+  }
+}
+
+pub fn MonthDay.in_year(self, year: Year) -> Day { day_in_year(year, @month, @day) }
+
+// The days from this date in `year` through the next `last`, which may be in the year after.
+pub fn MonthDay.through(self, last: MonthDay, year: Year) -> Span {
+  last_year = if (last.month, last.day) < (@month, @day) { year + 1 } else { year }
+  Span { start: @in_year(year), end: last.in_year(last_year) + 1 }
+}
+
+// Someone who was born on 29 February turns a year older on 1 March in a common year, as in
+// English law.
+pub fn birthday(born: Date, age: Age) -> Day {
+  day_in_year(born.year + Int(age), born.month, born.day)
+}
+
+// The year-long season during which someone turns `age`, where each season begins on `starts`.
+pub fn season_of_birthday(born: Date, age: Age, starts: MonthDay) -> Span {
+  year = born.year + Int(age)
+  first_year = if birthday(born, age) < starts.in_year(year) { year - 1 } else { year }
+  Span { start: starts.in_year(first_year), end: starts.in_year(first_year + 1) }
+}
+
+// The calendar repeats every 400 years, which lets this reach years that a Date can't hold. A day
+// past the end of its month runs on into the next.
+fn day_in_year(year: Year, month: time.Month, day: time.Day) -> Day {
+  days_in_400_years = 146_097
+  first_of_month = Date { year: year.floor_mod(400), month, day: 1 }
+  year.floor_div(400) * days_in_400_years + first_of_month.day_number() + day - 1
+}

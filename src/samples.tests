@@ -1,0 +1,12 @@
+// Short ways to write the values that tests need.
+import time { Date }
+import ./calendar { Day, MonthDay, Span }
+
+pub fn date(text: Str) -> Date { Date.read(text) else panic("that isn't a date") }
+
+pub fn day(text: Str) -> Day { date(text).day_number() }
+
+pub fn month_day(text: Str) -> MonthDay { MonthDay.read(text) else panic("that isn't a MonthDay") }
+
+// Both dates are included.
+pub fn span(first: Str, last: Str) -> Span { Span { start: day(first), end: day(last) + 1 } }
