@@ -1,6 +1,7 @@
 // Short ways to write the values that tests need.
 import time { Date }
 import ./calendar { Day, MonthDay, Span }
+import ./career { Loan, Registration }
 
 pub fn date(text: Str) -> Date { Date.read(text) else panic("that isn't a date") }
 
@@ -10,3 +11,11 @@ pub fn month_day(text: Str) -> MonthDay { MonthDay.read(text) else panic("that i
 
 // Both dates are included.
 pub fn span(first: Str, last: Str) -> Span { Span { start: day(first), end: day(last) + 1 } }
+
+pub fn registered(club: Str, from: Str, to: Str? = none) -> Registration {
+  Registration { club, from: date(from), to: to.map(text => date(text)) }
+}
+
+pub fn loaned(club: Str, from: Str, to: Str) -> Loan {
+  Loan { club, from: date(from), to: date(to) }
+}

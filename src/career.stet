@@ -1,0 +1,190 @@
+// Where a player was on each day, and which club that day is credited to.
+import time { Date }
+import ./calendar { Day, Span, forever }
+
+// Both dates are included. With no `to`, the registration has no end.
+pub data Registration { club: Text, from: Date, to: Date? }
+
+// A spell at `club`, while the player stays registered with his parent club.
+pub data Loan { club: Text, from: Date, to: Date }
+
+// The club that a day on loan is credited to.
+pub type LoanCredit = parent | borrower
+
+pub data Spell { club: Text, span: Span }
+
+// Why a history was refused. Each of these would leave us guessing whose player he was.
+pub type Flaw =
+  | ends_before_start(club: Text, from: Date)
+  | starts_before_birth(club: Text, from: Date)
+  | registered_twice(first: Text, second: Text, on: Date)
+  | loaned_twice(first: Text, second: Text, on: Date)
+  | loan_without_parent(club: Text, from: Date)
+
+pub Flaw is Shown {
+  fn text(self) -> Text {
+    match self {
+      :ends_before_start(club, from) => "the spell at {club} from {from} ends before it starts"
+      :starts_before_birth(club, from) => "the spell at {club} from {from} starts before his birth"
+      :registered_twice(first, second, on) => "registered with both {first} and {second} on {on}"
+      :loaned_twice(first, second, on) => "on loan to both {first} and {second} on {on}"
+      :loan_without_parent(club, from) =>
+        "not registered with another club for all of the loan to {club} from {from}"
+    }
+  }
+}
+
+pub type Career {
+  pub readonly born: Date,
+  pub readonly registrations: List<Spell>,
+  pub readonly loans: List<Spell>,
+}
+  claim are_apart(@registrations) and are_apart(@loans)
+
+spec fn are_apart(spells: [Spell]) -> Bool {
+  every i in 0..spells.size {
+    every j in 0..i { spells[j].span.overlap(spells[i].span).size() == 0 }
+  }
+}
+
+// The spells may be in any order. Fails with a Flaw if they contradict each other.
+pub fn Career.new(born: Date, registrations: [Registration], loans: [Loan]) -> Career {
+  registered = registrations.map(each => checked_spell(born, each.club, each.from, each.to))
+  if first_clash(registered) is some((first, second, on)) {
+    fail Flaw.registered_twice(first, second, on)
+  }
+
+  loaned = loans.map(each => checked_spell(born, each.club, each.from, each.to))
+  if first_clash(loaned) is some((first, second, on)) { fail Flaw.loaned_twice(first, second, on) }
+  for loan in loaned {
+    if not has_parent_throughout(loan, registered) {
+      fail Flaw.loan_without_parent(loan.club, Date.from_day_number(loan.span.start))
+    }
+  }
+
+  Career { born, registrations: registered, loans: loaned }
+}
+
+fn checked_spell(born: Date, club: Str, from: Date, to: Date?) -> Spell {
+  if to is some(last) and last < from { fail Flaw.ends_before_start(club, from) }
+  if from < born { fail Flaw.starts_before_birth(club, from) }
+  Spell { club, span: Span.of_dates(from, to) }
+}
+
+// Returns the clubs of two spells that overlap, and the first day that they share.
+fn first_clash(spells: [Spell]) -> (Text, Text, Date)? {
+  claim (result is none) == are_apart(spells)
+
+  for at, spell in spells {
+    for earlier in spells[..at] {
+      both = earlier.span.overlap(spell.span)
+      if both.size() > 0 {
+        return (earlier.club, spell.club, Date.from_day_number(both.start))
+      }
+    }
+  }
+
+  none
+}
+
+// A loan may run across a renewal or a transfer. The registrations mustn't overlap.
+fn has_parent_throughout(loan: Spell, registrations: [Spell]) -> Bool {
+  parents = registrations.filter(parent => parent.club != loan.club)
+  parents.sum(parent => parent.span.overlap(loan.span).size()) == loan.span.size()
+}
+
+fn spell_on(spells: [Spell], day: Int) -> read Spell? {
+  spells.first_where(spell => spell.span.has(day))
+}
+
+// The one club that gets this day, if he had a club. With `:borrower`, it's the club that he was
+// playing for.
+pub fn Career.club_on(self, day: Int, credit: LoanCredit) -> Str? {
+  spec is_lent = credit is :borrower and @loans.any(loan => loan.span.has(day))
+  spec spells = if is_lent { @loans } else { @registrations }
+  claim every spell in spells {
+    if spell.span.has(day) { result == spell.club }
+  }
+
+  claim (result is not none) == spells.any(spell => spell.span.has(day))
+
+  if credit is :borrower and spell_on(@loans, day) is some(loan) { return loan.club }
+  (try spell_on(@registrations, day)).club
+}
+
+pub fn Career.is_credited(self, day: Int, clubs: [Text], credit: LoanCredit) -> Bool {
+  @club_on(day, credit) is some(club) and clubs.has(club)
+}
+
+// How many of the days in `span` are credited to one of `clubs`.
+pub fn Career.days_credited(self, span: Span, clubs: [Text], credit: LoanCredit) -> Int {
+  claim result == range_list(span.start, span.end).count(day => @is_credited(day, clubs, credit))
+
+  var total = 0, from: Day = span.start
+  while from < span.end {
+    invariant span.start <= from <= max(span.start, span.end)
+    invariant total == range_list(span.start, from).count(day => @is_credited(day, clubs, credit))
+
+    until = min(@next_change(from), span.end)
+    if @is_credited(from, clubs, credit) { total += until - from }
+    proof range_list_join(span.start, from, until)
+    from = until
+  }
+
+  total
+}
+
+// The most days in a row within `span` on which he was playing for `club`. A renewal doesn't break
+// the run, and a loan to another club does.
+pub fn Career.longest_run(self, span: Span, club: Str) -> Int {
+  var longest = 0, run = 0, from: Day = span.start
+  while from < span.end {
+    until = min(@next_change(from), span.end)
+    run = if @club_on(from, :borrower) == club { run + until - from } else { 0 }
+    longest = max(longest, run)
+    from = until
+  }
+
+  longest
+}
+
+// The first day after `day` on which a spell starts or ends.
+fn Career.next_change(self, day: Day) -> Day {
+  min(next_boundary(@registrations, day), next_boundary(@loans, day))
+}
+
+fn next_boundary(spells: [Spell], day: Day) -> Day {
+  require day < forever
+  claim result > day
+  claim every spell in spells {
+    not (day < spell.span.start < result) and not (day < spell.span.end < result)
+  }
+
+  var next = forever
+  for spell in spells {
+    if spell.span.start > day { next = min(next, spell.span.start) }
+    if spell.span.end > day { next = min(next, spell.span.end) }
+  }
+
+  next
+}
+
+// No day is credited to two clubs. The span can be a single day.
+pub proof fn no_day_is_credited_twice(
+  career: Career,
+  span: Span,
+  credit: LoanCredit,
+  some_clubs: [Text],
+  other_clubs: [Text],
+) {
+  require every club in some_clubs { not other_clubs.has(club) }
+  claim career.days_credited(span, some_clubs, credit)
+      + career.days_credited(span, other_clubs, credit)
+    <= span.size()
+
+  counts_overlap(
+    range_list(span.start, span.end),
+    day => career.is_credited(day, some_clubs, credit),
+    day => career.is_credited(day, other_clubs, credit),
+  )
+}

@@ -1,0 +1,69 @@
+import ./samples { date, loaned, registered, span }
+
+fn career_of(registrations: [Registration], loans: [Loan] = []) -> Career {
+  Career.new(date("2004-05-10"), registrations, loans)
+}
+
+test "a day on loan goes to the parent or to the borrower, and not to both" {
+  career =
+    career_of([registered("Town", "2021-01-01")], [loaned("City", "2021-03-01", "2021-03-31")])
+  year = span("2021-01-01", "2021-12-31")
+  expect career.days_credited(year, ["Town"], :parent) == 365
+  expect career.days_credited(year, ["City"], :parent) == 0
+  expect career.days_credited(year, ["Town"], :borrower) == 334
+  expect career.days_credited(year, ["City"], :borrower) == 31
+  expect career.days_credited(year, ["City", "Town", "Town"], :borrower) == 365
+}
+
+test "spells may be in any order, and a gap goes to nobody" {
+  career =
+    career_of([registered("City", "2021-02-01"), registered("Town", "2021-01-01", "2021-01-10")])
+  expect career.days_credited(span("2020-01-01", "2021-02-05"), ["City", "Town"], :parent) == 15
+}
+
+test "a loan breaks a run, and a renewal doesn't" {
+  career = career_of(
+    [registered("Town", "2021-01-01", "2021-01-31"), registered("Town", "2021-02-01")],
+    [loaned("City", "2021-03-01", "2021-03-01")],
+  )
+  expect career.longest_run(span("2021-01-01", "2021-03-31"), "Town") == 59
+  expect career.longest_run(span("2021-02-15", "2021-03-31"), "Town") == 30
+}
+
+test "a loan may run across a transfer" {
+  career = career_of(
+    [registered("Town", "2021-01-01", "2021-01-31"), registered("Rovers", "2021-02-01")],
+    [loaned("City", "2021-01-22", "2021-02-10")],
+  )
+  expect career.days_credited(span("2021-01-01", "2021-12-31"), ["City"], :borrower) == 20
+}
+
+test "a history that contradicts itself is refused" {
+  town = registered("Town", "2021-01-01", "2021-06-30")
+  spring = loaned("City", "2021-03-01", "2021-05-31")
+  expect career_of([registered("Town", "2021-01-02", "2021-01-01")]) fails Flaw.ends_before_start(
+    "Town",
+    date("2021-01-02"),
+  )
+  expect career_of([registered("Town", "2004-05-09")]) fails Flaw.starts_before_birth(
+    "Town",
+    date("2004-05-09"),
+  )
+  expect career_of([town, registered("City", "2021-06-30")]) fails Flaw.registered_twice(
+    "Town",
+    "City",
+    date("2021-06-30"),
+  )
+  expect career_of(
+    [town],
+    [spring, loaned("Rovers", "2021-02-01", "2021-03-01")],
+  ) fails Flaw.loaned_twice("City", "Rovers", date("2021-03-01"))
+  expect career_of(
+    [town],
+    [loaned("City", "2021-03-01", "2021-07-01")],
+  ) fails Flaw.loan_without_parent("City", date("2021-03-01"))
+  expect career_of(
+    [town],
+    [loaned("Town", "2021-03-01", "2021-03-31")],
+  ) fails Flaw.loan_without_parent("Town", date("2021-03-01"))
+}
