@@ -2,6 +2,7 @@
 import time { Date }
 import ./calendar { Day, MonthDay, Span }
 import ./career { Loan, Registration }
+import ./training { Definition, Home }
 
 pub fn date(text: Str) -> Date { Date.read(text) else panic("that isn't a date") }
 
@@ -18,4 +19,19 @@ pub fn registered(club: Str, from: Str, to: Str? = none) -> Registration {
 
 pub fn loaned(club: Str, from: Str, to: Str) -> Loan {
   Loan { club, from: date(from), to: date(to) }
+}
+
+pub fn town() -> Home { Home { club: "Town", local_clubs: ["Town", "City"] } }
+
+// Three years of days between the birthdays of 15 and 21.
+pub fn three_years() -> Definition {
+  Definition {
+    associations: ["England"],
+    from_age: 15,
+    to_age: 21,
+    window: :birthdays,
+    days: 1095,
+    entire_seasons: none,
+    loans_count_for: :borrower,
+  }
 }

@@ -1,0 +1,62 @@
+import ./career { Loan, Registration }
+import ./samples { date, day, loaned, month_day, registered, span, three_years, town }
+
+// He turns 15 on 2015-03-10, and 21 on 2021-03-10.
+fn career_of(registrations: [Registration], loans: [Loan] = []) -> Career {
+  Career.new(date("2000-03-10"), registrations, loans)
+}
+
+fn label_of(rules: Definition, player: Career, on: Str = "2030-01-01") -> Label {
+  rules.label(player, town(), day(on))
+}
+
+fn by_seasons() -> Definition {
+  seasons = EntireSeasons { count: 3, from: month_day("08-15"), to: month_day("05-25") }
+  Definition { ..three_years(), window: :seasons, entire_seasons: seasons }
+}
+
+test "a window runs between birthdays, or covers their seasons" {
+  expect three_years().age_window(date("2000-03-10")) == span("2015-03-10", "2021-03-09")
+  expect by_seasons().age_window(date("2000-03-10")) == span("2014-07-01", "2021-06-30")
+}
+
+test "a player who is one day short at either end of the window isn't local" {
+  rules = three_years()
+  expect label_of(rules, career_of([registered("Town", "2018-03-11")])) == :club_trained
+  expect label_of(rules, career_of([registered("Town", "2018-03-12")])) == :not_local
+  expect label_of(rules, career_of([registered("Town", "2010-01-01", "2018-03-08")]))
+    == :club_trained
+  expect label_of(rules, career_of([registered("Town", "2010-01-01", "2018-03-07")])) == :not_local
+}
+
+test "only days that are over are credited" {
+  player = career_of([registered("Town", "2016-07-01", "2025-06-30")])
+  expect label_of(three_years(), player, on: "2019-06-30") == :not_local
+  expect label_of(three_years(), player, on: "2019-07-01") == :club_trained
+}
+
+test "time at local clubs adds up, and time abroad doesn't" {
+  first = registered("Town", "2016-01-01", "2017-12-31")
+  expect label_of(three_years(), career_of([first, registered("City", "2019-01-01")]))
+    == :association_trained
+  expect label_of(three_years(), career_of([first, registered("Porto", "2019-01-01")]))
+    == :not_local
+}
+
+test "a loan abroad costs him the label only where loans go to the borrower" {
+  player =
+    career_of([registered("Town", "2018-01-01")], [loaned("Porto", "2019-07-01", "2020-06-30")])
+  expect label_of(three_years(), player) == :not_local
+  expect label_of(Definition { ..three_years(), loans_count_for: :parent }, player) == :club_trained
+}
+
+test "three entire seasons are enough without the days, and one missed day spoils a season" {
+  stay = [registered("Town", "2018-08-15", "2021-05-25")]
+  expect by_seasons().credit(career_of(stay), ["Town"], day("2030-01-01"))
+    == Credit { days: 1015, seasons: 3 }
+  expect label_of(by_seasons(), career_of(stay), on: "2021-05-26") == :club_trained
+  expect label_of(by_seasons(), career_of(stay), on: "2021-05-25") == :not_local
+  expect label_of(by_seasons(), career_of(stay, [loaned("City", "2020-01-01", "2020-01-01")]))
+    == :association_trained
+  expect label_of(Definition { ..by_seasons(), window: :birthdays }, career_of(stay)) == :not_local
+}
