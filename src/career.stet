@@ -148,6 +148,32 @@ pub fn Career.longest_run(self, span: Span, club: Str) -> Int {
   longest
 }
 
+// Whether he's the club's own player or on loan to it.
+pub fn Career.belongs_to(self, club: Str, day: Day) -> Bool {
+  @club_on(day, :parent) == club or @club_on(day, :borrower) == club
+}
+
+// The career that he'd have if he were at `club` from `day` on, whatever else has been agreed. Only
+// a loan that's under way, to or from that club, runs its course first.
+pub fn Career.staying_at(self, club: Str, day: Day) -> Career {
+  from = if @belongs_to(club, day) and spell_on(@loans, day) is some(loan) {
+    loan.span.end
+  } else {
+    day
+  }
+
+  stay = Spell { club, span: Span { start: from, end: forever } }
+  Career {
+    born: @born,
+    registrations: cut_at(@registrations, from) + [stay],
+    loans: cut_at(@loans, from),
+  }
+}
+
+fn cut_at(spells: [Spell], day: Day) -> List<Spell> {
+  spells.map(spell => Spell { ..spell, span: spell.span.before(day) })
+}
+
 // The first day after `day` on which a spell starts or ends.
 fn Career.next_change(self, day: Day) -> Day {
   min(next_boundary(@registrations, day), next_boundary(@loans, day))

@@ -63,21 +63,18 @@ pub fn Definition.credit(self, player: Career, clubs: [Text], on: Day) -> Credit
 }
 
 fn Definition.seasons_credited(self, player: Career, clubs: [Text], served: Span) -> Int {
-  rule = @entire_seasons else return 0
+  @seasons_to_try(player.born).count(season => {
+    served.contains(season)
+      and player.days_credited(season, clubs, @loans_count_for) == season.size()
+  })
+}
 
-  // A window of seasons can reach into the year before one birthday and the year after the other.
-  first_year = player.born.year + Int(@from_age) - 1
-  last_year = player.born.year + Int(@to_age) + 1
-  var seasons = 0
-  for year in first_year..=last_year {
-    season = rule.from.through(rule.to, year)
-    if served.contains(season)
-        and player.days_credited(season, clubs, @loans_count_for) == season.size() {
-      seasons += 1
-    }
-  }
-
-  seasons
+// A window of seasons can reach into the year before one birthday and the year after the other.
+fn Definition.seasons_to_try(self, born: Date) -> List<Span> {
+  rule = @entire_seasons else return []
+  first_year = born.year + Int(@from_age) - 1
+  last_year = born.year + Int(@to_age) + 1
+  List.filled_by(last_year - first_year + 1, at => rule.from.through(rule.to, first_year + at))
 }
 
 pub fn Definition.is_enough(self, credit: Credit) -> Bool {
@@ -91,4 +88,65 @@ pub fn Definition.is_trained_at(self, player: Career, clubs: [Text], on: Day) ->
 pub fn Definition.label(self, player: Career, home: Home, on: Day) -> Label {
   if @is_trained_at(player, [home.club], on) { return :club_trained }
   if @is_trained_at(player, home.local_clubs, on) { :association_trained } else { :not_local }
+}
+
+// A label that a player would earn by staying, and the first date on which he'd have it.
+pub data Milestone { label: Label, on: Date }
+
+// The labels that he lacks on the day `on`, and would earn by staying at the club, soonest first.
+pub fn Definition.forecast(self, player: Career, home: Home, on: Day) -> List<Milestone> {
+  future = player.staying_at(home.club, on)
+  as_local = @qualifying_date(future, home.local_clubs, on)
+  as_own = @qualifying_date(future, [home.club], on)
+
+  var milestones = List<Milestone>()
+  if as_local is some(date) and as_local != as_own {
+    milestones.push(Milestone { label: :association_trained, on: date })
+  }
+
+  if as_own is some(date) {
+    milestones.push(Milestone { label: :club_trained, on: date })
+  }
+
+  milestones
+}
+
+const last_date = Date { year: 9999, month: 12, day: 31 }
+
+// The first date on which his training at `clubs` is enough, unless it already is on the day `on`.
+fn Definition.qualifying_date(self, player: Career, clubs: [Text], on: Day) -> Date? {
+  claim if result is some(date) {
+    date.day_number() > on
+      and @is_trained_at(player, clubs, date.day_number())
+      and not @is_trained_at(player, clubs, date.day_number() - 1)
+  }
+
+  var too_soon = on, enough: Day = min(@age_window(player.born).end, last_date.day_number())
+  if enough <= on
+      or @is_trained_at(player, clubs, on)
+      or not @is_trained_at(player, clubs, enough) {
+    return none
+  }
+
+  while enough - too_soon > 1 {
+    invariant on <= too_soon < enough
+    invariant @is_trained_at(player, clubs, enough) and not @is_trained_at(player, clubs, too_soon)
+
+    middle = too_soon + (enough - too_soon) / 2
+    if @is_trained_at(player, clubs, middle) { enough = middle } else { too_soon = middle }
+  }
+
+  Date.from_day_number(enough)
+}
+
+// Nobody loses his training, so the search above finds the first date and not just any.
+pub proof fn training_is_never_lost(
+  rules: Definition,
+  player: Career,
+  clubs: [Text],
+  day: Day,
+  later: Day,
+) {
+  require day <= later
+  claim if rules.is_trained_at(player, clubs, day) { rules.is_trained_at(player, clubs, later) }
 }

@@ -60,3 +60,42 @@ test "three entire seasons are enough without the days, and one missed day spoil
     == :association_trained
   expect label_of(Definition { ..by_seasons(), window: :birthdays }, career_of(stay)) == :not_local
 }
+
+fn forecast_of(rules: Definition, player: Career, on: Str) -> List<Text> {
+  rules.forecast(player, town(), day(on)).map(each => "{each.label.name} {each.on}")
+}
+
+test "a young player qualifies by staying, even past the end of his contract" {
+  player =
+    career_of([registered("Town", "2016-07-01", "2018-06-30"), registered("Porto", "2018-07-01")])
+  expect forecast_of(three_years(), player, "2017-09-01") == ["club_trained 2019-07-01"]
+  expect forecast_of(by_seasons(), player, "2017-09-01") == ["club_trained 2019-05-26"]
+}
+
+test "a player from another local club earns one label and then the other" {
+  player =
+    career_of([registered("City", "2016-07-01", "2017-06-30"), registered("Town", "2017-07-01")])
+  expect forecast_of(three_years(), player, "2017-09-01")
+    == ["association_trained 2019-07-01", "club_trained 2020-06-30"]
+  expect forecast_of(three_years(), player, "2019-07-01") == ["club_trained 2020-06-30"]
+  expect forecast_of(three_years(), player, "2020-06-30") == []
+}
+
+test "there's no forecast if the window closes a day too soon" {
+  expect forecast_of(three_years(), career_of([registered("Town", "2018-03-11")]), "2019-01-01")
+    == ["club_trained 2021-03-10"]
+  expect forecast_of(three_years(), career_of([registered("Town", "2018-03-12")]), "2019-01-01")
+    == []
+}
+
+test "a loan that's under way runs its course, and a later one is called off" {
+  player =
+    career_of([registered("Town", "2016-07-01")], [loaned("Porto", "2018-01-01", "2018-01-31")])
+  expect forecast_of(three_years(), player, "2018-01-01") == ["club_trained 2019-08-01"]
+  expect forecast_of(three_years(), player, "2017-12-31") == ["club_trained 2019-07-01"]
+}
+
+test "a forecast stops at the end of the calendar" {
+  player = Career.new(date("9980-01-01"), [registered("Town", "9998-01-01", "9999-12-31")], [])
+  expect forecast_of(by_seasons(), player, each("9999-01-01", "9999-12-31")) == []
+}
