@@ -1,0 +1,136 @@
+// The places on a list, and who may fill them.
+import ./training { Label }
+
+pub type Count = Int where it >= 0
+
+// Of all the `places`, `reserved` are for locally trained players. Of those,
+// `reserved_for_club_trained` are for club-trained players alone.
+pub data Limits { places: Count, reserved: Count = 0, reserved_for_club_trained: Count = 0 }
+  where reserved <= places, "more places are reserved than there are",
+    reserved_for_club_trained <= reserved, "reserved_for_club_trained is above reserved"
+
+pub type Place = club | local | open
+
+pub table may_fill(label: Label, place: Place) -> Bool {
+  :club_trained        | _               => true
+  :association_trained | :local or :open => true
+  :not_local           | :open           => true
+  _                    | _               => false
+}
+
+pub fn Limits.size_of(self, place: Place) -> Int {
+  match place {
+    :club => @reserved_for_club_trained
+    :local => @reserved - @reserved_for_club_trained
+    :open => @places - @reserved
+  }
+}
+
+pub data Seat { player: Text, label: Label, place: Place }
+
+// A list's places, and the players who have been given one.
+pub type Sheet { pub readonly limits: Limits, pub readonly seats: List<Seat> }
+  // A player fills at most one place.
+  claim @seats.all_distinct(seat => seat.player)
+
+  // A reserved place is never filled by a player who lacks the training.
+  claim every seat in @seats { seat.place is not :club or seat.label is :club_trained }
+  claim every seat in @seats { seat.place is not :local or seat.label is not :not_local }
+
+  claim filled(@seats, :club) <= @limits.size_of(:club)
+  claim filled(@seats, :local) <= @limits.size_of(:local)
+  claim filled(@seats, :open) <= @limits.size_of(:open)
+
+  // Nobody has a wider place while a narrower one that he could fill is free.
+  claim filled(@seats, :club) == min(@limits.size_of(:club), labeled(@seats, :club_trained))
+  claim filled(@seats, :club) + filled(@seats, :local) == min(
+    @limits.reserved,
+    labeled(@seats, :club_trained)
+      + min(@limits.size_of(:local), labeled(@seats, :association_trained)),
+  )
+
+fn filled(seats: [Seat], place: Place) -> Int { seats.count(seat => seat.place == place) }
+
+fn labeled(seats: [Seat], label: Label) -> Int { seats.count(seat => seat.label == label) }
+
+pub fn Sheet.new(limits: Limits) -> Sheet { Sheet { limits, seats: [] } }
+
+pub fn Sheet.has(self, player: Str) -> Bool { @seats.any(seat => seat.player == player) }
+
+pub fn Sheet.free(self, place: Place) -> Int { @limits.size_of(place) - filled(@seats, place) }
+
+// The reserved places that must stay empty, because nobody on the list can fill them.
+pub fn Sheet.empty_reserved(self) -> Int {
+  spec own = labeled(@seats, :club_trained)
+  spec local = own + labeled(@seats, :association_trained)
+  claim result == max(0, max(@limits.reserved_for_club_trained - own, @limits.reserved - local))
+
+  @free(:club) + @free(:local)
+}
+
+// The narrowest free place that such a player may fill. Taking that one never shuts out anyone who
+// could have had a place, so nobody has to be moved later.
+pub fn Sheet.place_for(self, label: Label) -> Place? {
+  claim (result is not none) == @limits.allows(@headcount().plus(label, 1))
+
+  for place in [Place.club, Place.local, Place.open] {
+    if may_fill(label, place) and @free(place) > 0 { return place }
+  }
+
+  none
+}
+
+// Returns false, and changes nothing, if there's no place for him.
+pub fn Sheet.add(edit self, player: Str, label: Label) -> Bool {
+  require not @has(player)
+
+  place = @place_for(label) else return false
+  @seats.push(Seat { player, label, place })
+  true
+}
+
+// How many players there are with each label.
+pub data Headcount { club_trained: Int, association_trained: Int, not_local: Int }
+
+pub fn Headcount.plus(self, label: Label, change: Int) -> Headcount {
+  match label {
+    :club_trained => Headcount { ..self, club_trained: @club_trained + change }
+    :association_trained => Headcount { ..self, association_trained: @association_trained + change }
+    :not_local => Headcount { ..self, not_local: @not_local + change }
+  }
+}
+
+pub fn Sheet.headcount(self) -> Headcount {
+  Headcount {
+    club_trained: labeled(@seats, :club_trained),
+    association_trained: labeled(@seats, :association_trained),
+    not_local: labeled(@seats, :not_local),
+  }
+}
+
+// The limits as rule books put them: no more than so many players of some kind.
+pub table Quota    | title: Str {
+  everyone         | "players who need a place"
+  not_club_trained | "players who aren't club-trained"
+  not_local        | "players who aren't locally trained"
+}
+
+pub fn Headcount.toward(self, quota: Quota) -> Int {
+  match quota {
+    :everyone => @club_trained + @association_trained + @not_local
+    :not_club_trained => @association_trained + @not_local
+    :not_local => @not_local
+  }
+}
+
+pub fn Limits.most(self, quota: Quota) -> Int {
+  match quota {
+    :everyone => @places
+    :not_club_trained => @places - @reserved_for_club_trained
+    :not_local => @places - @reserved
+  }
+}
+
+pub fn Limits.allows(self, headcount: Headcount) -> Bool {
+  Quota.all.all(quota => headcount.toward(quota) <= @most(quota))
+}
