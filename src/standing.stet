@@ -1,0 +1,54 @@
+// How one competition sees one player on one day.
+import time { Date }
+import ./calendar { Age, Day, Span }
+import ./career { Career }
+import ./places { Count }
+import ./training { Credit, Definition, Home, Label, Milestone }
+
+// Lets a player who was born on or after a date play without a place. It may also ask that he has
+// played for the club for some days in a row, at any time since turning `from_age`.
+pub data Exemption { born_from: Date, unbroken_days_at_club: Count = 0, from_age: Age = 0 }
+
+pub fn Exemption.covers(self, player: Career, club: Str, on: Day) -> Bool {
+  since = Span { start: calendar.birthday(player.born, @from_age), end: on }
+  player.born >= @born_from and player.longest_run(since, club) >= @unbroken_days_at_club
+}
+
+// A player who's on loan to the club is `at_club`.
+pub type Presence = at_club | out_on_loan | elsewhere
+
+fn presence(player: Career, club: Str, on: Day) -> Presence {
+  if player.club_on(on, :borrower) == club { return :at_club }
+  if player.club_on(on, :parent) == club { :out_on_loan } else { :elsewhere }
+}
+
+pub data Standing {
+  player: Text,
+  presence: Presence,
+  label: Label,
+  is_exempt: Bool,
+  club_credit: Credit,
+  local_credit: Credit,  // This includes his time at the club.
+  forecast: List<Milestone>,
+}
+
+// One competition's rules about players, as they apply to one club on one day.
+pub data Assessor { training: Definition, exemptions: List<Exemption>, home: Home, on: Day }
+
+pub fn Assessor.assess(self, name: Str, player: Career) -> Standing {
+  claim result.player == name
+  claim (result.label is :club_trained) == @training.is_trained_at(player, [@home.club], @on)
+  claim (result.label is :not_local)
+    == not (@training.is_trained_at(player, [@home.club], @on)
+      or @training.is_trained_at(player, @home.local_clubs, @on))
+
+  Standing {
+    player: name,
+    presence: presence(player, @home.club, @on),
+    label: @training.label(player, @home, @on),
+    is_exempt: @exemptions.any(exemption => exemption.covers(player, @home.club, @on)),
+    club_credit: @training.credit(player, [@home.club], @on),
+    local_credit: @training.credit(player, @home.local_clubs, @on),
+    forecast: @training.forecast(player, @home, @on),
+  }
+}
