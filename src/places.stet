@@ -26,6 +26,28 @@ pub fn Limits.size_of(self, place: Place) -> Int {
   }
 }
 
+// The same limits as rule books put them: no more than so many players of some kind.
+pub table Quota    | title: Str {
+  everyone         | "players who need a place"
+  not_club_trained | "players who aren't club-trained"
+  not_local        | "players who aren't locally trained"
+}
+
+pub table counts(quota: Quota, label: Label) -> Bool {
+  :everyone         | _                                  => true
+  :not_club_trained | :association_trained or :not_local => true
+  :not_local        | :not_local                         => true
+  _                 | _                                  => false
+}
+
+pub fn Limits.most(self, quota: Quota) -> Int {
+  match quota {
+    :everyone => @places
+    :not_club_trained => @places - @reserved_for_club_trained
+    :not_local => @places - @reserved
+  }
+}
+
 pub data Seat { player: Text, label: Label, place: Place }
 
 // A list's places, and the players who have been given one.
@@ -68,10 +90,13 @@ pub fn Sheet.empty_reserved(self) -> Int {
   @free(:club) + @free(:local)
 }
 
+// How many of the players with a place count toward a quota.
+pub fn Sheet.toward(self, quota: Quota) -> Int { @seats.count(seat => counts(quota, seat.label)) }
+
 // The narrowest free place that such a player may fill. Taking that one never shuts out anyone who
 // could have had a place, so nobody has to be moved later.
 pub fn Sheet.place_for(self, label: Label) -> Place? {
-  claim (result is not none) == @limits.allows(@headcount().plus(label, 1))
+  claim (result is not none) == @has_room_for(label)
 
   for place in [Place.club, Place.local, Place.open] {
     if may_fill(label, place) and @free(place) > 0 { return place }
@@ -80,57 +105,15 @@ pub fn Sheet.place_for(self, label: Label) -> Place? {
   none
 }
 
-// Returns false, and changes nothing, if there's no place for him.
-pub fn Sheet.add(edit self, player: Str, label: Label) -> Bool {
-  require not @has(player)
-
-  place = @place_for(label) else return false
-  @seats.push(Seat { player, label, place })
-  true
-}
-
-// How many players there are with each label.
-pub data Headcount { club_trained: Int, association_trained: Int, not_local: Int }
-
-pub fn Headcount.plus(self, label: Label, change: Int) -> Headcount {
-  match label {
-    :club_trained => Headcount { ..self, club_trained: @club_trained + change }
-    :association_trained => Headcount { ..self, association_trained: @association_trained + change }
-    :not_local => Headcount { ..self, not_local: @not_local + change }
+pub spec fn Sheet.has_room_for(self, label: Label) -> Bool {
+  every quota: Quota {
+    @toward(quota) + Int(counts(quota, label)) <= @limits.most(quota)
   }
 }
 
-pub fn Sheet.headcount(self) -> Headcount {
-  Headcount {
-    club_trained: labeled(@seats, :club_trained),
-    association_trained: labeled(@seats, :association_trained),
-    not_local: labeled(@seats, :not_local),
-  }
-}
+// Gives him a place, if there's one that he may fill.
+pub fn Sheet.offer(edit self, player: Str, label: Label) {
+  proved require not @has(player)
 
-// The limits as rule books put them: no more than so many players of some kind.
-pub table Quota    | title: Str {
-  everyone         | "players who need a place"
-  not_club_trained | "players who aren't club-trained"
-  not_local        | "players who aren't locally trained"
-}
-
-pub fn Headcount.toward(self, quota: Quota) -> Int {
-  match quota {
-    :everyone => @club_trained + @association_trained + @not_local
-    :not_club_trained => @association_trained + @not_local
-    :not_local => @not_local
-  }
-}
-
-pub fn Limits.most(self, quota: Quota) -> Int {
-  match quota {
-    :everyone => @places
-    :not_club_trained => @places - @reserved_for_club_trained
-    :not_local => @places - @reserved
-  }
-}
-
-pub fn Limits.allows(self, headcount: Headcount) -> Bool {
-  Quota.all.all(quota => headcount.toward(quota) <= @most(quota))
+  if @place_for(label) is some(place) { @seats.push(Seat { player, label, place }) }
 }

@@ -3,7 +3,7 @@ const european = Limits { places: 25, reserved: 8, reserved_for_club_trained: 4 
 // Offers places to the players in turn.
 fn sheet_of(limits: Limits, labels: [Label]) -> Sheet {
   var sheet = Sheet.new(limits)
-  for at, label in labels { _ = sheet.add("player {at}", label) }
+  for at, label in labels { sheet.offer("player {at}", label) }
   sheet
 }
 
@@ -49,6 +49,7 @@ test "a player is turned away only if no arrangement has room" (
   var sheet = Sheet.new(limits)
   for at, label in labels {
     has_room = can_all_be_seated(sheet.seats.map(seat => seat.label) + [label], club, local, open)
-    expect sheet.add("player {at}", label) == has_room
+    sheet.offer("player {at}", label)
+    expect sheet.has("player {at}") == has_room
   }
 }

@@ -2,7 +2,8 @@
 import time { Date }
 import ./calendar { Day, MonthDay, Span }
 import ./career { Loan, Registration }
-import ./training { Definition, Home }
+import ./standing { Standing }
+import ./training { Credit, Definition, Home, Label }
 
 pub fn date(text: Str) -> Date { Date.read(text) else panic("that isn't a date") }
 
@@ -33,5 +34,19 @@ pub fn three_years() -> Definition {
     days: 1095,
     entire_seasons: none,
     loans_count_for: :borrower,
+  }
+}
+
+// A player who's at the club and needs a place.
+pub fn senior(player: Str, label: Label) -> Standing {
+  nothing = Credit { days: 0, seasons: 0 }
+  Standing {
+    player,
+    presence: :at_club,
+    label,
+    is_exempt: false,
+    club_credit: nothing,
+    local_credit: nothing,
+    forecast: [],
   }
 }
