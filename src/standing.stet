@@ -37,10 +37,7 @@ pub data Assessor { training: Definition, exemptions: List<Exemption>, home: Hom
 
 pub fn Assessor.assess(self, name: Str, player: Career) -> Standing {
   claim result.player == name
-  claim (result.label is :club_trained) == @training.is_trained_at(player, [@home.club], @on)
-  claim (result.label is :not_local)
-    == not (@training.is_trained_at(player, [@home.club], @on)
-      or @training.is_trained_at(player, @home.local_clubs, @on))
+  claim @has_earned(player, result.label)
 
   Standing {
     player: name,
@@ -50,5 +47,15 @@ pub fn Assessor.assess(self, name: Str, player: Career) -> Standing {
     club_credit: @training.credit(player, [@home.club], @on),
     local_credit: @training.credit(player, @home.local_clubs, @on),
     forecast: @training.forecast(player, @home, @on),
+  }
+}
+
+pub spec fn Assessor.has_earned(self, player: Career, label: Label) -> Bool {
+  at_club = @training.is_trained_at(player, [@home.club], @on)
+  at_local_clubs = @training.is_trained_at(player, @home.local_clubs, @on)
+  match label {
+    :club_trained => at_club
+    :association_trained => at_local_clubs and not at_club
+    :not_local => not at_local_clubs and not at_club
   }
 }

@@ -1,0 +1,156 @@
+// The library's way in: checks what the analysts supply, and reviews it for each competition.
+import json { Json }
+import time { Date }
+import unicode
+import ./career { Career, Flaw, Loan, Registration }
+import ./lists { Verdict }
+import ./places { Limits }
+import ./standing { Assessor, Exemption, Standing }
+import ./training { Definition, Home, Label }
+
+pub data Dossier {
+  club: Text,
+  as_of: Date,
+  associations: Map<Text, List<Text>>,  // The clubs in each one.
+  players: List<Player>,                // The squad, and anyone whom the club might sign.
+  competitions: List<Competition>,
+}
+
+pub data Player {
+  name: Text,
+  born: Date,
+  registrations: List<Registration>,
+  loans: List<Loan> = [],
+}
+
+pub data Competition {
+  name: Text,
+  limits: Limits,
+  training: Definition,
+  exemptions: List<Exemption> = [],
+  list: List<Text>,
+}
+
+pub Dossier is Json
+
+// Why a dossier was refused. Every name has to be declared, or a misspelled club would silently
+// cost a player his training.
+pub type Problem =
+  | declared_twice(name: Text)
+  | unknown_club(club: Text, named_by: Text)
+  | unknown_association(association: Text, competition: Text)
+  | unknown_player(player: Text, competition: Text)
+  | club_is_not_local(club: Text, competition: Text)
+  | bad_career(player: Text, flaw: Flaw)
+
+pub Problem is Shown {
+  fn text(self) -> Text {
+    match self {
+      :declared_twice(name) => "{name} is declared twice"
+      :unknown_club(club, named_by) => "{named_by}: {club} isn't in any of the associations"
+      :unknown_association(name, competition) =>
+        "{competition}: {name} isn't one of the associations"
+      :unknown_player(name, competition) => "{competition}: {name} isn't one of the players"
+      :club_is_not_local(club, competition) =>
+        "{competition}: its associations must include that of {club}"
+      :bad_career(player, flaw) => "{player}: {flaw}"
+    }
+  }
+}
+
+// A dossier that has been checked, so that reviewing it can't fail.
+pub type Squad { careers: Map<Text, Career>, entries: List<Entry> }
+
+// The club's entry in one competition.
+type Entry { competition: Text, assessor: Assessor, limits: Limits, list: List<Text> }
+
+// Fails with a Problem.
+pub fn Squad.new(dossier: Dossier) -> Squad {
+  clubs = dossier.associations.values().flat_map(members => members)
+  refuse_repeats(dossier.associations.keys())
+  refuse_repeats(clubs)
+  refuse_repeats(dossier.players.map(player => player.name))
+  refuse_repeats(dossier.competitions.map(competition => competition.name))
+
+  known_clubs = Set.of(clubs)
+  if not known_clubs.has(dossier.club) { fail Problem.unknown_club(dossier.club, "club") }
+  var careers = Map<Text, Career>()
+  for player in dossier.players { careers[player.name] = career_of(player, known_clubs) }
+  entries = dossier.competitions.map(competition => entry_in(competition, dossier, careers))
+  Squad { careers, entries }
+}
+
+// Names that differ only in case or outer spaces are repeats, or one player could be listed twice.
+fn refuse_repeats(names: [Text]) {
+  var seen = Set<Text>()
+  for name in names {
+    if not seen.add(unicode.name_key(name)) { fail Problem.declared_twice(name) }
+  }
+}
+
+fn career_of(player: Player, known_clubs: Set<Text>) -> Career {
+  for club in player.registrations.map(each => each.club) + player.loans.map(each => each.club) {
+    if not known_clubs.has(club) { fail Problem.unknown_club(club, player.name) }
+  }
+
+  Career.new(player.born, player.registrations, player.loans) catch flaw {
+    fail Problem.bad_career(player.name, flaw)
+  }
+}
+
+fn entry_in(competition: Competition, dossier: Dossier, careers: Map<Text, Career>) -> Entry {
+  var local_clubs = List<Text>()
+  for name in competition.training.associations {
+    local_clubs.extend(
+      dossier.associations.get(name) else fail Problem.unknown_association(name, competition.name)
+    )
+  }
+
+  if not local_clubs.has(dossier.club) {
+    fail Problem.club_is_not_local(dossier.club, competition.name)
+  }
+
+  for name in competition.list {
+    if not careers.has(name) { fail Problem.unknown_player(name, competition.name) }
+  }
+
+  assessor = Assessor {
+    training: competition.training,
+    exemptions: competition.exemptions,
+    home: Home { club: dossier.club, local_clubs },
+    on: dossier.as_of.day_number(),
+  }
+
+  Entry {
+    competition: competition.name,
+    assessor,
+    limits: competition.limits,
+    list: competition.list,
+  }
+}
+
+// `standings` has every player in the dossier, whether or not he's on the list.
+pub data Review { competition: Text, standings: Map<Text, Standing>, verdict: Verdict }
+
+// One review for each competition, in the dossier's order.
+pub fn Squad.reviews(self) -> List<Review> { @entries.map(entry => entry.review(@careers)) }
+
+fn Entry.review(self, careers: Map<Text, Career>) -> Review {
+  // A place is given on the strength of the player's own career.
+  claim every seat in result.verdict.sheet.seats { @is_label_of(careers, seat.player, seat.label) }
+
+  var standings = Map<Text, Standing>()
+  for name, player in careers {
+    invariant every _, each in standings { @is_label_of(careers, each.player, each.label) }
+
+    standings[name] = @assessor.assess(name, player)
+  }
+
+  list = @list.map(name => standings.get(name) else panic("every listed name has been checked"))
+  prove every named in list { @is_label_of(careers, named.player, named.label) }
+  Review { competition: @competition, standings, verdict: lists.judge(@limits, list) }
+}
+
+spec fn Entry.is_label_of(self, careers: Map<Text, Career>, name: Str, label: Label) -> Bool {
+  careers.get(name) is some(player) and @assessor.has_earned(player, label)
+}

@@ -1,0 +1,88 @@
+import ./samples { date, loaned, registered, three_years }
+
+// Al had his training in Wales, which only the League counts as local. Bo is 19.
+fn sample() -> Dossier {
+  league = Competition {
+    name: "League",
+    limits: Limits { places: 1, reserved: 1 },
+    training: Definition { ..three_years(), associations: ["England", "Wales"] },
+    exemptions: [Exemption { born_from: date("2005-01-01") }],
+    list: ["Al", "Bo"],
+  }
+
+  cup = Competition {
+    name: "Cup",
+    limits: Limits { places: 2, reserved: 1 },
+    training: three_years(),
+    list: ["Al", "Bo"],
+  }
+
+  al = [registered("Valley", "2014-07-01", "2022-06-30"), registered("Town", "2022-07-01")]
+  Dossier {
+    club: "Town",
+    as_of: date("2026-09-01"),
+    associations: Map.of_pairs([("England", ["Town", "City"]), ("Wales", ["Valley"])]),
+    players: [
+      Player { name: "Al", born: date("2000-01-01"), registrations: al },
+      Player {
+        name: "Bo",
+        born: date("2007-01-01"),
+        registrations: [registered("Town", "2024-07-01")],
+      },
+    ],
+    competitions: [league, cup],
+  }
+}
+
+fn changed(change: fn(edit Dossier)) -> Squad {
+  var dossier = sample()
+  change(edit dossier)
+  Squad.new(dossier)
+}
+
+test "one squad passes in one competition and fails in another" {
+  [league, cup] = Squad.new(sample()).reviews() else panic("there are two competitions")
+  expect league.standings.get("Al")?.label == :association_trained
+  expect league.verdict.is_passed() and league.verdict.exempt == ["Bo"]
+  expect cup.standings.get("Al")?.label == :not_local
+  expect cup.verdict.breaches == [:too_many(:not_local, 2, 1)]
+}
+
+test "a name that isn't declared is refused" {
+  expect changed(d => d.club = "Twon") fails Problem.unknown_club("Twon", "club")
+  expect changed(d => d.players[0].registrations[0].club = "valley") fails Problem.unknown_club(
+    "valley",
+    "Al",
+  )
+  expect changed(
+    d => d.players[1].loans.push(loaned("Porto", "2025-01-01", "2025-06-30"))
+  ) fails Problem.unknown_club("Porto", "Bo")
+  expect changed(d => d.competitions[1].list.push("Cy")) fails Problem.unknown_player("Cy", "Cup")
+  expect changed(
+    d => d.competitions[1].training.associations.push("Spain")
+  ) fails Problem.unknown_association("Spain", "Cup")
+}
+
+test "a name that's declared twice is refused" {
+  expect changed(d => d.players[1].name = "al ") fails Problem.declared_twice("al ")
+  expect changed(d => d.associations["Spain"] = ["City"]) fails Problem.declared_twice("City")
+  expect changed(d => d.associations["wales"] = []) fails Problem.declared_twice("wales")
+  expect changed(d => d.competitions[0].name = "Cup") fails Problem.declared_twice("Cup")
+}
+
+test "a competition has to count the club itself as local" {
+  expect changed(d => d.competitions[1].training.associations = [
+    "Wales",
+  ]) fails Problem.club_is_not_local("Town", "Cup")
+}
+
+test "a flawed career is refused with the player's name" {
+  expect changed(d => d.players[0].registrations[0].to = none) fails Problem.bad_career(
+    "Al",
+    :registered_twice("Valley", "Town", date("2022-07-01")),
+  )
+}
+
+test "a dossier reads back from its JSON" {
+  expect json.decode_strict<Dossier>(json.encode(sample())) == sample()
+}
