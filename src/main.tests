@@ -1,0 +1,61 @@
+// These tests run the real main on a simulated machine.
+import server/scenarios { CommandResult, run_command }
+
+const example: Str = embed "../examples/northbridge.json"
+const example_checked: Str = embed "../test/check.out"
+
+// Runs a command on a machine where the file `in` holds this dossier.
+fn run_on(dossier: Str, arguments: Str) -> CommandResult {
+  var outcome = CommandResult {}
+  scenarios.run(main, autostart: false, files: [("in", dossier)], () => {
+    outcome = run_command(arguments)
+  })
+
+  outcome
+}
+
+test "check reports on each competition, and exits with 1 for a breach" with scenarios {
+  expect run_on(example, "check in") == CommandResult { exit_code: 1, stdout: example_checked }
+}
+
+test "check exits with 0 when every list passes" with scenarios {
+  outcome = run_on(example.replace(`"Luc Perrin",` + "\n", "\n"), "check in")
+  expect outcome.exit_code == 0 and outcome.stdout.contains("European Cup: passes\n")
+  expect outcome.stdout.contains("not listed\n")
+}
+
+test "check names the players who can't be on a list" with scenarios {
+  names = `"list": ["Sam Birch", "Nuno Faria", "Tom Hale", `
+  expect run_on(example.replace(`"list": [`, names), "check in").stdout.starts_with("""
+    League: in breach
+      Breach: Sam Birch isn't playing for the club.
+      Breach: Nuno Faria isn't playing for the club.
+      Breach: Tom Hale is named more than once.
+      Places: 6 of 7 filled
+    """)
+}
+
+test "a name can't add a line to the report" with scenarios {
+  outcome = run_on(example.replace("Théo Marchal", `Théo\nCup: passes`), "check in")
+  expect outcome.exit_code == 1 and not outcome.stdout.contains("\nCup: passes")
+}
+
+table Mistake | right: Str             | wrong: Str           | message: Str {
+  no_days     | `"days": 1095`         | `"days": 0`          | `"competitions[0].training.days": must be at least 1`
+  too_many    | `"reserved": 4}`       | `"reserved": 8}`     | `"competitions[0].limits": more places are reserved than there are`
+  ages        | `"from_age": 15,`      | `"from_age": 22,`    | `"competitions[1].training": from_age is above to_age`
+  misspelled  | `"loans"`              | `"loan"`             | `"players[1]": line 15: loan isn't allowed here. Did you mean loans?`
+  overlap     | `"to": "2020-06-30"`   | `"to": "2020-07-01"` | `Dan Reeve: registered with both Eastham and Northbridge on 2020-07-01`
+  no_club     | `"Wales": ["Aberlas"]` | `"Wales": []`        | `Owen Pryce: Aberlas isn't in any of the associations`
+}
+
+test "a mistake in the dossier is explained, and nothing is judged" with scenarios {
+  mistake = each(Mistake.all)
+  expect run_on(example.replace(mistake.right, mistake.wrong), "check in")
+    == CommandResult { exit_code: 2, stderr: "squad: {mistake.message}\n" }
+}
+
+test "a missing file is reported" with scenarios {
+  expect run_on(example, "check x")
+    == CommandResult { exit_code: 2, stderr: "squad: \"x\": no such file or folder\n" }
+}

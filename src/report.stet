@@ -1,0 +1,102 @@
+// Puts reviews into words.
+import printf
+import unicode
+import ./lists { Breach, Verdict }
+import ./places { Place }
+import ./squad { Review }
+import ./standing { Standing }
+import ./training { Credit, Milestone }
+
+pub fn of_review(review: Review) -> Text {
+  verdict = review.verdict
+  players = review.standings.values().filter(each => each.presence is not :elsewhere)
+  details = verdict.breaches.map(breach => "Breach: {describe_breach(breach)}.")
+    + place_lines(verdict)
+    + players.flat_map(each => each.forecast.map(milestone => forecast_line(each, milestone)))
+    + [""]
+    + player_table(players, verdict)
+  section(
+    "{review.competition}: {if verdict.is_passed() { "passes" } else { "in breach" }}",
+    details,
+  )
+}
+
+// Names come from a file, so they mustn't be able to add lines or control the terminal.
+fn section(heading: Str, details: [Text]) -> Text {
+  var text = printf.replace_control_chars(heading) + "\n"
+  for line in details {
+    if not line.is_empty() { text.add("  {printf.replace_control_chars(line)}") }
+    text.add("\n")
+  }
+
+  text
+}
+
+fn describe_breach(breach: Breach) -> Text {
+  match breach {
+    :named_twice(player) => "{player} is named more than once"
+    :not_at_club(player) => "{player} isn't playing for the club"
+    :too_many(quota, named, allowed) =>
+      "too many {quota.title} ({named}, and the limit is {allowed})"
+  }
+}
+
+fn place_lines(verdict: Verdict) -> List<Text> {
+  sheet = verdict.sheet
+  var lines = List<Text>()
+  if not verdict.without_place.is_empty() {
+    lines.push("Left without a place: {verdict.without_place.join(", ")}.")
+  }
+
+  lines.push(
+    "Places: {sheet.seats.size} of {sheet.limits.places} filled, and {sheet.free(:open)} free for anyone."
+  )
+  for place in [Place.club, Place.local] {
+    if sheet.free(place) > 0 {
+      lines.push("Must stay empty: {sheet.free(place)} {describe_place(place)}.")
+    }
+  }
+
+  lines
+}
+
+table describe_place(place: Place) -> Str {
+  :club  => "reserved for club-trained"
+  :local => "reserved for locally trained"
+  :open  => "open"
+}
+
+fn forecast_line(standing: Standing, milestone: Milestone) -> Text {
+  "By staying, {standing.player} is {milestone.label.title} from {milestone.on}."
+}
+
+fn player_table(players: [Standing], verdict: Verdict) -> List<Text> {
+  var rows: List<List<Text>> = [["Player", "Label", "At the club", "At local clubs", "Place"]]
+  for each in players {
+    rows.push([
+      each.player,
+      each.label.title,
+      describe_credit(each.club_credit),
+      describe_credit(each.local_credit),
+      describe_position(each, verdict),
+    ])
+  }
+
+  unicode.format_table(rows, []).lines().map(line => "{line}")
+}
+
+fn describe_credit(credit: Credit) -> Text {
+  days = credit.days.with_noun("day", "days")
+  if credit.seasons == 0 { days } else { "{days}, {credit.seasons.with_noun("season", "seasons")}" }
+}
+
+fn describe_position(standing: Standing, verdict: Verdict) -> Text {
+  if verdict.sheet.seats.first_where(seat => seat.player == standing.player) is some(seat) {
+    return describe_place(seat.place)
+  }
+
+  if verdict.without_place.has(standing.player) { return "NO PLACE" }
+  if verdict.exempt.has(standing.player) { return "exempt" }
+  if standing.presence is :out_on_loan { return "out on loan" }
+  if standing.is_exempt { "not listed, exempt" } else { "not listed" }
+}

@@ -1,0 +1,19 @@
+#!/bin/sh
+# Runs the built program, $PROGRAM, on the example in README.md.
+set -eu
+here=$(dirname "$0")
+example=$here/../examples/northbridge.json
+
+# Runs the program, saves what it prints in the file out, and checks its exit code.
+expect_exit() {
+  expected=$1
+  shift
+  code=0
+  "$PROGRAM" "$@" > out || code=$?
+  [ "$code" = "$expected" ] || { echo "$*: expected exit code $expected, but got $code"; exit 1; }
+}
+
+expect_exit 1 check "$example"
+diff "$here/check.out" out
+
+expect_exit 2 check missing.json
