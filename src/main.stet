@@ -10,7 +10,8 @@ import ./squad { Dossier, Squad }
 data Options { command: Command }
 
 type Command =
-  | check(file: cli.File)  // label the players and judge each list
+  | check(file: cli.File)                  // label the players and judge each list
+  | signing(file: cli.File, player: Text)  // say whether he would force someone off
 
 Options is cli.Cli { command as "COMMAND" }
 
@@ -27,9 +28,18 @@ fn check(club: Squad) -> Answer {
   }
 }
 
+fn signing(club: Squad, player: Str) -> Answer {
+  impacts = club.try_signing(player)
+  Answer {
+    text: impacts.map(impact => report.of_impact(impact)).join("\n"),
+    is_clear: impacts.all(impact => impact.is_clear()),
+  }
+}
+
 fn run(command: Command) -> Answer {
   match command {
     :check(file) => check(load(file))
+    :signing(file, player) => signing(load(file), player)
   }
 }
 

@@ -4,6 +4,9 @@ import server/scenarios { CommandResult, run_command }
 const example: Str = embed "../examples/northbridge.json"
 const example_checked: Str = embed "../test/check.out"
 
+// The example with Luc Perrin left off both lists, which then pass.
+fn without_luc() -> Text { example.replace(`"Luc Perrin",` + "\n", "\n") }
+
 // Runs a command on a machine where the file `in` holds this dossier.
 fn run_on(dossier: Str, arguments: Str) -> CommandResult {
   var outcome = CommandResult {}
@@ -19,7 +22,7 @@ test "check reports on each competition, and exits with 1 for a breach" with sce
 }
 
 test "check exits with 0 when every list passes" with scenarios {
-  outcome = run_on(example.replace(`"Luc Perrin",` + "\n", "\n"), "check in")
+  outcome = run_on(without_luc(), "check in")
   expect outcome.exit_code == 0 and outcome.stdout.contains("European Cup: passes\n")
   expect outcome.stdout.contains("not listed\n")
 }
@@ -58,4 +61,40 @@ test "a mistake in the dossier is explained, and nothing is judged" with scenari
 test "a missing file is reported" with scenarios {
   expect run_on(example, "check x")
     == CommandResult { exit_code: 2, stderr: "squad: \"x\": no such file or folder\n" }
+}
+
+test "signing says who would have to go, and exits with 1" with scenarios {
+  expect run_on(without_luc(), "signing in 'Nuno Faria'") == CommandResult {
+    exit_code: 1,
+    stdout: """
+      League: Nuno Faria fits, in a place that's open
+        He is not locally trained.
+
+      European Cup: Nuno Faria would force someone off
+        He is not locally trained.
+        One of these must go: Josh Okafor, Owen Pryce, Rui Matos, Théo Marchal.
+
+      """,
+  }
+}
+
+test "signing exits with 0 only if he fits and every list passes" with scenarios {
+  expect run_on(without_luc(), "signing in 'Ben Carver'").exit_code == 0
+  outcome = run_on(example, "signing in 'Ben Carver'")
+  expect outcome.exit_code == 1
+  expect outcome.stdout.contains("European Cup: Ben Carver fits, in a place that's reserved")
+  expect outcome.stdout.contains("Already without a place: Théo Marchal.")
+}
+
+test "signing tells when a young player would qualify" with scenarios {
+  expect run_on(example, "signing in 'Sam Birch'").stdout.starts_with("""
+    League: Sam Birch is exempt, and needs no place
+      He is not locally trained.
+      By staying, Sam Birch is club-trained from 2027-07-01.
+    """)
+}
+
+test "signing refuses a player who isn't in the dossier" with scenarios {
+  expect run_on(example, "signing in Zed")
+    == CommandResult { exit_code: 2, stderr: "squad: Zed isn't one of the players\n" }
 }

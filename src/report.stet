@@ -1,9 +1,10 @@
-// Puts reviews into words.
+// Puts reviews and signings into words.
 import printf
 import unicode
 import ./lists { Breach, Verdict }
 import ./places { Place }
-import ./squad { Review }
+import ./signings { Outcome }
+import ./squad { Impact, Review }
 import ./standing { Standing }
 import ./training { Credit, Milestone }
 
@@ -19,6 +20,35 @@ pub fn of_review(review: Review) -> Text {
     "{review.competition}: {if verdict.is_passed() { "passes" } else { "in breach" }}",
     details,
   )
+}
+
+pub fn of_impact(impact: Impact) -> Text {
+  signing = impact.signing
+  var details: List<Text> = ["He is {signing.label.title}."]
+  if impact.outcome is :forces_off(one_of) {
+    details.push("One of these must go: {one_of.join(", ")}.")
+  }
+
+  for milestone in signing.forecast { details.push(forecast_line(signing, milestone)) }
+  for breach in impact.verdict.breaches {
+    details.push("Already in breach: {describe_breach(breach)}.")
+  }
+
+  if not impact.verdict.without_place.is_empty() {
+    details.push("Already without a place: {impact.verdict.without_place.join(", ")}.")
+  }
+
+  section("{impact.competition}: {signing.player} {describe_outcome(impact.outcome)}", details)
+}
+
+fn describe_outcome(outcome: Outcome) -> Text {
+  match outcome {
+    :already_listed => "is already on the list"
+    :exempt => "is exempt, and needs no place"
+    :fits(place) => "fits, in a place that's {describe_place(place)}"
+    :forces_off(_) => "would force someone off"
+    :no_place => "can't be listed, since there's no place that he may fill"
+  }
 }
 
 // Names come from a file, so they mustn't be able to add lines or control the terminal.

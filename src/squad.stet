@@ -5,6 +5,7 @@ import unicode
 import ./career { Career, Flaw, Loan, Registration }
 import ./lists { Verdict }
 import ./places { Limits }
+import ./signings { Outcome }
 import ./standing { Assessor, Exemption, Standing }
 import ./training { Definition, Home, Label }
 
@@ -134,6 +135,28 @@ pub data Review { competition: Text, standings: Map<Text, Standing>, verdict: Ve
 
 // One review for each competition, in the dossier's order.
 pub fn Squad.reviews(self) -> List<Review> { @entries.map(entry => entry.review(@careers)) }
+
+// What adding one of the dossier's players to a competition's list would do.
+pub data Impact { competition: Text, verdict: Verdict, signing: Standing, outcome: Outcome }
+
+pub data NoSuchPlayer { name: Text }
+
+pub NoSuchPlayer is Shown {
+  fn text(self) -> Text { "{@name} isn't one of the players" }
+}
+
+// Supposes that he joins on the dossier's date. Fails with NoSuchPlayer.
+pub fn Squad.try_signing(self, name: Str) -> List<Impact> {
+  if not @careers.has(name) { fail NoSuchPlayer { name } }
+  @reviews().map(review => {
+    signing = review.standings.get(name) else panic("a review has every player")
+    outcome = signings.outcome(review.verdict, signing)
+    Impact { competition: review.competition, verdict: review.verdict, signing, outcome }
+  })
+}
+
+// Whether the list passes now, and would still pass with him on it.
+pub fn Impact.is_clear(self) -> Bool { @verdict.is_passed() and @outcome.has_room() }
 
 fn Entry.review(self, careers: Map<Text, Career>) -> Review {
   // A place is given on the strength of the player's own career.

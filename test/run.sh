@@ -16,4 +16,7 @@ expect_exit() {
 expect_exit 1 check "$example"
 diff "$here/check.out" out
 
+expect_exit 1 signing "$example" "Nuno Faria"
+diff "$here/signing.out" out
+
 expect_exit 2 check missing.json
