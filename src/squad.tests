@@ -86,3 +86,30 @@ test "a flawed career is refused with the player's name" {
 test "a dossier reads back from its JSON" {
   expect json.decode_strict<Dossier>(json.encode(sample())) == sample()
 }
+
+test "the widest dates, ages and limits can be reviewed" (
+  dates: [Date; 3],
+  as_of: Date,
+  training: Definition,
+  limits: Limits,
+  exemptions: List<Exemption>,
+) {
+  [born, from, to] = dates.sorted() else panic("there are three dates")
+  club = changed(d => {
+    d.as_of = as_of
+    d.players[0] = Player {
+      name: "Al",
+      born,
+      registrations: [Registration { club: "Town", from, to }],
+    }
+
+    rules = Definition { ..training, associations: ["England"] }
+    d.competitions = [
+      Competition { name: "Cup", limits, training: rules, exemptions, list: ["Bo"] },
+    ]
+  })
+
+  al = club.try_signing("Al")[0].signing
+  expect al.club_credit.days <= max(time.days_between(from, as_of), 0)
+  expect al.forecast.all(milestone => milestone.on > as_of)
+}

@@ -1,0 +1,64 @@
+#!/usr/bin/env python3
+# Runs the built program, $PROGRAM, on far more than a real club would have: 5,000 players with 40
+# spells each, all named on four lists.
+import json
+import os
+import subprocess
+
+PLAYERS = 5000
+
+
+def player(number):
+    club = ["Town", "City", "Porto", "Porto"][number % 4]
+    years = range(2006, 2026)
+    registrations = [{"club": club, "from": f"{y}-07-01", "to": f"{y + 1}-06-30"} for y in years]
+    return {
+        "name": f"Player {number}",
+        "born": "2000-03-10",
+        "registrations": registrations + [{"club": "Town", "from": "2026-07-01"}],
+        "loans": [{"club": "Lille", "from": f"{y}-08-01", "to": f"{y}-08-31"} for y in years],
+    }
+
+
+def competition(number):
+    return {
+        "name": f"Cup {number}",
+        "limits": {"places": 6000, "reserved": 3500, "reserved_for_club_trained": 1500},
+        "training": {
+            "associations": ["England"],
+            "from_age": 15,
+            "to_age": 21,
+            "window": "seasons",
+            "days": 1095,
+            "entire_seasons": {"count": 3, "from": "08-15", "to": "05-25"},
+            "loans_count_for": "borrower",
+        },
+        "list": [f"Player {each}" for each in range(PLAYERS)],
+    }
+
+
+def run(*arguments):
+    command = [os.environ["PROGRAM"], *arguments]
+    return subprocess.run(command, capture_output=True, text=True, timeout=120)
+
+
+with open("large.json", "w") as file:
+    signing = {"name": "Signing", "born": "2000-03-10", "registrations": []}
+    json.dump({
+        "club": "Town",
+        "as_of": "2026-09-01",
+        "associations": {"England": ["Town", "City"], "Abroad": ["Porto", "Lille"]},
+        "players": [player(number) for number in range(PLAYERS)] + [signing],
+        "competitions": [competition(number) for number in range(4)],
+    }, file)
+
+checked = run("check", "large.json")
+assert checked.returncode == 0, checked.stderr
+assert checked.stdout.count("Places: 5000 of 6000 filled, and 0 free for anyone.") == 4
+assert checked.stdout.count("Must stay empty: 250 reserved for club-trained.") == 4
+assert checked.stdout.count("Must stay empty: 750 reserved for locally trained.") == 4
+
+signed = run("signing", "large.json", "Signing")
+assert signed.returncode == 1, signed.stderr
+assert signed.stdout.count("One of these must go: Player 2, Player 3, Player 6,") == 4
+assert signed.stdout.count("Player ") == 4 * PLAYERS // 2
