@@ -81,10 +81,10 @@ fn place_lines(verdict: Verdict) -> List<Text> {
   lines.push(
     "Places: {sheet.seats.size} of {sheet.limits.places} filled, and {sheet.free(:open)} free for anyone."
   )
-  for place in [Place.club, Place.local] {
-    if sheet.free(place) > 0 {
-      lines.push("Must stay empty: {sheet.free(place)} {describe_place(place)}.")
-    }
+  if sheet.empty_reserved() > 0 {
+    kinds = [Place.club, Place.local].filter(place => sheet.free(place) > 0)
+    parts = kinds.map(place => "{sheet.free(place)} {describe_place(place)}")
+    lines.push("Must stay empty: {sheet.empty_reserved()} ({parts.join(", ")}).")
   }
 
   lines

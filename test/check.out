@@ -18,8 +18,7 @@ European Cup: in breach
   Breach: too many players who aren't locally trained (5, and the limit is 4).
   Left without a place: Théo Marchal.
   Places: 6 of 8 filled, and 0 free for anyone.
-  Must stay empty: 1 reserved for club-trained.
-  Must stay empty: 1 reserved for locally trained.
+  Must stay empty: 2 (1 reserved for club-trained, 1 reserved for locally trained).
   By staying, Kai Mensah is club-trained from 2027-05-26.
   By staying, Sam Birch is association-trained from 2027-05-26.
   By staying, Sam Birch is club-trained from 2028-04-30.

@@ -55,8 +55,8 @@ with open("large.json", "w") as file:
 checked = run("check", "large.json")
 assert checked.returncode == 0, checked.stderr
 assert checked.stdout.count("Places: 5000 of 6000 filled, and 0 free for anyone.") == 4
-assert checked.stdout.count("Must stay empty: 250 reserved for club-trained.") == 4
-assert checked.stdout.count("Must stay empty: 750 reserved for locally trained.") == 4
+empty = "Must stay empty: 1000 (250 reserved for club-trained, 750 reserved for locally trained)."
+assert checked.stdout.count(empty) == 4
 
 signed = run("signing", "large.json", "Signing")
 assert signed.returncode == 1, signed.stderr
