@@ -82,6 +82,12 @@ pub fn Definition.is_enough(self, credit: Credit) -> Bool {
 }
 
 pub fn Definition.is_trained_at(self, player: Career, clubs: [Text], on: Day) -> Bool {
+  spec served = @credit(player, clubs, on)
+  claim if served.days >= @days { result }
+  claim if result and served.days < @days {
+    @entire_seasons is some(rule) and served.seasons >= rule.count
+  }
+
   @is_enough(@credit(player, clubs, on))
 }
 
@@ -115,12 +121,17 @@ const last_date = Date { year: 9999, month: 12, day: 31 }
 
 // The first date on which his training at `clubs` is enough, unless it already is on the day `on`.
 fn Definition.qualifying_date(self, player: Career, clubs: [Text], on: Day) -> Date? {
+  claim if result is none and not @is_trained_at(player, clubs, on) {
+    not @is_trained_at(player, clubs, last_date.day_number())
+  }
+
   claim if result is some(date) {
     date.day_number() > on
       and @is_trained_at(player, clubs, date.day_number())
       and not @is_trained_at(player, clubs, date.day_number() - 1)
   }
 
+  proof training_is_never_lost(self, player, clubs, min(on, last_date.day_number()), on)
   var too_soon = on, enough: Day = min(@age_window(player.born).end, last_date.day_number())
   if enough <= on
       or @is_trained_at(player, clubs, on)
