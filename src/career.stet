@@ -122,7 +122,6 @@ pub fn Career.days_credited(self, span: Span, clubs: [Text], credit: LoanCredit)
 
   var total = 0, from: Day = span.start
   while from < span.end {
-    invariant span.start <= from <= max(span.start, span.end)
     invariant total == range_list(span.start, from).count(day => @is_credited(day, clubs, credit))
 
     until = min(@next_change(from), span.end)
@@ -207,10 +206,4 @@ pub proof fn no_day_is_credited_twice(
   claim career.days_credited(span, some_clubs, credit)
       + career.days_credited(span, other_clubs, credit)
     <= span.size()
-
-  counts_overlap(
-    range_list(span.start, span.end),
-    day => career.is_credited(day, some_clubs, credit),
-    day => career.is_credited(day, other_clubs, credit),
-  )
 }

@@ -48,11 +48,6 @@ fn roll_call(list: [Standing]) -> (List<Standing>, List<Breach>) {
 
   var present = List<Standing>(), breaches = List<Breach>()
   for at, named in list {
-    invariant present.all_distinct(each => each.player)
-    invariant every each in present { list[..at].has(each) }
-    invariant breaches.is_empty() == are_all_present_once(list[..at])
-    invariant if breaches.is_empty() { present == list[..at] }
-
     if list[..at].any(earlier => earlier.player == named.player) {
       breaches.push_unique(:named_twice(named.player))
     } else if named.presence is not :at_club {

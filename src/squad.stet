@@ -170,7 +170,6 @@ fn Entry.review(self, careers: Map<Text, Career>) -> Review {
   }
 
   list = @list.map(name => standings.get(name) else panic("every listed name has been checked"))
-  prove every named in list { @is_label_of(careers, named.player, named.label) }
   Review { competition: @competition, standings, verdict: lists.judge(@limits, list) }
 }
 

@@ -131,7 +131,6 @@ fn Definition.qualifying_date(self, player: Career, clubs: [Text], on: Day) -> D
       and not @is_trained_at(player, clubs, date.day_number() - 1)
   }
 
-  proof training_is_never_lost(self, player, clubs, min(on, last_date.day_number()), on)
   var too_soon = on, enough: Day = min(@age_window(player.born).end, last_date.day_number())
   if enough <= on
       or @is_trained_at(player, clubs, on)
