@@ -23,3 +23,22 @@ The spec is a short brief. These are the choices that an owner is likeliest to w
 6. When we're told that a signing fits, he does. When we're told who could make way, dropping any
    one of them is enough.
 7. A young player who stays does qualify on the date that we were given, and not before.
+
+## Other rules that a user would notice
+- Someone born on 29 February has his birthday on 1 March in a common year.
+- A loan needs an end date, and a registration with another club on each of its days. Loans can't
+  overlap, and no spell can start before birth.
+- Names have to be spelled exactly as they're declared. Two declared names that differ only in case
+  or outer spaces are refused, and so is a field that isn't known.
+- A player on loan to the club may be listed. Listing one who's out on loan or at another club on
+  the date of the check is a breach, even if he's young enough to be exempt.
+- Places are given in the list's order, so the players named last are the first to miss out.
+- A list that's too short isn't a breach. Its unfilled reserved places just stay empty.
+- "Staying" supposes that the player is at the club from the date of the check on, whatever his
+  contract says. A loan that's under way, to or from the club, runs its course first. Later loans
+  and transfers are ignored. Forecasts are of labels, and not of exemptions.
+- Any loan to another club breaks an exemption's unbroken stay, whoever gets the training credit. A
+  stay that was long enough still counts after it has ended.
+- A signing is supposed to join on the date of the check. If a list is already over its limits, he's
+  measured against the players who have places, and the breach is reported too.
+- The table in `check` has the club's own players and those on loan to it, and nobody else.
