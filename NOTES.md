@@ -36,7 +36,8 @@ The spec is a short brief. These are the choices that an owner is likeliest to w
 - A list that's too short isn't a breach. Its unfilled reserved places just stay empty.
 - "Staying" supposes that the player is at the club from the date of the check on, whatever his
   contract says. A loan that's under way, to or from the club, runs its course first. Later loans
-  and transfers are ignored. Forecasts are of labels, and not of exemptions.
+  and transfers are ignored, even a transfer that's due during that loan. Forecasts are of labels,
+  and not of exemptions.
 - Any loan to another club breaks an exemption's unbroken stay, whoever gets the training credit. A
   stay that was long enough still counts after it has ended.
 - A signing is supposed to join on the date of the check. If a list is already over its limits, he's

@@ -153,20 +153,17 @@ pub fn Career.belongs_to(self, club: Str, day: Day) -> Bool {
 }
 
 // The career that he'd have if he were at `club` from `day` on, whatever else has been agreed. Only
-// a loan that's under way, to or from that club, runs its course first.
+// a loan that's under way, to or from that club, runs its course first, with the same parent club.
 pub fn Career.staying_at(self, club: Str, day: Day) -> Career {
-  from = if @belongs_to(club, day) and spell_on(@loans, day) is some(loan) {
-    loan.span.end
-  } else {
-    day
+  var registrations = cut_at(@registrations, day), from = day
+  if @belongs_to(club, day) and spell_on(@loans, day) is some(loan) {
+    from = loan.span.end
+    parent = @club_on(day, :parent) else panic("every day of a loan has a parent club")
+    registrations.push(Spell { club: parent, span: Span { start: day, end: from } })
   }
 
-  stay = Spell { club, span: Span { start: from, end: forever } }
-  Career {
-    born: @born,
-    registrations: cut_at(@registrations, from) + [stay],
-    loans: cut_at(@loans, from),
-  }
+  registrations.push(Spell { club, span: Span { start: from, end: forever } })
+  Career { born: @born, registrations, loans: cut_at(@loans, from) }
 }
 
 fn cut_at(spells: [Spell], day: Day) -> List<Spell> {

@@ -95,6 +95,21 @@ test "a loan that's under way runs its course, and a later one is called off" {
   expect forecast_of(three_years(), player, "2017-12-31") == ["club_trained 2019-07-01"]
 }
 
+test "a transfer is ignored even if it's due during a loan that's under way" {
+  rules = Definition { ..three_years(), loans_count_for: :parent }
+  lent = career_of(
+    [registered("Town", "2016-07-01", "2017-12-31"), registered("Porto", "2018-01-01")],
+    [loaned("City", "2017-07-01", "2018-06-30")],
+  )
+  expect forecast_of(rules, lent, "2017-09-01") == ["club_trained 2019-07-01"]
+
+  borrowed = career_of(
+    [registered("Porto", "2015-07-01", "2016-12-31"), registered("City", "2017-01-01")],
+    [loaned("Town", "2016-07-01", "2017-06-30")],
+  )
+  expect forecast_of(rules, borrowed, "2016-09-01") == ["club_trained 2020-06-30"]
+}
+
 test "a forecast stops at the end of the calendar" {
   player = Career.new(date("9980-01-01"), [registered("Town", "9998-01-01", "9999-12-31")], [])
   expect forecast_of(by_seasons(), player, each("9999-01-01", "9999-12-31")) == []
