@@ -12,10 +12,16 @@ type Length = Int where 1 <= it <= 500
 type Years = Int where 0 <= it <= 2
 type Offset = Int where 0 <= it <= 1500
 
-// Part of a career. With no parent he has no club, and with another borrower he's on loan.
-data Stretch { parent: Club?, borrower: Club?, days: Length }
+// Part of a career. With no parent he has no club, and with another borrower he's on loan. It may
+// carry on the registration or the loan of the stretch before, in place of its own.
+data Stretch { parent: Club?, borrower: Club?, days: Length, carries_on: CarriedOn }
+type CarriedOn = nothing | registration | loan
 
-data Page { date: Date, parent: Club?, playing: Club?, stretch: Int? }
+// With `has_no_end`, the registration of the last stretch goes on for good.
+data History { birth: Birth, stretches: List<Stretch>, has_no_end: Bool }
+
+// The days of one loan share a `loan_from`.
+data Page { date: Date, parent: Club?, playing: Club?, loan_from: Date? }
 
 const diary_days = 2200
 
@@ -40,27 +46,52 @@ data Rules {
   days: Length,
   seasons: Years,
   loans: LoanCredit,
-  unbroken_days: Length,
-}
+  allowances: List<Allowance>,
+} where allowances.size <= 2
+
+// An exemption, whose date of birth is within a day of one that a player may have.
+data Allowance { birth: Birth, shift: Shift, unbroken_days: Length?, from_age: Years }
+type Shift = Int where -1 <= it <= 1
+
+fn Allowance.born_from(self) -> Date { after(date(@birth.text), @shift) }
 
 fn after(day: Date, days: Int) -> Date { day.plus_days(days) else panic("the diary is short") }
 
-fn diary_of(born: Date, stretches: [Stretch]) -> List<Page> {
+// Gives each stretch the clubs that it carries on, and drops a loan that has no other parent.
+fn settled(stretches: [Stretch]) -> List<Stretch> {
+  var all = copy stretches, parent: Club? = none, borrower: Club? = none
+  for edit stretch in all {
+    match stretch.carries_on {
+      :registration if parent is not none => stretch.parent = parent
+      :loan if borrower is not none => stretch.borrower = borrower
+      else => stretch.carries_on = :nothing
+    }
+
+    if stretch.parent is none or stretch.borrower == stretch.parent { stretch.borrower = none }
+    parent = stretch.parent
+    borrower = stretch.borrower
+  }
+
+  all
+}
+
+fn diary_of(history: History) -> List<Page> {
   var pages = List<Page>()
-  for at, stretch in stretches {
-    playing = if stretch.parent is none { none } else { stretch.borrower else stretch.parent }
+  var page = Page { date: date(history.birth.text), parent: none, playing: none, loan_from: none }
+  for stretch in settled(history.stretches) {
+    page.parent = stretch.parent
+    page.playing = stretch.borrower else stretch.parent
+    if stretch.carries_on is not :loan { page.loan_from = page.date }
+    if stretch.borrower is none { page.loan_from = none }
     for _ in 0..stretch.days {
-      pages.push(Page {
-        date: after(born, pages.size),
-        parent: stretch.parent,
-        playing,
-        stretch: at,
-      })
+      pages.push(page)
+      page.date = after(page.date, 1)
     }
   }
 
-  while pages.size < diary_days {
-    pages.push(Page { date: after(born, pages.size), parent: none, playing: none, stretch: none })
+  parent = if history.has_no_end { page.parent } else { none }
+  for days in 0..diary_days - pages.size {
+    pages.push(Page { date: after(page.date, days), parent, playing: parent, loan_from: none })
   }
 
   pages.truncate(diary_days)
@@ -123,9 +154,9 @@ fn forecast(pages: [Page], rules: Rules, on: Int) -> List<Milestone> {
   is_our_loan = today.parent != today.playing and (today.parent == :ours or today.playing == :ours)
   var future = copy pages
   for edit page in future[on..] {
-    if is_our_loan and page.stretch == today.stretch { continue }
-    page.parent = :ours
-    page.playing = :ours
+    is_still_lent = is_our_loan and page.loan_from == today.loan_from
+    page.parent = if is_still_lent { today.parent } else { :ours }
+    page.playing = if is_still_lent { today.playing } else { :ours }
   }
 
   by_day = labels(future, rules)
@@ -139,16 +170,15 @@ fn forecast(pages: [Page], rules: Rules, on: Int) -> List<Milestone> {
   milestones
 }
 
-fn is_exempt(pages: [Page], rules: Rules, on: Int) -> Bool {
+fn is_exempt(pages: [Page], allowance: Allowance, on: Int) -> Bool {
+  born = pages[0].date
+  if born < allowance.born_from() { return false }
+  needed = allowance.unbroken_days else return true
   var run = 0
   for page in pages[..on] {
-    run = if page.playing == :ours and age_on(page.date, pages[0].date) >= rules.from_age {
-      run + 1
-    } else {
-      0
-    }
-
-    if run == rules.unbroken_days { return true }
+    counts = page.playing == :ours and age_on(page.date, born) >= allowance.from_age
+    run = if counts { run + 1 } else { 0 }
+    if run == needed { return true }
   }
 
   false
@@ -165,25 +195,31 @@ fn modeled(pages: [Page], rules: Rules, on: Int) -> Standing {
     player: "Sam",
     presence,
     label: labels(pages, rules)[on],
-    is_exempt: is_exempt(pages, rules, on),
+    is_exempt: rules.allowances.any(allowance => is_exempt(pages, allowance, on)),
     club_credit: credits(pages, rules, [:ours])[on],
     local_credit: credits(pages, rules, [:ours, :local])[on],
     forecast: forecast(pages, rules, on),
   }
 }
 
-fn career_of(born: Date, stretches: [Stretch]) -> Career {
-  var registrations = List<Registration>(), loans = List<Loan>(), from = born
-  for stretch in stretches {
-    to = after(from, stretch.days - 1)
-    if stretch.parent is some(parent) {
-      registrations.insert(0, Registration { club: parent.name, from, to })
-      if stretch.borrower is some(club) and club != parent {
-        loans.push(Loan { club: club.name, from, to })
-      }
+fn career_of(history: History) -> Career {
+  born = date(history.birth.text)
+  var registrations = List<Registration>(), loans = List<Loan>(), start = born
+  for at, stretch in settled(history.stretches) {
+    to = after(start, stretch.days - 1)
+    if stretch.parent is some(club) {
+      from = if stretch.carries_on is :registration { registrations.remove(0).from } else { start }
+      has_no_end = history.has_no_end and at == history.stretches.size - 1
+      last: Date? = if has_no_end { none } else { to }
+      registrations.insert(0, Registration { club: club.name, from, to: last })
     }
 
-    from = after(to, 1)
+    if stretch.borrower is some(club) {
+      from = if stretch.carries_on is :loan { loans.remove(loans.size - 1).from } else { start }
+      loans.push(Loan { club: club.name, from, to })
+    }
+
+    start = after(to, 1)
   }
 
   Career.new(born, registrations, loans)
@@ -211,25 +247,29 @@ fn assessor_of(rules: Rules, born: Date, on: Int) -> Assessor {
       entire_seasons,
       loans_count_for: rules.loans,
     },
-    exemptions: [
-      Exemption {
-        born_from: born,
-        unbroken_days_at_club: rules.unbroken_days,
-        from_age: u8(rules.from_age),
-      },
-    ],
+    exemptions: rules.allowances.map(allowance => Exemption {
+      born_from: allowance.born_from(),
+      unbroken_days_at_club: allowance.unbroken_days else 0,
+      from_age: u8(allowance.from_age),
+    }),
     home: Home { club: "ours", local_clubs: ["ours", "local"] },
     on: after(born, on).day_number(),
   }
 }
 
-test "a standing is what a day-by-day diary shows" (
-  birth: Birth,
-  stretches: List<Stretch>,
-  rules: Rules,
-  on: Offset,
-) {
-  born = date(birth.text)
-  expect assessor_of(rules, born, on).assess("Sam", career_of(born, stretches))
-    == modeled(diary_of(born, stretches), rules, on)
+test "a standing is what a day-by-day diary shows" (history: History, rules: Rules, day: Offset) {
+  pages = diary_of(history)
+  player = career_of(history)
+
+  // A drawn day seldom falls in a short loan, so both ends of the first few stretches are tried
+  // too.
+  var days: List<Int> = [day], start = 0
+  for stretch in history.stretches.first_items(4) {
+    days.extend([start, start + stretch.days - 1])
+    start += stretch.days
+  }
+
+  for on in days {
+    expect assessor_of(rules, player.born, on).assess("Sam", player) == modeled(pages, rules, on)
+  }
 }
