@@ -4,41 +4,42 @@ import time { Date }
 import ./calendar { MonthDay }
 import ./career { Career, Loan, LoanCredit, Registration }
 import ./samples { date, month_day }
+import ./squad { Player }
 import ./standing { Assessor, Exemption, Presence, Standing }
 import ./training { Credit, Definition, EntireSeasons, Home, Label, Milestone, Window }
 
-type Club = ours | local | foreign
-type Length = Int where 1 <= it <= 500
-type Years = Int where 0 <= it <= 2
+pub type Club = ours | local | foreign
+pub type Length = Int where 1 <= it <= 500
+pub type Years = Int where 0 <= it <= 2
 type Offset = Int where 0 <= it <= 1500
 
 // Part of a career. With no parent he has no club, and with another borrower he's on loan. It may
 // carry on the registration or the loan of the stretch before, in place of its own.
-data Stretch { parent: Club?, borrower: Club?, days: Length, carries_on: CarriedOn }
-type CarriedOn = nothing | registration | loan
+pub data Stretch { parent: Club?, borrower: Club?, days: Length, carries_on: CarriedOn }
+pub type CarriedOn = nothing | registration | loan
 
 // With `has_no_end`, the registration of the last stretch goes on for good.
-data History { birth: Birth, stretches: List<Stretch>, has_no_end: Bool }
+pub data History { birth: Birth, stretches: List<Stretch>, has_no_end: Bool }
 
 // The days of one loan share a `loan_from`.
 data Page { date: Date, parent: Club?, playing: Club?, loan_from: Date? }
 
 const diary_days = 2200
 
-table Birth    | text: Str {
-  leap_day     | "2004-02-29"
-  season_end   | "2003-06-30"
-  season_start | "2003-07-01"
-  new_year     | "2004-01-01"
+pub table Birth | text: Str {
+  leap_day      | "2004-02-29"
+  season_end    | "2003-06-30"
+  season_start  | "2003-07-01"
+  new_year      | "2004-01-01"
 }
 
-table Fixtures | starts: Str | first: Str | last: Str {
-  winter       | "07-01"     | "08-15"    | "05-25"
-  summer       | "01-01"     | "03-01"    | "11-30"
-  full         | "07-01"     | "07-01"    | "06-30"
+pub table Fixtures | starts: Str | first: Str | last: Str {
+  winter           | "07-01"     | "08-15"    | "05-25"
+  summer           | "01-01"     | "03-01"    | "11-30"
+  full             | "07-01"     | "07-01"    | "06-30"
 }
 
-data Rules {
+pub data Rules {
   from_age: Years,
   years: Years,
   window: Window,
@@ -47,15 +48,20 @@ data Rules {
   seasons: Years,
   loans: LoanCredit,
   allowances: List<Allowance>,
+  counts_foreign: Bool,
 } where allowances.size <= 2
 
+fn Rules.local_clubs(self) -> List<Club> {
+  if @counts_foreign { [:ours, :local, :foreign] } else { [:ours, :local] }
+}
+
 // An exemption, whose date of birth is within a day of one that a player may have.
-data Allowance { birth: Birth, shift: Shift, unbroken_days: Length?, from_age: Years }
-type Shift = Int where -1 <= it <= 1
+pub data Allowance { birth: Birth, shift: Shift, unbroken_days: Length?, from_age: Years }
+pub type Shift = Int where -1 <= it <= 1
 
 fn Allowance.born_from(self) -> Date { after(date(@birth.text), @shift) }
 
-fn after(day: Date, days: Int) -> Date { day.plus_days(days) else panic("the diary is short") }
+pub fn after(day: Date, days: Int) -> Date { day.plus_days(days) else panic("the diary is short") }
 
 // Gives each stretch the clubs that it carries on, and drops a loan that has no other parent.
 fn settled(stretches: [Stretch]) -> List<Stretch> {
@@ -137,13 +143,15 @@ fn credits(pages: [Page], rules: Rules, clubs: [Club]) -> List<Credit> {
   history
 }
 
+fn is_trained(pages: [Page], rules: Rules, clubs: [Club]) -> List<Bool> {
+  credits(pages, rules, clubs)
+    .map(credit => credit.days >= rules.days or 0 < rules.seasons <= credit.seasons)
+}
+
 // His label at the start of each day of the diary.
 fn labels(pages: [Page], rules: Rules) -> List<Label> {
-  [own, local] = [credits(pages, rules, [:ours]), credits(pages, rules, [:ours, :local])].map(
-    history => {
-      history.map(credit => credit.days >= rules.days or 0 < rules.seasons <= credit.seasons)
-    }
-  ) else panic("there are two histories")
+  own = is_trained(pages, rules, [:ours])
+  local = is_trained(pages, rules, rules.local_clubs())
   List.filled_by(pages.size, at => {
     if own[at] { Label.club_trained } else if local[at] { :association_trained } else { :not_local }
   })
@@ -184,7 +192,9 @@ fn is_exempt(pages: [Page], allowance: Allowance, on: Int) -> Bool {
   false
 }
 
-fn modeled(pages: [Page], rules: Rules, on: Int) -> Standing {
+pub fn modeled(name: Str, history: History, rules: Rules, today: Date) -> Standing {
+  pages = diary_of(history)
+  on = pages.find_where(page => page.date == today) else panic("the diary has that date")
   presence: Presence = match (pages[on].parent, pages[on].playing) {
     (_, some(:ours)) => :at_club
     (some(:ours), _) => :out_on_loan
@@ -192,17 +202,17 @@ fn modeled(pages: [Page], rules: Rules, on: Int) -> Standing {
   }
 
   Standing {
-    player: "Sam",
+    player: name,
     presence,
     label: labels(pages, rules)[on],
     is_exempt: rules.allowances.any(allowance => is_exempt(pages, allowance, on)),
     club_credit: credits(pages, rules, [:ours])[on],
-    local_credit: credits(pages, rules, [:ours, :local])[on],
+    local_credit: credits(pages, rules, rules.local_clubs())[on],
     forecast: forecast(pages, rules, on),
   }
 }
 
-fn career_of(history: History) -> Career {
+pub fn player_of(name: Str, history: History) -> Player {
   born = date(history.birth.text)
   var registrations = List<Registration>(), loans = List<Loan>(), start = born
   for at, stretch in settled(history.stretches) {
@@ -222,10 +232,10 @@ fn career_of(history: History) -> Career {
     start = after(to, 1)
   }
 
-  Career.new(born, registrations, loans)
+  Player { name, born, registrations, loans }
 }
 
-fn assessor_of(rules: Rules, born: Date, on: Int) -> Assessor {
+pub fn definition_of(rules: Rules) -> Definition {
   entire_seasons = if rules.seasons == 0 {
     none
   } else {
@@ -236,30 +246,38 @@ fn assessor_of(rules: Rules, born: Date, on: Int) -> Assessor {
     }
   }
 
+  Definition {
+    associations: if rules.counts_foreign { ["Abroad", "Home"] } else { ["Home"] },
+    from_age: u8(rules.from_age),
+    to_age: u8(rules.from_age + rules.years),
+    window: rules.window,
+    season_starts: month_day(rules.fixtures.starts),
+    days: rules.days,
+    entire_seasons,
+    loans_count_for: rules.loans,
+  }
+}
+
+pub fn exemptions_of(rules: Rules) -> List<Exemption> {
+  rules.allowances.map(allowance => Exemption {
+    born_from: allowance.born_from(),
+    unbroken_days_at_club: allowance.unbroken_days else 0,
+    from_age: u8(allowance.from_age),
+  })
+}
+
+fn assessor_of(rules: Rules, today: Date) -> Assessor {
   Assessor {
-    training: Definition {
-      associations: [],
-      from_age: u8(rules.from_age),
-      to_age: u8(rules.from_age + rules.years),
-      window: rules.window,
-      season_starts: month_day(rules.fixtures.starts),
-      days: rules.days,
-      entire_seasons,
-      loans_count_for: rules.loans,
-    },
-    exemptions: rules.allowances.map(allowance => Exemption {
-      born_from: allowance.born_from(),
-      unbroken_days_at_club: allowance.unbroken_days else 0,
-      from_age: u8(allowance.from_age),
-    }),
-    home: Home { club: "ours", local_clubs: ["ours", "local"] },
-    on: after(born, on).day_number(),
+    training: definition_of(rules),
+    exemptions: exemptions_of(rules),
+    home: Home { club: "ours", local_clubs: rules.local_clubs().map(club => "{club.name}") },
+    on: today.day_number(),
   }
 }
 
 test "a standing is what a day-by-day diary shows" (history: History, rules: Rules, day: Offset) {
-  pages = diary_of(history)
-  player = career_of(history)
+  sam = player_of("Sam", history)
+  player = Career.new(sam.born, sam.registrations, sam.loans)
 
   // A drawn day seldom falls in a short loan, so both ends of the first few stretches are tried
   // too.
@@ -270,6 +288,7 @@ test "a standing is what a day-by-day diary shows" (history: History, rules: Rul
   }
 
   for on in days {
-    expect assessor_of(rules, player.born, on).assess("Sam", player) == modeled(pages, rules, on)
+    today = after(sam.born, on)
+    expect assessor_of(rules, today).assess("Sam", player) == modeled("Sam", history, rules, today)
   }
 }

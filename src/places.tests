@@ -1,3 +1,5 @@
+import ./samples { can_all_be_seated }
+
 const european = Limits { places: 25, reserved: 8, reserved_for_club_trained: 4 }
 
 // Offers places to the players in turn.
@@ -21,15 +23,6 @@ test "a list is shorter by each reserved place that it can't fill" {
   expect european_sheet(0, 0, 30).empty_reserved() == 8
   expect european_sheet(1, 9, 30).seats.size == 22
   expect european_sheet(1, 9, 30).empty_reserved() == 3
-}
-
-// Tries every way to hand out these numbers of club, local and open places.
-fn can_all_be_seated(labels: [Label], club: Int, local: Int, open: Int) -> Bool {
-  label = labels.first() else return true
-  rest = labels[1..]
-  (club > 0 and label is :club_trained and can_all_be_seated(rest, club - 1, local, open))
-    or (local > 0 and label is not :not_local and can_all_be_seated(rest, club, local - 1, open))
-    or (open > 0 and can_all_be_seated(rest, club, local, open - 1))
 }
 
 type Few = Int where 0 <= it <= 2

@@ -1,4 +1,4 @@
-// Short ways to write the values that tests need.
+// Short ways to write the values that tests need, and a search that several of them share.
 import time { Date }
 import ./calendar { Day, MonthDay, Span }
 import ./career { Loan, Registration }
@@ -49,4 +49,13 @@ pub fn senior(player: Str, label: Label) -> Standing {
     local_credit: nothing,
     forecast: [],
   }
+}
+
+// Tries every way to hand out these numbers of club, local and open places.
+pub fn can_all_be_seated(labels: [Label], club: Int, local: Int, open: Int) -> Bool {
+  label = labels.first() else return true
+  rest = labels[1..]
+  (club > 0 and label is :club_trained and can_all_be_seated(rest, club - 1, local, open))
+    or (local > 0 and label is not :not_local and can_all_be_seated(rest, club, local - 1, open))
+    or (open > 0 and can_all_be_seated(rest, club, local, open - 1))
 }

@@ -1,0 +1,204 @@
+// Compares the answers for a whole dossier with a model. Standings come from the day-by-day diary,
+// and places from a search of every arrangement.
+import sim
+import time { Date }
+import ./career { LoanCredit }
+import ./lists { Breach, Verdict }
+import ./model { Allowance, Birth, CarriedOn, Club, Fixtures, History, Rules, Stretch }
+import ./places { Limits, Place }
+import ./samples { can_all_be_seated, date }
+import ./signings { Outcome }
+import ./squad { Competition, Dossier, Squad }
+import ./standing { Standing }
+import ./training { Label, Window }
+
+const names: List<Text> = ["Al", "Bo", "Cy", "Di", "Ed", "Flo"]
+
+// A competition, with so many places of each kind. Its list has positions in `names`.
+data Cup { name: Text, rules: Rules, club: Int, local: Int, open: Int, list: List<Int> }
+
+// Generated values lean toward zero, which would leave nearly every list empty or absent. These
+// are drawn evenly, and most players end up at our club.
+fn drawn_history() -> History {
+  var stretches = List.filled_by(Sim.below(4), _ => Stretch {
+    parent: sim.one_of(Club.all),
+    borrower: Club.all.get(Sim.below(6)),
+    days: 1 + Sim.below(500),
+    carries_on: sim.one_of(CarriedOn.all),
+  })
+
+  stretches.push(Stretch { parent: :ours, borrower: none, days: 1, carries_on: :nothing })
+  History { birth: sim.one_of(Birth.all), stretches, has_no_end: Sim.below(10) > 0 }
+}
+
+fn drawn_rules() -> Rules {
+  Rules {
+    from_age: Sim.below(2),
+    years: 1 + Sim.below(2),
+    window: sim.one_of(Window.all),
+    fixtures: sim.one_of(Fixtures.all),
+    days: 300 + Sim.below(200),
+    seasons: Sim.below(3),
+    loans: sim.one_of(LoanCredit.all),
+    allowances: List.filled_by(Sim.below(2), _ => Allowance {
+      birth: sim.one_of(Birth.all),
+      shift: Sim.below(2),
+      unbroken_days: 1 + Sim.below(500),
+      from_age: Sim.below(3),
+    }),
+    counts_foreign: Sim.below(4) == 0,
+  }
+}
+
+fn drawn_cup(name: Str) -> Cup {
+  var list = List<Int>()
+  for _ in 0..Sim.below(9) {
+    named = Sim.below(names.size)
+    if not list.has(named) or Sim.below(5) == 0 { list.push(named) }
+  }
+
+  rules = drawn_rules()
+  Cup { name, rules, club: Sim.below(3), local: Sim.below(3), open: Sim.below(3), list }
+}
+
+fn dossier_of(histories: [History], cups: [Cup], as_of: Date) -> Dossier {
+  Dossier {
+    club: "ours",
+    as_of,
+    associations: Map.of_pairs([("Home", ["local", "ours"]), ("Abroad", ["foreign"])]),
+    players: List.filled_by(names.size, at => model.player_of(names[at], histories[at])),
+    competitions: cups.map(cup => Competition {
+      name: cup.name,
+      limits: Limits {
+        places: cup.club + cup.local + cup.open,
+        reserved: cup.club + cup.local,
+        reserved_for_club_trained: cup.club,
+      },
+      training: model.definition_of(cup.rules),
+      exemptions: model.exemptions_of(cup.rules),
+      list: cup.list.map(at => names[at]),
+    }),
+  }
+}
+
+// What the model makes of a list.
+data Ruling {
+  seated: List<Standing> = [],
+  exempt: List<Standing> = [],
+  left_out: List<Standing> = [],
+  name_breaches: List<Breach> = [],
+}
+
+fn Ruling.is_passed(self) -> Bool { @left_out.is_empty() and @name_breaches.is_empty() }
+
+fn names_of(players: [Standing]) -> List<Text> { players.map(each => each.player) }
+
+fn labels_of(players: [Standing]) -> List<Label> { players.map(each => each.label) }
+
+fn Cup.can_seat(self, players: [Standing]) -> Bool {
+  can_all_be_seated(labels_of(players), @club, @local, @open)
+}
+
+fn Cup.ruling(self, standings: [Standing]) -> Ruling {
+  var ruling = Ruling {}
+  for at, position in @list {
+    named = standings[position]
+    repeats = @list[..at].count(earlier => earlier == position)
+    if repeats == 1 { ruling.name_breaches.push(:named_twice(named.player)) }
+    if repeats > 0 { continue }
+    if named.presence is not :at_club {
+      ruling.name_breaches.push(:not_at_club(named.player))
+    } else if named.is_exempt {
+      ruling.exempt.push(named)
+    } else if @can_seat(ruling.seated + [named]) {
+      ruling.seated.push(named)
+    } else {
+      ruling.left_out.push(named)
+    }
+  }
+
+  ruling
+}
+
+fn Cup.breaches(self, ruling: Ruling) -> List<Breach> {
+  labels = labels_of(ruling.seated + ruling.left_out)
+  not_own = labels.count(label => label is not :club_trained)
+  not_local = labels.count(label => label is :not_local)
+  all_places = @club + @local + @open
+
+  var breaches = copy ruling.name_breaches
+  if labels.size > all_places { breaches.push(:too_many(:everyone, labels.size, all_places)) }
+  if @club > 0 and not_own > @local + @open {
+    breaches.push(:too_many(:not_club_trained, not_own, @local + @open))
+  }
+
+  if @local > 0 and not_local > @open { breaches.push(:too_many(:not_local, not_local, @open)) }
+  breaches
+}
+
+// The reserved places that are left over when as many as possible are filled.
+fn Cup.empty_reserved(self, players: [Standing]) -> Int {
+  var holders = List<Label>()
+  for label in labels_of(players) {
+    if can_all_be_seated(holders + [label], @club, @local, 0) { holders.push(label) }
+  }
+
+  @club + @local - holders.size
+}
+
+fn expect_verdict(verdict: Verdict, cup: Cup, ruling: Ruling) {
+  expect verdict.sheet.seats.map(seat => seat.player) == names_of(ruling.seated)
+  expect verdict.sheet.seats.map(seat => seat.label) == labels_of(ruling.seated)
+  expect verdict.sheet.empty_reserved() == cup.empty_reserved(ruling.seated + ruling.left_out)
+  expect verdict.exempt == names_of(ruling.exempt)
+  expect verdict.without_place == names_of(ruling.left_out)
+  expect verdict.breaches == cup.breaches(ruling)
+  expect verdict.is_passed() == ruling.is_passed()
+}
+
+// The narrowest kind of place of which one more is filled once he's added.
+fn Cup.place_for(self, seated: [Standing], signing: Standing) -> Place {
+  own = seated.count(each => each.label is :club_trained)
+  if signing.label is :club_trained and own < @club { return :club }
+  if @empty_reserved(seated + [signing]) < @empty_reserved(seated) { :local } else { :open }
+}
+
+fn Cup.outcome(self, ruling: Ruling, signing: Standing) -> Outcome {
+  if ruling.seated.has(signing) or ruling.exempt.has(signing) { return :already_listed }
+  if signing.is_exempt { return :exempt }
+  if @can_seat(ruling.seated + [signing]) { return :fits(@place_for(ruling.seated, signing)) }
+  leavers = ruling.seated.filter(leaver => {
+    @can_seat(ruling.seated.filter(each => each != leaver) + [signing])
+  })
+
+  if leavers.is_empty() { :no_place } else { :forces_off(names_of(leavers)) }
+}
+
+// The parameter only makes this run many times.
+test "a dossier's reviews and signings are the model's" (_run: Int) {
+  histories = names.map(_ => drawn_history())
+  cups = [drawn_cup("League"), drawn_cup("Cup")]
+  as_of = model.after(date("2004-09-01"), Sim.below(900))
+  club = Squad.new(dossier_of(histories, cups, as_of))
+  reviews = club.reviews()
+  impacts = names.map(name => club.try_signing(name))
+  expect reviews.size == cups.size and impacts.all(each => each.size == cups.size)
+
+  for at, cup in cups {
+    standings =
+      List.filled_by(names.size, i => model.modeled(names[i], histories[i], cup.rules, as_of))
+    ruling = cup.ruling(standings)
+    expect reviews[at].competition == cup.name
+    expect reviews[at].standings.keys() == names and reviews[at].standings.values() == standings
+    expect_verdict(reviews[at].verdict, cup, ruling)
+
+    for position, signing in standings {
+      impact = impacts[position][at]
+      outcome = cup.outcome(ruling, signing)
+      expect impact.competition == cup.name and impact.signing == signing
+      expect_verdict(impact.verdict, cup, ruling)
+      expect impact.outcome == outcome
+      expect impact.is_clear() == (ruling.is_passed() and outcome is not :forces_off(_) | :no_place)
+    }
+  }
+}
