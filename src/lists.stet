@@ -28,6 +28,23 @@ pub fn judge(limits: Limits, list: [Standing]) -> Verdict {
     every named in list { named.is_exempt or result.sheet.has(named.player) }
   }
 
+  // Who gets a place and who doesn't, whether or not the list passes.
+  claim seats_in_order(result.sheet, placed(limits, needing_places(list)))
+  claim result.exempt
+    == present_once(list).filter(named => named.is_exempt).map(named => named.player)
+  claim result.without_place
+    == needing_places(list)
+      .filter(named => not result.sheet.has(named.player))
+      .map(named => named.player)
+
+  // Nobody is left out while there's room for him.
+  claim every named in needing_places(list) {
+    result.sheet.has(named.player) or not result.sheet.has_room_for(named.label)
+  }
+
+  // Every breach is given, and nothing else is.
+  claim every breach: Breach { result.breaches.has(breach) == commits(breach, limits, list) }
+
   (present, name_breaches) = roll_call(list)
   seniors = present.filter(named => not named.is_exempt)
   sheet = fill_places(limits, seniors)
@@ -45,6 +62,8 @@ fn roll_call(list: [Standing]) -> (List<Standing>, List<Breach>) {
   claim every named in result.0 { list.has(named) }
   claim result.1.is_empty() == are_all_present_once(list)
   claim if result.1.is_empty() { result.0 == list }
+  claim result.0 == present_once(list)
+  claim every breach: Breach { result.1.has(breach) == is_wrong_name(breach, list) }
 
   var present = List<Standing>(), breaches = List<Breach>()
   for at, named in list {
@@ -68,6 +87,10 @@ fn fill_places(limits: Limits, seniors: [Standing]) -> Sheet {
   }
 
   claim if keeps_quotas(limits, seniors) { holds_exactly(result, seniors) }
+  claim seats_in_order(result, placed(limits, seniors))
+  claim every named in seniors {
+    result.has(named.player) or not result.has_room_for(named.label)
+  }
 
   var sheet = Sheet.new(limits)
   for at, named in seniors {
@@ -76,7 +99,19 @@ fn fill_places(limits: Limits, seniors: [Standing]) -> Sheet {
     }
 
     invariant if keeps_quotas(limits, seniors[..at]) { holds_exactly(sheet, seniors[..at]) }
+    invariant seats_in_order(sheet, placed(limits, seniors[..at]))
+    invariant holds_exactly(sheet, placed(limits, seniors[..at]))
+    invariant every each in seniors[..at] {
+      sheet.has(each.player) or not sheet.has_room_for(each.label)
+    }
 
+    spec before = placed(limits, seniors[..at])
+    prove sheet.toward(:everyone) == before.size
+    prove sheet.toward(:not_club_trained) == before.count(each => each.label is not :club_trained)
+    prove sheet.toward(:not_local) == before.count(each => each.label is :not_local)
+    prove sheet.has_room_for(named.label) == keeps_quotas(limits, before + [named])
+    prove placed(limits, seniors[..at + 1])
+      == if sheet.has_room_for(named.label) { before + [named] } else { before }
     sheet.offer(named.player, named.label)
   }
 
@@ -85,6 +120,7 @@ fn fill_places(limits: Limits, seniors: [Standing]) -> Sheet {
 
 fn broken_quotas(limits: Limits, seniors: [Standing]) -> List<Breach> {
   claim result.is_empty() == keeps_quotas(limits, seniors)
+  claim every breach: Breach { result.has(breach) == is_excess(breach, limits, seniors) }
 
   var breaches = List<Breach>()
   for quota in Quota.all {
@@ -104,6 +140,62 @@ fn has_quota(limits: Limits, quota: Quota) -> Bool {
     :everyone => true
     :not_club_trained => limits.size_of(:club) > 0
     :not_local => limits.size_of(:local) > 0
+  }
+}
+
+// The list without its repeats, and without those who aren't at the club.
+pub spec fn present_once(list: [Standing]) -> [Standing] {
+  named = list.last() else return []
+  earlier = list[..list.size - 1]
+  is_new = earlier.all(each => each.player != named.player)
+  if is_new and named.presence is :at_club {
+    present_once(earlier) + [named]
+  } else {
+    present_once(earlier)
+  }
+}
+
+pub spec fn needing_places(list: [Standing]) -> [Standing] {
+  present_once(list).filter(named => not named.is_exempt)
+}
+
+// Each in turn gets a place if he and those who already have one are within the limits.
+pub spec fn placed(limits: Limits, seniors: [Standing]) -> [Standing] {
+  named = seniors.last() else return []
+  earlier = placed(limits, seniors[..seniors.size - 1])
+  if keeps_quotas(limits, earlier + [named]) { earlier + [named] } else { earlier }
+}
+
+pub spec fn seats_in_order(sheet: Sheet, players: [Standing]) -> Bool {
+  sheet.seats.size == players.size and every at, seat in sheet.seats {
+    seat.player == players[at].player and seat.label == players[at].label
+  }
+}
+
+spec fn commits(breach: Breach, limits: Limits, list: [Standing]) -> Bool {
+  is_wrong_name(breach, list) or is_excess(breach, limits, needing_places(list))
+}
+
+spec fn is_wrong_name(breach: Breach, list: [Standing]) -> Bool {
+  match breach {
+    :named_twice(player) => list.count(named => named.player == player) > 1
+    :not_at_club(player) => list.first_where(named => named.player == player) is some(first)
+      and first.presence is not :at_club
+    :too_many(_, _, _) => false
+  }
+}
+
+// A limit on a kind of player is only cited if some places are reserved against that kind.
+spec fn is_excess(breach: Breach, limits: Limits, seniors: [Standing]) -> Bool {
+  :too_many(quota, named, allowed) = breach else return false
+  named > allowed and match quota {
+    :everyone => named == seniors.size and allowed == limits.places
+    :not_club_trained => limits.reserved_for_club_trained > 0
+      and named == seniors.count(each => each.label is not :club_trained)
+      and allowed == limits.places - limits.reserved_for_club_trained
+    :not_local => limits.reserved > limits.reserved_for_club_trained
+      and named == seniors.count(each => each.label is :not_local)
+      and allowed == limits.places - limits.reserved
   }
 }
 

@@ -117,3 +117,28 @@ pub fn Sheet.offer(edit self, player: Str, label: Label) {
 
   if @place_for(label) is some(place) { @seats.push(Seat { player, label, place }) }
 }
+
+// If a sheet has no room for a player, moving the others around wouldn't make any.
+pub proof fn no_arrangement_has_more_room(sheet: Sheet, label: Label, arrangement: [Seat]) {
+  require arrangement.map(seat => seat.label) == sheet.seats.map(seat => seat.label) + [label]
+  require every seat in arrangement { seat.place is not :club or seat.label is :club_trained }
+  require every seat in arrangement { seat.place is not :local or seat.label is not :not_local }
+  require every place: Place { filled(arrangement, place) <= sheet.limits.size_of(place) }
+  claim sheet.has_room_for(label)
+
+  labels = arrangement.map(seat => seat.label)
+  prove every quota: Quota {
+    arrangement.count(seat => counts(quota, seat.label))
+      == labels.count(each => counts(quota, each))
+  }
+
+  prove every quota: Quota {
+    sheet.toward(quota) + Int(counts(quota, label)) == labels.count(each => counts(quota, each))
+  }
+
+  prove arrangement.count(seat => counts(:not_local, seat.label)) <= filled(arrangement, :open)
+  prove arrangement.count(seat => counts(:not_club_trained, seat.label))
+    <= filled(arrangement, :open) + filled(arrangement, :local)
+  prove arrangement.count(seat => counts(:everyone, seat.label))
+    <= filled(arrangement, :open) + filled(arrangement, :local) + filled(arrangement, :club)
+}
