@@ -1,4 +1,6 @@
 // Judges a proposed list.
+part lemmas/lists
+
 import ./places { Limits, Quota, Sheet }
 import ./standing { Standing }
 
@@ -36,6 +38,9 @@ pub fn judge(limits: Limits, list: [Standing]) -> Verdict {
     == needing_places(list)
       .filter(named => not result.sheet.has(named.player))
       .map(named => named.player)
+
+  claim placed(limits, needing_places(list))
+    == needing_places(list).filter(named => result.sheet.has(named.player))
 
   // Nobody is left out while there's room for him.
   claim every named in needing_places(list) {
@@ -88,6 +93,7 @@ fn fill_places(limits: Limits, seniors: [Standing]) -> Sheet {
 
   claim if keeps_quotas(limits, seniors) { holds_exactly(result, seniors) }
   claim seats_in_order(result, placed(limits, seniors))
+  claim placed(limits, seniors) == seniors.filter(named => result.has(named.player))
   claim every named in seniors {
     result.has(named.player) or not result.has_room_for(named.label)
   }
@@ -100,6 +106,7 @@ fn fill_places(limits: Limits, seniors: [Standing]) -> Sheet {
 
     invariant if keeps_quotas(limits, seniors[..at]) { holds_exactly(sheet, seniors[..at]) }
     invariant seats_in_order(sheet, placed(limits, seniors[..at]))
+    invariant placed(limits, seniors[..at]) == seniors[..at].filter(each => sheet.has(each.player))
     invariant holds_exactly(sheet, placed(limits, seniors[..at]))
     invariant every each in seniors[..at] {
       sheet.has(each.player) or not sheet.has_room_for(each.label)
@@ -112,7 +119,9 @@ fn fill_places(limits: Limits, seniors: [Standing]) -> Sheet {
     prove sheet.has_room_for(named.label) == keeps_quotas(limits, before + [named])
     prove placed(limits, seniors[..at + 1])
       == if sheet.has_room_for(named.label) { before + [named] } else { before }
+    spec was = sheet
     sheet.offer(named.player, named.label)
+    proof filter_same(seniors[..at], each => was.has(each.player), each => sheet.has(each.player))
   }
 
   sheet
@@ -145,6 +154,10 @@ fn has_quota(limits: Limits, quota: Quota) -> Bool {
 
 // The list without its repeats, and without those who aren't at the club.
 pub spec fn present_once(list: [Standing]) -> [Standing] {
+  claim are_all_present_once(result)
+  claim if are_all_present_once(list) { result == list }
+  claim every named in result { list.has(named) }
+
   named = list.last() else return []
   earlier = list[..list.size - 1]
   is_new = earlier.all(each => each.player != named.player)
@@ -161,6 +174,8 @@ pub spec fn needing_places(list: [Standing]) -> [Standing] {
 
 // Each in turn gets a place if he and those who already have one are within the limits.
 pub spec fn placed(limits: Limits, seniors: [Standing]) -> [Standing] {
+  claim keeps_quotas(limits, result)
+
   named = seniors.last() else return []
   earlier = placed(limits, seniors[..seniors.size - 1])
   if keeps_quotas(limits, earlier + [named]) { earlier + [named] } else { earlier }
@@ -199,7 +214,12 @@ spec fn is_excess(breach: Breach, limits: Limits, seniors: [Standing]) -> Bool {
   }
 }
 
-spec fn keeps_the_rules(limits: Limits, list: [Standing]) -> Bool {
+// What remains of a list once its wrong names are struck off, and those without a place too.
+pub spec fn Verdict.remainder_of(self, list: [Standing]) -> [Standing] {
+  present_once(list).filter(named => named.is_exempt or @sheet.has(named.player))
+}
+
+pub spec fn keeps_the_rules(limits: Limits, list: [Standing]) -> Bool {
   are_all_present_once(list) and keeps_quotas(limits, list.filter(named => not named.is_exempt))
 }
 

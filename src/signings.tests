@@ -1,4 +1,3 @@
-import ./places { Limits }
 import ./samples { senior }
 
 const one_of_each = Limits { places: 3, reserved: 2, reserved_for_club_trained: 1 }
@@ -43,12 +42,61 @@ test "nobody can make way if every place is reserved" {
 
 type Few = Int where 0 <= it <= 2
 
+type Name = Int where 0 <= it <= 11
+
+// A name on a list. Unless he has a quirk, he's a senior at the club who's named once.
+data Named { label: Label, quirk: Quirk? }
+type Quirk = exempt | out_on_loan | elsewhere | repeats(Name)
+
+fn list_of(names: [Named]) -> List<Standing> {
+  var list = List<Standing>()
+  for at, named in names {
+    plain = senior("player {at}", named.label)
+    list.push(match named.quirk {
+      none => plain
+      some(:exempt) => Standing { ..plain, is_exempt: true }
+      some(:out_on_loan) => Standing { ..plain, presence: :out_on_loan }
+      some(:elsewhere) => Standing { ..plain, presence: :elsewhere }
+      some(:repeats(earlier)) => if at == 0 { plain } else { list[earlier % at] }
+    })
+  }
+
+  list
+}
+
+fn expect_outcome_by_judging(limits: Limits, proposed: [Standing], signing: Standing) {
+  verdict = lists.judge(limits, proposed)
+  var kept = List<Standing>()
+  for named in proposed {
+    if named.presence is :at_club and not verdict.without_place.has(named.player) {
+      kept.push_unique(named)
+    }
+  }
+
+  expect lists.judge(limits, kept).is_passed()
+
+  joined = Standing { ..signing, presence: :at_club }
+  passes = lists.judge(limits, kept + [joined]).is_passed()
+  leavers = kept.map(named => named.player).filter(leaver => {
+    lists.judge(limits, kept.filter(named => named.player != leaver) + [joined]).is_passed()
+  })
+
+  answer = outcome(verdict, signing)
+  expect (answer is :already_listed) == kept.has(signing)
+  match answer {
+    :already_listed => {}
+    :exempt => expect passes and signing.is_exempt
+    :fits(_) => expect passes and not signing.is_exempt
+    :forces_off(one_of) => expect not passes and one_of == leavers and leavers != []
+    :no_place => expect not passes and leavers == []
+  }
+}
+
 test "the outcome is what judging the new lists would show" (
   club: Few,
   local: Few,
   open: Few,
-  labels: List<Label>,
-  label: Label,
+  names: List<Named>,
 ) {
   limits = Limits {
     places: club + local + open,
@@ -56,21 +104,12 @@ test "the outcome is what judging the new lists would show" (
     reserved_for_club_trained: club,
   }
 
-  proposed = List.filled_by(labels.size, at => senior("player {at}", labels[at]))
-  verdict = lists.judge(limits, proposed)
-  kept = proposed.filter(named => not verdict.without_place.has(named.player))
-  expect lists.judge(limits, kept).is_passed()
-
-  signing = senior("Zed", label)
-  passes = lists.judge(limits, kept + [signing]).is_passed()
-  leavers = kept.map(named => named.player).filter(leaver => {
-    lists.judge(limits, kept.filter(named => named.player != leaver) + [signing]).is_passed()
-  })
-
-  match outcome(verdict, signing) {
-    :fits(_) => expect passes
-    :forces_off(one_of) => expect not passes and one_of == leavers
-    :no_place => expect not passes and leavers == []
-    :already_listed | :exempt => panic("he's a new senior player")
+  for proposed in [list_of(names), list_of(names.map(named => Named { ..named, quirk: none }))] {
+    for named in proposed { expect_outcome_by_judging(limits, proposed, named) }
+    for label in Label.all {
+      zed = Standing { ..senior("Zed", label), presence: :elsewhere }
+      expect_outcome_by_judging(limits, proposed, zed)
+      expect_outcome_by_judging(limits, proposed, Standing { ..zed, is_exempt: true })
+    }
   }
 }
