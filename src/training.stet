@@ -37,6 +37,8 @@ pub data Home { club: Text, local_clubs: List<Text> } where local_clubs.has(club
 pub data Credit { days: Int, seasons: Int }
 
 pub fn Definition.age_window(self, born: Date) -> Span {
+  claim every date: Date { result.has(date.day_number()) == @is_in_window(born, date) }
+
   match @window {
     :birthdays => Span {
       start: calendar.birthday(born, @from_age),
@@ -46,6 +48,15 @@ pub fn Definition.age_window(self, born: Date) -> Span {
       start: calendar.season_of_birthday(born, @from_age, @season_starts).start,
       end: calendar.season_of_birthday(born, @to_age, @season_starts).end,
     }
+  }
+}
+
+spec fn Definition.is_in_window(self, born: Date, date: Date) -> Bool {
+  match @window {
+    :birthdays => @from_age <= calendar.age_on(date, born) < @to_age
+    :seasons => calendar.season_of_turning(born, @from_age, @season_starts)
+      <= calendar.season_on(date, @season_starts)
+      <= calendar.season_of_turning(born, @to_age, @season_starts)
   }
 }
 
