@@ -9,7 +9,9 @@ pub type Day = Int where -4_000_000 <= it <= 4_000_000
 pub const forever: Day = 4_000_000
 
 // Wide enough for any date's year plus any Age.
-pub type Year = Int where -10 <= it <= 10_500
+pub type Year = Int where min_year <= it <= max_year
+pub const min_year = -10
+pub const max_year = 10_500
 
 pub type Age = u8
 
@@ -161,4 +163,8 @@ spec fn day_number_of(year: Int, month: time.Month, day: Int) -> Int {
     + Int(month > 2 and time.is_leap_year(year))
     + day
     - 1
+}
+
+pub proof fn years_are_in_order(year: Int, later: Int) {
+  claim if year <= later { new_year(year) <= new_year(later) }
 }

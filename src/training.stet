@@ -1,4 +1,6 @@
 // A competition's definition of a locally trained player, and who meets it.
+part lemmas/training
+
 import time { Date }
 import ./calendar { Age, Day, MonthDay, Span }
 import ./career { Career, LoanCredit }
@@ -65,6 +67,7 @@ pub fn Definition.credit(self, player: Career, clubs: [Text], on: Day) -> Credit
   spec window = @age_window(player.born)
   claim result.days == range_list(window.start, min(window.end, on))
     .count(day => player.is_credited(day, clubs, @loans_count_for))
+  claim result.seasons == @entire_seasons_in(window.before(on), player, clubs)
 
   served = @age_window(player.born).before(on)
   Credit {
@@ -73,15 +76,61 @@ pub fn Definition.credit(self, player: Career, clubs: [Text], on: Day) -> Credit
   }
 }
 
+// Of the seasons of all years, those that lie within `served` and have every day credited.
+spec fn Definition.entire_seasons_in(self, served: Span, player: Career, clubs: [Text]) -> Int {
+  range_list(calendar.min_year, calendar.max_year)
+    .count(year => @has_entire_season(year, served, player, clubs))
+}
+
+spec fn Definition.has_entire_season(
+  self,
+  year: Int,
+  served: Span,
+  player: Career,
+  clubs: [Text],
+) -> Bool {
+  opaque
+
+  @entire_seasons is some(rule)
+    and calendar.min_year <= year < calendar.max_year
+    and @is_entire(rule.from.through(rule.to, year), served, player, clubs)
+}
+
+spec fn Definition.is_entire(
+  self,
+  season: Span,
+  served: Span,
+  player: Career,
+  clubs: [Text],
+) -> Bool {
+  served.start <= season.start
+    and season.end <= served.end
+    and every day in season.start..season.end { player.is_credited(day, clubs, @loans_count_for) }
+}
+
 fn Definition.seasons_credited(self, player: Career, clubs: [Text], served: Span) -> Int {
-  @seasons_to_try(player.born).count(season => {
-    served.contains(season)
-      and player.days_credited(season, clubs, @loans_count_for) == season.size()
-  })
+  proved require @age_window(player.born).contains(served)
+  claim result == @entire_seasons_in(served, player, clubs)
+
+  proof no_season_is_missed(self, player, clubs, served)
+  @seasons_to_try(player.born).count(season => @has_served(season, served, player, clubs))
+}
+
+fn Definition.has_served(self, season: Span, served: Span, player: Career, clubs: [Text]) -> Bool {
+  claim result == @is_entire(season, served, player, clubs)
+
+  served.contains(season) and player.days_credited(season, clubs, @loans_count_for) == season.size()
 }
 
 // A window of seasons can reach into the year before one birthday and the year after the other.
 fn Definition.seasons_to_try(self, born: Date) -> List<Span> {
+  claim if @entire_seasons is some(rule) {
+    result == range_list(born.year + @from_age - 1, born.year + @to_age + 2)
+      .map(year => rule.from.through(rule.to, year))
+  } else {
+    result.is_empty()
+  }
+
   rule = @entire_seasons else return []
   first_year = born.year + Int(@from_age) - 1
   last_year = born.year + Int(@to_age) + 1
@@ -95,6 +144,7 @@ pub fn Definition.is_enough(self, credit: Credit) -> Bool {
 pub fn Definition.is_trained_at(self, player: Career, clubs: [Text], on: Day) -> Bool {
   spec served = @credit(player, clubs, on)
   claim if served.days >= @days { result }
+  claim if @entire_seasons is some(rule) and served.seasons >= rule.count { result }
   claim if result and served.days < @days {
     @entire_seasons is some(rule) and served.seasons >= rule.count
   }
