@@ -40,7 +40,11 @@ pub fn Span.overlap(self, other: Span) -> Span {
   Span { start: max(@start, other.start), end: min(@end, other.end) }
 }
 
-pub fn Span.before(self, day: Day) -> Span { Span { start: @start, end: min(@end, day) } }
+pub fn Span.before(self, day: Day) -> Span {
+  claim every other: Day { result.has(other) == (@has(other) and other < day) }
+
+  Span { start: @start, end: min(@end, day) }
+}
 
 // A date in every year, written as 07-01. So it can't be 29 February.
 pub data MonthDay { month: time.Month, day: time.Day } where day <= time.days_in_month(2001, month)

@@ -1,4 +1,6 @@
 // Where a player was on each day, and which club that day is credited to.
+part lemmas/career
+
 import time { Date }
 import ./calendar { Day, Span, forever }
 
@@ -40,6 +42,7 @@ pub type Career {
   pub readonly loans: List<Spell>,
 }
   claim are_apart(@registrations) and are_apart(@loans)
+  claim every loan in @loans { has_parent(loan, @registrations) }
 
 spec fn are_apart(spells: [Spell]) -> Bool {
   every i in 0..spells.size {
@@ -47,8 +50,48 @@ spec fn are_apart(spells: [Spell]) -> Bool {
   }
 }
 
+spec fn has_parent(loan: Spell, registrations: [Spell]) -> Bool {
+  every day in loan.span.start..loan.span.end { has_parent_on(day, loan, registrations) }
+}
+
+spec fn has_parent_on(day: Int, loan: Spell, registrations: [Spell]) -> Bool {
+  any parent in registrations {
+    parent.club != loan.club and parent.span.start <= day < parent.span.end
+  }
+}
+
+spec fn registered_spells(registrations: [Registration]) -> [Spell] {
+  registrations.map(each => Spell { club: each.club, span: Span.of_dates(each.from, each.to) })
+}
+
+spec fn loaned_spells(loans: [Loan]) -> [Spell] {
+  loans.map(each => Spell { club: each.club, span: Span.of_dates(each.from, each.to) })
+}
+
+pub spec fn Career.is_made_from(
+  self,
+  born: Date,
+  registrations: [Registration],
+  loans: [Loan],
+) -> Bool {
+  @born == born
+    and @registrations == registered_spells(registrations)
+    and @loans == loaned_spells(loans)
+}
+
+spec fn is_consistent(born: Date, registrations: [Registration], loans: [Loan]) -> Bool {
+  registrations.all(each => born <= each.from <= (each.to else each.from))
+    and loans.all(each => born <= each.from <= each.to)
+    and are_apart(registered_spells(registrations))
+    and are_apart(loaned_spells(loans))
+    and loaned_spells(loans).all(loan => has_parent(loan, registered_spells(registrations)))
+}
+
 // The spells may be in any order. Fails with a Flaw if they contradict each other.
 pub fn Career.new(born: Date, registrations: [Registration], loans: [Loan]) -> Career {
+  claim succeeds == is_consistent(born, registrations, loans)
+  claim if succeeds { result.is_made_from(born, registrations, loans) }
+
   registered = registrations.map(each => checked_spell(born, each.club, each.from, each.to))
   if first_clash(registered) is some((first, second, on)) {
     fail Flaw.registered_twice(first, second, on)
@@ -87,8 +130,13 @@ fn first_clash(spells: [Spell]) -> (Text, Text, Date)? {
   none
 }
 
-// A loan may run across a renewal or a transfer. The registrations mustn't overlap.
+// A loan may run across a renewal or a transfer.
 fn has_parent_throughout(loan: Spell, registrations: [Spell]) -> Bool {
+  proved require are_apart(registrations)
+  claim result == has_parent(loan, registrations)
+
+  proof overlaps_count_the_days(loan, registrations)
+  proof a_full_count_misses_no_day(loan, registrations)
   parents = registrations.filter(parent => parent.club != loan.club)
   parents.sum(parent => parent.span.overlap(loan.span).size()) == loan.span.size()
 }
@@ -113,6 +161,10 @@ pub fn Career.club_on(self, day: Int, credit: LoanCredit) -> Str? {
 }
 
 pub fn Career.is_credited(self, day: Int, clubs: [Text], credit: LoanCredit) -> Bool {
+  spec is_lent = credit is :borrower and @loans.any(loan => loan.span.has(day))
+  spec spells = if is_lent { @loans } else { @registrations }
+  claim result == spells.any(spell => spell.span.has(day) and clubs.has(spell.club))
+
   @club_on(day, credit) is some(club) and clubs.has(club)
 }
 
