@@ -78,6 +78,8 @@ pub fn MonthDay.in_year(self, year: Year) -> Day {
 // The days from this date in `year` through the next `last`, which may be in the year after.
 pub fn MonthDay.through(self, last: MonthDay, year: Year) -> Span {
   spec is_next_year = last.month < @month or (last.month == @month and last.day < @day)
+  require year < max_year
+  claim never panics
   claim is_in_year(result.start, year) and result.start < result.end
   claim every date: Date {
     result.has(date.day_number())

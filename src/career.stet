@@ -207,6 +207,26 @@ pub fn Career.belongs_to(self, club: Str, day: Day) -> Bool {
 // The career that he'd have if he were at `club` from `day` on, whatever else has been agreed. Only
 // a loan that's under way, to or from that club, runs its course first, with the same parent club.
 pub fn Career.staying_at(self, club: Str, day: Day) -> Career {
+  // The past is left as it was.
+  claim result.born == @born
+  claim every earlier: Day {
+    every credit: LoanCredit {
+      if earlier < day { result.club_on(earlier, credit) == @club_on(earlier, credit) }
+    }
+  }
+
+  spec is_ours = @club_on(day, :parent) == club or @club_on(day, :borrower) == club
+  claim every later in day..forever {
+    is_still_lent = is_ours and @loans.any(loan => loan.span.has(day) and loan.span.has(later))
+    every credit: LoanCredit {
+      if is_still_lent {
+        result.club_on(later, credit) == @club_on(day, credit)
+      } else {
+        result.club_on(later, credit) == club
+      }
+    }
+  }
+
   var registrations = cut_at(@registrations, day), from = day
   if @belongs_to(club, day) and spell_on(@loans, day) is some(loan) {
     from = loan.span.end

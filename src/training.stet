@@ -153,6 +153,10 @@ pub fn Definition.is_trained_at(self, player: Career, clubs: [Text], on: Day) ->
 }
 
 pub fn Definition.label(self, player: Career, home: Home, on: Day) -> Label {
+  claim (result is :club_trained) == @is_trained_at(player, [home.club], on)
+  claim (result is not :not_local) == @is_trained_at(player, home.local_clubs, on)
+
+  proof club_training_is_local(self, player, home, on)
   if @is_trained_at(player, [home.club], on) { return :club_trained }
   if @is_trained_at(player, home.local_clubs, on) { :association_trained } else { :not_local }
 }
@@ -162,6 +166,8 @@ pub data Milestone { label: Label, on: Date }
 
 // The labels that he lacks on the day `on`, and would earn by staying at the club, soonest first.
 pub fn Definition.forecast(self, player: Career, home: Home, on: Day) -> List<Milestone> {
+  claim @foretells(result, player.staying_at(home.club, on), home, on)
+
   future = player.staying_at(home.club, on)
   as_local = @qualifying_date(future, home.local_clubs, on)
   as_own = @qualifying_date(future, [home.club], on)
@@ -175,7 +181,48 @@ pub fn Definition.forecast(self, player: Career, home: Home, on: Day) -> List<Mi
     milestones.push(Milestone { label: :club_trained, on: date })
   }
 
+  proof if as_local is some(local) and as_own is some(own) {
+    local_comes_first(self, future, home, on, local, own)
+  }
+
+  prove every milestone: Milestone {
+    milestones.has(milestone) == @is_reached(milestone, future, home, on)
+  } by {
+    labels_change_by_qualifying(self, future, home, on, milestone)
+    only_one_date_qualifies(self, future, home.local_clubs, on, milestone.on)
+    only_one_date_qualifies(self, future, [home.club], on, milestone.on)
+  }
+
   milestones
+}
+
+// Whether these are exactly the dates after the day `on` when his label changes, soonest first.
+pub spec fn Definition.foretells(
+  self,
+  milestones: [Milestone],
+  future: Career,
+  home: Home,
+  on: Day,
+) -> Bool {
+  (every at in 1..milestones.size { milestones[at - 1].on < milestones[at].on })
+    and every milestone: Milestone {
+      milestones.has(milestone) == @is_reached(milestone, future, home, on)
+    }
+}
+
+spec fn Definition.is_reached(
+  self,
+  milestone: Milestone,
+  future: Career,
+  home: Home,
+  on: Day,
+) -> Bool {
+  opaque
+
+  day = milestone.on.day_number()
+  day > on
+    and @label(future, home, day) == milestone.label
+    and @label(future, home, day - 1) != milestone.label
 }
 
 const last_date = Date { year: 9999, month: 12, day: 31 }
@@ -220,4 +267,18 @@ pub proof fn training_is_never_lost(
 ) {
   require day <= later
   claim if rules.is_trained_at(player, clubs, day) { rules.is_trained_at(player, clubs, later) }
+}
+
+// Supposing that he stays gives him no training for the days that are over, and takes none away.
+pub proof fn staying_keeps_the_past(
+  rules: Definition,
+  player: Career,
+  club: Str,
+  clubs: [Text],
+  on: Day,
+) {
+  require player.staying_at(club, on) returns _
+  claim rules.credit(player.staying_at(club, on), clubs, on) == rules.credit(player, clubs, on)
+
+  same_days_same_credit(rules, player, player.staying_at(club, on), clubs, on)
 }
