@@ -188,15 +188,53 @@ pub fn Career.days_credited(self, span: Span, clubs: [Text], credit: LoanCredit)
 // The most days in a row within `span` on which he was playing for `club`. A renewal doesn't break
 // the run, and a loan to another club does.
 pub fn Career.longest_run(self, span: Span, club: Str) -> Int {
+  claim result == 0 or (result > 0 and @has_run(span, club, result))
+  claim every days: Int { days <= result or not @has_run(span, club, days) }
+
   var longest = 0, run = 0, from: Day = span.start
+  spec var longest_start = span.start + 0
   while from < span.end {
+    invariant 0 <= run <= longest and span.start <= from - run and from <= max(span.start, span.end)
+    invariant @plays_throughout(club, from - run, from)
+    invariant from - run == span.start or @club_on(from - run - 1, :borrower) != club
+    invariant span.start <= longest_start and longest_start + longest <= from
+    invariant @plays_throughout(club, longest_start, longest_start + longest)
+    invariant every start in span.start..from - longest {
+      not @plays_throughout(club, start, start + longest + 1)
+    }
+
     until = min(@next_change(from), span.end)
+    prove every day in from..until { @club_on(day, :borrower) == @club_on(from, :borrower) }
+    spec (old_run, old_longest) = (run, longest)
     run = if @club_on(from, :borrower) == club { run + until - from } else { 0 }
+    spec longest_start = if run > longest { until - run } else { longest_start }
     longest = max(longest, run)
+    prove every start in span.start..until - longest {
+      not @plays_throughout(club, start, start + longest + 1)
+    } by {
+      if start < from - old_longest {
+        prove not @plays_throughout(club, start, start + old_longest + 1)
+      } else {
+        missed = if run == 0 { max(start, from) } else { from - old_run - 1 }
+        prove start <= missed <= start + longest and @club_on(missed, :borrower) != club
+      }
+    }
+
     from = until
   }
 
   longest
+}
+
+// Whether he played for `club` on this many days in a row, somewhere within `span`.
+pub spec fn Career.has_run(self, span: Span, club: Str, days: Int) -> Bool {
+  any start in span.start..span.end {
+    start + days <= span.end and @plays_throughout(club, start, start + days)
+  }
+}
+
+spec fn Career.plays_throughout(self, club: Str, start: Int, end: Int) -> Bool {
+  every day: Day { not (start <= day < end) or @club_on(day, :borrower) == club }
 }
 
 // Whether he's the club's own player or on loan to it.

@@ -10,8 +10,16 @@ import ./training { Credit, Definition, Home, Label, Milestone }
 pub data Exemption { born_from: Date, unbroken_days_at_club: Count = 0, from_age: Age = 0 }
 
 pub fn Exemption.covers(self, player: Career, club: Str, on: Day) -> Bool {
+  claim result == @is_met_by(player, club, on)
+
   since = Span { start: calendar.birthday(player.born, @from_age), end: on }
   player.born >= @born_from and player.longest_run(since, club) >= @unbroken_days_at_club
+}
+
+spec fn Exemption.is_met_by(self, player: Career, club: Str, on: Day) -> Bool {
+  if player.born < @born_from { return false }
+  since = Span { start: calendar.birthday(player.born, @from_age), end: on }
+  @unbroken_days_at_club == 0 or player.has_run(since, club, @unbroken_days_at_club)
 }
 
 // A player who's on loan to the club is `at_club`.
@@ -38,6 +46,7 @@ pub data Assessor { training: Definition, exemptions: List<Exemption>, home: Hom
 pub fn Assessor.assess(self, name: Str, player: Career) -> Standing {
   claim result.player == name
   claim @has_earned(player, result.label)
+  claim @is_true_of(result, player)
 
   Standing {
     player: name,
@@ -48,6 +57,21 @@ pub fn Assessor.assess(self, name: Str, player: Career) -> Standing {
     local_credit: @training.credit(player, @home.local_clubs, @on),
     forecast: @training.forecast(player, @home, @on),
   }
+}
+
+// Whether all that a standing says, apart from the name, follows from this career.
+pub spec fn Assessor.is_true_of(self, standing: Standing, player: Career) -> Bool {
+  opaque
+
+  is_playing = player.club_on(@on, :borrower) == @home.club
+  is_registered = player.club_on(@on, :parent) == @home.club
+  @has_earned(player, standing.label)
+    and (standing.presence is :at_club) == is_playing
+    and (standing.presence is :out_on_loan) == (is_registered and not is_playing)
+    and standing.is_exempt == @exemptions.any(each => each.is_met_by(player, @home.club, @on))
+    and standing.club_credit == @training.credit(player, [@home.club], @on)
+    and standing.local_credit == @training.credit(player, @home.local_clubs, @on)
+    and @training.foretells(standing.forecast, player.staying_at(@home.club, @on), @home, @on)
 }
 
 pub spec fn Assessor.has_earned(self, player: Career, label: Label) -> Bool {
