@@ -74,12 +74,16 @@ pub spec fn Career.is_made_from(
   registrations: [Registration],
   loans: [Loan],
 ) -> Bool {
+  opaque
+
   @born == born
     and @registrations == registered_spells(registrations)
     and @loans == loaned_spells(loans)
 }
 
-spec fn is_consistent(born: Date, registrations: [Registration], loans: [Loan]) -> Bool {
+pub spec fn is_consistent(born: Date, registrations: [Registration], loans: [Loan]) -> Bool {
+  opaque
+
   registrations.all(each => born <= each.from <= (each.to else each.from))
     and loans.all(each => born <= each.from <= each.to)
     and are_apart(registered_spells(registrations))

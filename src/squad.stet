@@ -61,12 +61,20 @@ pub Problem is Shown {
 
 // A dossier that has been checked, so that reviewing it can't fail.
 pub type Squad { careers: Map<Text, Career>, entries: List<Entry> }
+  claim every entry in @entries { entry.list.all(name => @careers.has(name)) }
 
 // The club's entry in one competition.
 type Entry { competition: Text, assessor: Assessor, limits: Limits, list: List<Text> }
 
 // Fails with a Problem.
 pub fn Squad.new(dossier: Dossier) -> Squad {
+  claim succeeds == dossier.is_sound()
+  claim if succeeds { are_careers_of(result.careers, dossier.players) }
+  claim if succeeds {
+    result.entries.size == dossier.competitions.size
+      and every at, entry in result.entries { entry.is_for(dossier.competitions[at], dossier) }
+  }
+
   clubs = dossier.associations.values().flat_map(members => members)
   refuse_repeats(dossier.associations.keys())
   refuse_repeats(clubs)
@@ -76,13 +84,74 @@ pub fn Squad.new(dossier: Dossier) -> Squad {
   known_clubs = Set.of(clubs)
   if not known_clubs.has(dossier.club) { fail Problem.unknown_club(dossier.club, "club") }
   var careers = Map<Text, Career>()
-  for player in dossier.players { careers[player.name] = career_of(player, known_clubs) }
+  for at, player in dossier.players {
+    invariant are_careers_of(careers, dossier.players[..at])
+
+    careers[player.name] = career_of(player, known_clubs)
+  }
+
+  prove every name: Text {
+    careers.has(name) == dossier.players.map(player => player.name).has(name)
+  }
+
   entries = dossier.competitions.map(competition => entry_in(competition, dossier, careers))
   Squad { careers, entries }
 }
 
+// Every name is declared, and only once, and no career contradicts itself.
+spec fn Dossier.is_sound(self) -> Bool {
+  clubs = @associations.values().flat_map(members => members)
+  players = @players.map(player => player.name)
+  are_distinct(@associations.keys())
+    and are_distinct(clubs)
+    and are_distinct(players)
+    and are_distinct(@competitions.map(competition => competition.name))
+    and clubs.has(@club)
+    and (every player in @players {
+      player.registrations.all(each => clubs.has(each.club))
+        and player.loans.all(each => clubs.has(each.club))
+        and career.is_consistent(player.born, player.registrations, player.loans)
+    })
+    and every competition in @competitions {
+      competition.training.associations.all(name => @associations.has(name))
+        and @is_member(@club, competition.training.associations)
+        and competition.list.all(name => players.has(name))
+    }
+}
+
+spec fn are_distinct(names: [Text]) -> Bool { names.all_distinct(name => unicode.name_key(name)) }
+
+spec fn are_careers_of(careers: Map<Text, Career>, players: [Player]) -> Bool {
+  careers.keys() == players.map(player => player.name) and every player in players {
+    careers.get(player.name) is some(found)
+      and found.is_made_from(player.born, player.registrations, player.loans)
+  }
+}
+
+spec fn Entry.is_for(self, competition: Competition, dossier: Dossier) -> Bool {
+  @competition == competition.name
+    and @limits == competition.limits
+    and @list == competition.list
+    and @assessor.training == competition.training
+    and @assessor.exemptions == competition.exemptions
+    and @assessor.on == dossier.as_of.day_number()
+    and @assessor.home.club == dossier.club
+    and every club: Text {
+      @assessor.home.local_clubs.has(club)
+        == dossier.is_member(club, competition.training.associations)
+    }
+}
+
+spec fn Dossier.is_member(self, club: Str, associations: [Text]) -> Bool {
+  any name in associations {
+    @associations.get(name) is some(members) and members.has(club)
+  }
+}
+
 // Names that differ only in case or outer spaces are repeats, or one player could be listed twice.
 fn refuse_repeats(names: [Text]) {
+  claim succeeds == are_distinct(names)
+
   var seen = Set<Text>()
   for name in names {
     if not seen.add(unicode.name_key(name)) { fail Problem.declared_twice(name) }
@@ -90,6 +159,15 @@ fn refuse_repeats(names: [Text]) {
 }
 
 fn career_of(player: Player, known_clubs: Set<Text>) -> Career {
+  claim if succeeds {
+    result.is_made_from(player.born, player.registrations, player.loans)
+  }
+
+  claim succeeds
+    == (player.registrations.all(each => known_clubs.has(each.club))
+      and player.loans.all(each => known_clubs.has(each.club))
+      and career.is_consistent(player.born, player.registrations, player.loans))
+
   for club in player.registrations.map(each => each.club) + player.loans.map(each => each.club) {
     if not known_clubs.has(club) { fail Problem.unknown_club(club, player.name) }
   }
@@ -100,6 +178,13 @@ fn career_of(player: Player, known_clubs: Set<Text>) -> Career {
 }
 
 fn entry_in(competition: Competition, dossier: Dossier, careers: Map<Text, Career>) -> Entry {
+  spec associations = competition.training.associations
+  claim if succeeds { result.is_for(competition, dossier) }
+  claim succeeds
+    == (associations.all(name => dossier.associations.has(name))
+      and dossier.is_member(dossier.club, associations)
+      and competition.list.all(name => careers.has(name)))
+
   var local_clubs = List<Text>()
   for name in competition.training.associations {
     local_clubs.extend(
