@@ -21,6 +21,8 @@ data Answer { text: Text, is_clear: Bool }
 fn load(file: cli.File) -> Squad { Squad.new(json.decode_strict<Dossier>(io.read(file.path()))) }
 
 fn check(club: Squad) -> Answer {
+  claim result.is_clear == every review in club.reviews() { review.verdict.breaches.size == 0 }
+
   reviews = club.reviews()
   Answer {
     text: reviews.map(review => report.of_review(review)).join("\n"),
@@ -29,6 +31,11 @@ fn check(club: Squad) -> Answer {
 }
 
 fn signing(club: Squad, player: Str) -> Answer {
+  claim succeeds == (club.try_signing(player) succeeds)
+  claim if succeeds {
+    result.is_clear == every impact in club.try_signing(player) { impact.is_clear() }
+  }
+
   impacts = club.try_signing(player)
   Answer {
     text: impacts.map(impact => report.of_impact(impact)).join("\n"),
@@ -44,6 +51,11 @@ fn run(command: Command) -> Answer {
 }
 
 fn main() -> u8 {
+  claim every run(_) returned answer { result == Int(not answer.is_clear) or result == 3 }
+  claim if io.write_stdout returned _ { result <= 1 }
+  claim if io.write_stdout failed _ { result == 3 }
+  claim if run failed _ { result == 2 }
+
   options = cli.read<Options>("squad") catch e { return cli.report(e) }
   answer = run(options.command) catch e {
     return io.report(2, "squad: {system.unquoted_line("{e}")}")

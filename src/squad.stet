@@ -219,7 +219,12 @@ fn entry_in(competition: Competition, dossier: Dossier, careers: Map<Text, Caree
 pub data Review { competition: Text, standings: Map<Text, Standing>, verdict: Verdict }
 
 // One review for each competition, in the dossier's order.
-pub fn Squad.reviews(self) -> List<Review> { @entries.map(entry => entry.review(@careers)) }
+pub fn Squad.reviews(self) -> List<Review> {
+  claim result.size == @entries.size
+  claim every at, review in result { @entries[at].is_answered_by(review, @careers) }
+
+  @entries.map(entry => entry.review(@careers))
+}
 
 // What adding one of the dossier's players to a competition's list would do.
 pub data Impact { competition: Text, verdict: Verdict, signing: Standing, outcome: Outcome }
@@ -232,6 +237,12 @@ pub NoSuchPlayer is Shown {
 
 // Supposes that he joins on the dossier's date. Fails with NoSuchPlayer.
 pub fn Squad.try_signing(self, name: Str) -> List<Impact> {
+  claim succeeds == @careers.has(name)
+  claim if succeeds {
+    result.size == @reviews().size
+      and every at, review in @reviews() { result[at].is_for(name, review) }
+  }
+
   if not @careers.has(name) { fail NoSuchPlayer { name } }
   @reviews().map(review => {
     signing = review.standings.get(name) else panic("a review has every player")
@@ -240,16 +251,32 @@ pub fn Squad.try_signing(self, name: Str) -> List<Impact> {
   })
 }
 
+spec fn Impact.is_for(self, name: Str, review: Review) -> Bool {
+  @competition == review.competition
+    and @verdict == review.verdict
+    and review.standings.get(name) == @signing
+    and @outcome == signings.outcome(@verdict, @signing)
+}
+
 // Whether the list passes now, and would still pass with him on it.
-pub fn Impact.is_clear(self) -> Bool { @verdict.is_passed() and @outcome.has_room() }
+pub fn Impact.is_clear(self) -> Bool {
+  claim result == (@verdict.breaches.size == 0 and @outcome is not :forces_off(_) | :no_place)
+
+  @verdict.is_passed() and @outcome.has_room()
+}
 
 fn Entry.review(self, careers: Map<Text, Career>) -> Review {
   // A place is given on the strength of the player's own career.
   claim every seat in result.verdict.sheet.seats { @is_label_of(careers, seat.player, seat.label) }
+  claim @is_answered_by(result, careers)
 
   var standings = Map<Text, Standing>()
   for name, player in careers {
     invariant every _, each in standings { @is_label_of(careers, each.player, each.label) }
+    invariant every key, each in standings { @is_standing_of(careers, key, each) }
+    invariant every key: Text {
+      standings.has(key) == (careers.has(key) and not _rest.has(key))
+    }
 
     standings[name] = @assessor.assess(name, player)
   }
@@ -260,4 +287,17 @@ fn Entry.review(self, careers: Map<Text, Career>) -> Review {
 
 spec fn Entry.is_label_of(self, careers: Map<Text, Career>, name: Str, label: Label) -> Bool {
   careers.get(name) is some(player) and @assessor.has_earned(player, label)
+}
+
+// Each player has his own standing, and the verdict is on this competition's own list and limits.
+spec fn Entry.is_answered_by(self, review: Review, careers: Map<Text, Career>) -> Bool {
+  review.competition == @competition
+    and (every name: Text { review.standings.has(name) == careers.has(name) })
+    and (every name, given in review.standings { @is_standing_of(careers, name, given) })
+    and @list.all(name => review.standings.has(name))
+    and review.verdict == lists.judge(@limits, @list.map(name => review.standings[name]))
+}
+
+spec fn Entry.is_standing_of(self, careers: Map<Text, Career>, name: Str, given: Standing) -> Bool {
+  given.player == name and careers.get(name) is some(player) and @assessor.is_true_of(given, player)
 }
