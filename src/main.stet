@@ -55,6 +55,7 @@ fn main() -> u8 {
   claim if io.write_stdout returned _ { result <= 1 }
   claim if io.write_stdout failed _ { result == 3 }
   claim if run failed _ { result == 2 }
+  claim run called or cli.report called
 
   options = cli.read<Options>("squad") catch e { return cli.report(e) }
   answer = run(options.command) catch e {

@@ -38,6 +38,15 @@ test "check names the players who can't be on a list" with scenarios {
     """)
 }
 
+test "check shows that a player who isn't listed would be exempt" with scenarios {
+  newcomer = `{"name": "Zed", "born": "2010-01-01", `
+    + `"registrations": [{"club": "Northbridge", "from": "2026-08-01"}]},`
+  outcome = run_on(example.replace(`"players": [`, `"players": [` + newcomer), "check in")
+  row = outcome.stdout.lines().first_where(line => line.starts_with("  Zed "))
+    else panic("he has a row")
+  expect row.ends_with("not listed, exempt")
+}
+
 test "a name can't add a line to the report" with scenarios {
   outcome = run_on(example.replace("Théo Marchal", `Théo\nCup: passes`), "check in")
   expect outcome.exit_code == 1 and not outcome.stdout.contains("\nCup: passes")
@@ -92,6 +101,25 @@ test "signing tells when a young player would qualify" with scenarios {
       He is not locally trained.
       By staying, Sam Birch is club-trained from 2027-07-01.
     """)
+}
+
+test "signing says when he's already listed, or no place could be his" with scenarios {
+  listed = run_on(without_luc(), "signing in 'Tom Hale'")
+  expect listed.exit_code == 0
+  expect listed.stdout.starts_with("League: Tom Hale is already on the list\n")
+
+  shut_out = run_on(example.replace(`"reserved": 4}`, `"reserved": 7}`), "signing in 'Nuno Faria'")
+  expect shut_out.exit_code == 1
+  expect shut_out.stdout.starts_with(
+    "League: Nuno Faria can't be listed, since there's no place that he may fill\n"
+  )
+}
+
+test "a signing who's named before he has joined fits, and is still a breach" with scenarios {
+  outcome =
+    run_on(without_luc().replace(`"list": [`, `"list": ["Ben Carver", `), "signing in 'Ben Carver'")
+  expect outcome.exit_code == 1 and outcome.stdout.starts_with("League: Ben Carver fits")
+  expect outcome.stdout.contains("Already in breach: Ben Carver isn't playing for the club.")
 }
 
 test "signing refuses a player who isn't in the dossier" with scenarios {

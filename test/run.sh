@@ -20,3 +20,10 @@ expect_exit 1 signing "$example" "Nuno Faria"
 diff "$here/signing.out" out
 
 expect_exit 2 check missing.json
+expect_exit 2 signing "$example"
+
+if [ -w /dev/full ]; then
+  code=0
+  "$PROGRAM" check "$example" > /dev/full || code=$?
+  [ "$code" = 3 ] || { echo "lost output: expected exit code 3, but got $code"; exit 1; }
+fi
