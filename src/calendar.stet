@@ -170,7 +170,3 @@ spec fn day_number_of(year: Int, month: time.Month, day: Int) -> Int {
     + day
     - 1
 }
-
-pub proof fn years_are_in_order(year: Int, later: Int) {
-  claim if year <= later { new_year(year) <= new_year(later) }
-}

@@ -202,6 +202,8 @@ pub fn Career.longest_run(self, span: Span, club: Str) -> Int {
     invariant @plays_throughout(club, from - run, from)
     invariant from - run == span.start or @club_on(from - run - 1, :borrower) != club
     invariant span.start <= longest_start and longest_start + longest <= from
+
+    // There has been a run of `longest` days, and none longer.
     invariant @plays_throughout(club, longest_start, longest_start + longest)
     invariant every start in span.start..from - longest {
       not @plays_throughout(club, start, start + longest + 1)
@@ -209,20 +211,9 @@ pub fn Career.longest_run(self, span: Span, club: Str) -> Int {
 
     until = min(@next_change(from), span.end)
     prove every day in from..until { @club_on(day, :borrower) == @club_on(from, :borrower) }
-    spec (old_run, old_longest) = (run, longest)
     run = if @club_on(from, :borrower) == club { run + until - from } else { 0 }
     spec longest_start = if run > longest { until - run } else { longest_start }
     longest = max(longest, run)
-    prove every start in span.start..until - longest {
-      not @plays_throughout(club, start, start + longest + 1)
-    } by {
-      if start < from - old_longest {
-        prove not @plays_throughout(club, start, start + old_longest + 1)
-      } else {
-        missed = if run == 0 { max(start, from) } else { from - old_run - 1 }
-        prove start <= missed <= start + longest and @club_on(missed, :borrower) != club
-      }
-    }
 
     from = until
   }

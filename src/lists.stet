@@ -112,6 +112,7 @@ fn fill_places(limits: Limits, seniors: [Standing]) -> Sheet {
       sheet.has(each.player) or not sheet.has_room_for(each.label)
     }
 
+    // The sheet has room for him just when he and those placed so far keep the quotas.
     spec before = placed(limits, seniors[..at])
     prove sheet.toward(:everyone) == before.size
     prove sheet.toward(:not_club_trained) == before.count(each => each.label is not :club_trained)

@@ -127,16 +127,14 @@ pub proof fn no_arrangement_has_more_room(sheet: Sheet, label: Label, arrangemen
   claim sheet.has_room_for(label)
 
   labels = arrangement.map(seat => seat.label)
-  prove every quota: Quota {
-    arrangement.count(seat => counts(quota, seat.label))
-      == labels.count(each => counts(quota, each))
-  }
 
   prove every quota: Quota {
     sheet.toward(quota) + Int(counts(quota, label)) == labels.count(each => counts(quota, each))
   }
 
   prove arrangement.count(seat => counts(:not_local, seat.label)) <= filled(arrangement, :open)
+
+  // Each quota's players can only be in the places that make up its limit.
   prove arrangement.count(seat => counts(:not_club_trained, seat.label))
     <= filled(arrangement, :open) + filled(arrangement, :local)
   prove arrangement.count(seat => counts(:everyone, seat.label))

@@ -113,6 +113,4 @@ pub proof fn making_way_is_enough(limits: Limits, list: [Standing], signing: Sta
   lists.an_unlisted_player_is_new(limits, list, signing)
   swap_on_the_sheet(verdict.sheet, remainder, signing, at)
   leaver_by_name(verdict.sheet, remainder, signing.label, at)
-  prove (answer is :forces_off(one_of) and one_of.has(remainder[at].player))
-    == leavers_for(verdict.sheet, signing.label).has(remainder[at].player)
 }

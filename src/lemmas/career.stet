@@ -44,7 +44,6 @@ proof fn a_full_count_misses_no_day(loan: Spell, registrations: [Spell]) {
 
   days = range_list(loan.span.start, loan.span.end)
   if days_with_parent(loan, registrations) == days.size {
-    prove every day in days { has_parent_on(day, loan, registrations) }
     prove every day in loan.span.start..loan.span.end {
       has_parent_on(day, loan, registrations)
     } by {

@@ -11,7 +11,6 @@ pub proof fn the_remainder_passes(limits: Limits, list: [Standing]) {
   claim seats_in_order(verdict.sheet, remainder.filter(named => not named.is_exempt))
 
   seniors_that_remain(present_once(list), verdict.sheet)
-  prove remainder.filter(named => not named.is_exempt) == placed(limits, needing_places(list))
   names_that_remain(present_once(list), verdict.sheet)
 }
 
@@ -42,15 +41,6 @@ proof fn seniors_that_remain(list: [Standing], sheet: Sheet) {
     == list.filter(named => not named.is_exempt).filter(named => sheet.has(named.player))
 }
 
-pub proof fn seats_count_as_their_players(sheet: Sheet, players: [Standing], quota: Quota) {
-  require seats_in_order(sheet, players)
-  claim sheet.toward(quota) == players.count(named => places.counts(quota, named.label))
-
-  prove sheet.seats.map(seat => seat.label) == players.map(named => named.label)
-  prove sheet.toward(quota)
-    == sheet.seats.map(seat => seat.label).count(label => places.counts(quota, label))
-}
-
 pub spec fn named_toward(quota: Quota, list: [Standing]) -> Int {
   list.filter(named => not named.is_exempt).count(named => places.counts(quota, named.label))
 }
@@ -65,11 +55,6 @@ pub proof fn adding_a_player(limits: Limits, list: [Standing], signing: Standing
   }
 
   seniors = list.filter(named => not named.is_exempt)
-  distinct_push(list, signing, named => named.player)
-  prove are_all_present_once(list + [signing])
-  prove (list + [signing]).filter(named => not named.is_exempt)
-    == if signing.is_exempt { seniors } else { seniors + [signing] }
-  prove named_toward(:everyone, list) == seniors.size
   prove named_toward(:not_club_trained, list)
     == seniors.count(named => named.label is not :club_trained)
   prove named_toward(:not_local, list) == seniors.count(named => named.label is :not_local)
@@ -83,8 +68,6 @@ pub proof fn dropping_a_player(list: [Standing], at: Int) {
       == named_toward(quota, list)
         - Int(not list[at].is_exempt and places.counts(quota, list[at].label))
   }
-
-  distinct_without(list, at, named => named.player)
 }
 
 pub proof fn an_unlisted_player_is_new(limits: Limits, list: [Standing], signing: Standing) {

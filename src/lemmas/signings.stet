@@ -8,9 +8,7 @@ spec fn is_sheet_of(sheet: Sheet, list: [Standing]) -> Bool {
 
 proof fn counts_agree(sheet: Sheet, list: [Standing]) {
   require is_sheet_of(sheet, list)
-  claim every quota: Quota { sheet.toward(quota) == lists.named_toward(quota, list) } by {
-    lists.seats_count_as_their_players(sheet, list.filter(named => not named.is_exempt), quota)
-  }
+  claim every quota: Quota { sheet.toward(quota) == lists.named_toward(quota, list) }
 
   claim every quota: Quota { lists.named_toward(quota, list) <= sheet.limits.most(quota) }
 }

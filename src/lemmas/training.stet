@@ -10,11 +10,8 @@ proof fn no_season_is_missed(rules: Definition, player: Career, clubs: [Text], s
   claim rules.entire_seasons_in(served, player, clubs)
     == range_list(first, end).count(year => rules.has_entire_season(year, served, player, clubs))
 
-  prove calendar.new_year(first) <= served.start and served.end <= calendar.new_year(end)
   none_is_entire(rules, player, clubs, served, calendar.min_year, first)
   none_is_entire(rules, player, clubs, served, end, calendar.max_year)
-  range_list_join(calendar.min_year, first, end)
-  range_list_join(calendar.min_year, end, calendar.max_year)
 }
 
 proof fn none_is_entire(
@@ -29,10 +26,7 @@ proof fn none_is_entire(
   claim range_list(first, end).count(year => rules.has_entire_season(year, served, player, clubs))
     == 0
 
-  prove every year in first..end { not rules.has_entire_season(year, served, player, clubs) } by {
-    calendar.years_are_in_order(year + 1, end)
-    calendar.years_are_in_order(first, year)
-  }
+  prove every year in first..end { not rules.has_entire_season(year, served, player, clubs) }
 }
 
 // A career that has every credited day of another has at least its days and its entire seasons.
@@ -164,5 +158,4 @@ proof fn labels_change_by_qualifying(
 
   day = milestone.on.day_number()
   training_is_never_lost(rules, player, home.local_clubs, day - 1, day)
-  training_is_never_lost(rules, player, [home.club], day - 1, day)
 }
