@@ -13,7 +13,8 @@ The spec is a short brief. These are the choices that an owner is likeliest to w
 - **Is one calendar for each competition enough?** Entire seasons are measured between the same two
   dates in every year and at every club, though real fixtures move.
 - **Should naming a signing on a list before he has joined count against him?** Here it does.
-  `signing` says that he fits, but also reports that he isn't playing for the club, and exits with 1.
+  `signing` says that he fits, but also reports that he isn't playing for the club, and exits with
+  1.
 
 ## Rules that must always hold
 1. No day of a player's career is credited to two clubs in the same competition.

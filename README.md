@@ -84,24 +84,55 @@ fn costly_competitions(dossier_json: Str, player: Str) -> List<Text> {
 ```
 
 ## What's proved, and what's only tested
-These are proved for every input on which the call returns:
-- No day is credited to two clubs in the same competition. A day goes to the club whose registration
-  covers it, or to the borrower where the competition says so.
-- A player's credited days are exactly those that are in the age window and before the date of the
-  check. He has a label only with enough days or entire seasons. Turning dates into spells and age
-  windows, counting entire seasons and finding the local clubs are only tested.
-- A player fills at most one place on a list, and a reserved place is only filled by a player whose
-  own career earns the label for it.
-- A list passes exactly when its players are all at the club, are each named once and keep within
-  the limits. Then everyone on it who isn't exempt has a place. Looking up the listed names, finding
-  who is at the club or exempt, and which breaches a failed list is given are only tested.
-- The number of places that must stay empty is the shortfall in trained players who hold a place.
-- A signing who needs a place is said to fit exactly when he and those who hold places keep within
-  the limits. Naming the players who could make way is only tested, by judging each new list.
-- The search for a qualifying date finds the first one, if there is one. The career that "staying"
-  supposes, and making a forecast from those dates, are only tested.
+These are proved for every input on which the call returns. The numbers are those of the rules in
+[NOTES.md](NOTES.md).
 
-Labels, credit, exemptions and forecasts are compared with a model that goes one day at a time, and
-the handing out of places with a search of every arrangement. Refusing bad input, the printed report
-and the exit codes are tested by example. The largest test has 5,000 players on four lists, and each
-command takes about a second on it.
+- **Dossiers.** `Squad.new` accepts a dossier exactly when every name in it is declared once, each
+  competition counts the club itself as local, and no career contradicts itself. Each review is of
+  that competition's own list, limits, training, exemptions and local clubs, on the dossier's date,
+  and each player is assessed on his own records.
+- **Days (1).** No day is credited to two clubs in the same competition. A day goes to the club
+  whose registration covers it, or to the borrower where the competition says so.
+- **Training (2).** The age window has exactly the dates on which he's of the stated ages, or that
+  are in the seasons from the one birthday to the other. His credited days, and his entire seasons,
+  are exactly those that he has served in that window before the date of the check.
+- **Labels (4).** He has a label exactly when he has enough days or enough entire seasons for it.
+  He's exempt exactly when he's young enough for an exemption, and has had the unbroken stay that it
+  asks.
+- **Places (3, 4).** A player fills at most one place on a list, and a reserved place is only filled
+  by a player whose own career earns the label for it. The number of places that must stay empty is
+  the shortfall in trained players who hold a place.
+- **Lists (5).** A list passes exactly when its players are all at the club, are each named once and
+  keep within the limits. Whether or not it passes, each player who needs a place gets one, in the
+  list's order, unless no arrangement has room for him beside those who hold places. The rest are
+  named as left without one. The breaches are exactly the repeated names, the absent players and the
+  broken limits, except that a limit on a kind of player is only cited if some places are reserved
+  against that kind.
+- **Signings (6).** A new player is said to have room exactly when the list would pass with him on
+  it, once he has joined. Otherwise, dropping any one of those who are named to make way is enough,
+  and dropping any other one isn't. For a list that's already in breach, both are about what remains
+  of it without its repeats, its absent players and those who have no place.
+- **Forecasts (7).** "Staying" leaves every earlier day as it was, and puts him at the club on every
+  later one, once a loan to or from the club that's under way has ended. A forecast has exactly the
+  dates on which that career changes his label, soonest first, up to the end of the year 9999.
+- **Exit codes.** A command's answer is clear exactly when no list has a breach and, for `signing`,
+  each has room for him. It exits with 0 for a clear answer and 1 for any other, unless the output
+  is lost.
+
+The proofs start at a `Dossier`, and end at the data that the library returns and the exit code.
+These are only tested, by example unless a model covers them:
+- Reading the arguments, the file and its JSON, and `run`, which passes them to the command and
+  hands back its answer.
+- Which reason a refused dossier is given.
+- The printed report.
+- The order of the standings and of the breaches, and that no breach is given twice.
+- That the place which a signing is offered is the narrowest that he may fill.
+- That a review ends, and doesn't panic. A drawn test tries the widest dates, ages and limits.
+
+The ranges of the numbers in a dossier, such as that no more places are reserved than there are, are
+checked at run time, as each value is read or built.
+
+Standings are compared with a model that goes one day at a time, on drawn careers and rules. The
+reviews and signings of whole drawn dossiers are compared with that model and a search of every
+arrangement of places. The largest test has 5,000 players on four lists, and each command takes
+about a second on it.
