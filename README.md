@@ -67,13 +67,13 @@ A player who meets any one of the `exemptions` needs no place.
 | `unbroken_days_at_club`?, `from_age`? | He has also played for the club for this many days in a row, since turning that age. |
 
 ## The library
-Start at [src/squad.stet](src/squad.stet). Build a `Dossier`, or read one from JSON, and
-`Squad.new` checks it. `reviews()` and `try_signing(name)` return plain data. None of it reads a
-file or the clock.
+Add this folder to your project with `stet add DIR club/squad`. [squad.stet](squad.stet) has all the
+names that you can import. Build a `Dossier`, or read one from JSON, and `Squad.new` checks it.
+`reviews()` and `try_signing(name)` return plain data. None of it reads a file or the clock.
 
 ```stet
 import json
-import ./squad { Dossier, Squad }
+import club/squad { Dossier, Squad }
 
 // The competitions in which signing this player would cost another his place.
 fn costly_competitions(dossier_json: Str, player: Str) -> List<Text> {

@@ -62,7 +62,7 @@ pub MonthDay is FromText {
   }
 }
 
-pub fn MonthDay.in_year(self, year: Year) -> Day {
+internal fn MonthDay.in_year(self, year: Year) -> Day {
   claim is_in_year(result, year)
   claim every date: Date {
     (date.day_number() < result) == is_before(date, year, @month, @day)
@@ -76,7 +76,7 @@ pub fn MonthDay.in_year(self, year: Year) -> Day {
 }
 
 // The days from this date in `year` through the next `last`, which may be in the year after.
-pub fn MonthDay.through(self, last: MonthDay, year: Year) -> Span {
+internal fn MonthDay.through(self, last: MonthDay, year: Year) -> Span {
   spec is_next_year = last.month < @month or (last.month == @month and last.day < @day)
   require year < max_year
   claim never panics

@@ -8,7 +8,7 @@ import ./model { Allowance, Birth, CarriedOn, Club, Fixtures, History, Rules, St
 import ./places { Limits, Place }
 import ./samples { can_all_be_seated, date }
 import ./signings { Outcome }
-import ./squad { Competition, Dossier, Squad }
+import ../squad { Competition, Dossier, Squad }
 import ./standing { Standing }
 import ./training { Label, Window }
 

@@ -62,6 +62,6 @@ test "a caller can build a dossier and read its review" {
   expect review.verdict.sheet.seats
     == [Seat { player: "Al", label: :association_trained, place: :local }]
   expect review.standings.values()[0].forecast
-    == [Milestone { label: :club_trained, on: july(2028) }]
+    == [Milestone { label: :club_trained, on: Date { year: 2028, month: 6, day: 30 } }]
   expect Squad.new(Dossier { ..dossier, players: [] }) fails Problem.unknown_player("Al", "Cup")
 }

@@ -4,7 +4,7 @@ import io
 import json
 import system
 import ./report
-import ./squad { Dossier, Squad }
+import ../squad { Dossier, Squad }
 
 // Tests a football squad against the registration rules of several competitions.
 data Options { command: Command }

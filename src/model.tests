@@ -4,7 +4,7 @@ import time { Date }
 import ./calendar { MonthDay }
 import ./career { Career, Loan, LoanCredit, Registration }
 import ./samples { date, month_day }
-import ./squad { Player }
+import ../squad { Player }
 import ./standing { Assessor, Exemption, Presence, Standing }
 import ./training { Credit, Definition, EntireSeasons, Home, Label, Milestone, Window }
 

@@ -75,7 +75,7 @@ fn filled(seats: [Seat], place: Place) -> Int { seats.count(seat => seat.place =
 
 fn labeled(seats: [Seat], label: Label) -> Int { seats.count(seat => seat.label == label) }
 
-pub fn Sheet.new(limits: Limits) -> Sheet { Sheet { limits, seats: [] } }
+internal fn Sheet.new(limits: Limits) -> Sheet { Sheet { limits, seats: [] } }
 
 pub fn Sheet.has(self, player: Str) -> Bool { @seats.any(seat => seat.player == player) }
 
@@ -112,7 +112,7 @@ pub spec fn Sheet.has_room_for(self, label: Label) -> Bool {
 }
 
 // Gives him a place, if there's one that he may fill.
-pub fn Sheet.offer(edit self, player: Str, label: Label) {
+internal fn Sheet.offer(edit self, player: Str, label: Label) {
   proved require not @has(player)
 
   if @place_for(label) is some(place) { @seats.push(Seat { player, label, place }) }

@@ -4,7 +4,7 @@ import unicode
 import ./lists { Breach, Verdict }
 import ./places { Place }
 import ./signings { Outcome }
-import ./squad { Impact, Review }
+import ../squad { Impact, Review }
 import ./standing { Standing }
 import ./training { Credit, Milestone }
 

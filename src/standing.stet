@@ -9,7 +9,7 @@ import ./training { Credit, Definition, Home, Label, Milestone }
 // played for the club for some days in a row, at any time since turning `from_age`.
 pub data Exemption { born_from: Date, unbroken_days_at_club: Count = 0, from_age: Age = 0 }
 
-pub fn Exemption.covers(self, player: Career, club: Str, on: Day) -> Bool {
+internal fn Exemption.covers(self, player: Career, club: Str, on: Day) -> Bool {
   claim result == @is_met_by(player, club, on)
 
   since = Span { start: calendar.birthday(player.born, @from_age), end: on }

@@ -38,7 +38,7 @@ pub data Home { club: Text, local_clubs: List<Text> } where local_clubs.has(club
 // The training that a player has had, at one club or at several together.
 pub data Credit { days: Int, seasons: Int }
 
-pub fn Definition.age_window(self, born: Date) -> Span {
+internal fn Definition.age_window(self, born: Date) -> Span {
   claim every date: Date { result.has(date.day_number()) == @is_in_window(born, date) }
 
   match @window {
@@ -63,7 +63,7 @@ spec fn Definition.is_in_window(self, born: Date, date: Date) -> Bool {
 }
 
 // What he has served at `clubs` by the start of the day `on`.
-pub fn Definition.credit(self, player: Career, clubs: [Text], on: Day) -> Credit {
+internal fn Definition.credit(self, player: Career, clubs: [Text], on: Day) -> Credit {
   spec window = @age_window(player.born)
   claim result.days == range_list(window.start, min(window.end, on))
     .count(day => player.is_credited(day, clubs, @loans_count_for))
@@ -137,11 +137,11 @@ fn Definition.seasons_to_try(self, born: Date) -> List<Span> {
   List.filled_by(last_year - first_year + 1, at => rule.from.through(rule.to, first_year + at))
 }
 
-pub fn Definition.is_enough(self, credit: Credit) -> Bool {
+internal fn Definition.is_enough(self, credit: Credit) -> Bool {
   credit.days >= @days or (@entire_seasons is some(rule) and credit.seasons >= rule.count)
 }
 
-pub fn Definition.is_trained_at(self, player: Career, clubs: [Text], on: Day) -> Bool {
+internal fn Definition.is_trained_at(self, player: Career, clubs: [Text], on: Day) -> Bool {
   spec served = @credit(player, clubs, on)
   claim if served.days >= @days { result }
   claim if @entire_seasons is some(rule) and served.seasons >= rule.count { result }
@@ -152,7 +152,7 @@ pub fn Definition.is_trained_at(self, player: Career, clubs: [Text], on: Day) ->
   @is_enough(@credit(player, clubs, on))
 }
 
-pub fn Definition.label(self, player: Career, home: Home, on: Day) -> Label {
+internal fn Definition.label(self, player: Career, home: Home, on: Day) -> Label {
   claim (result is :club_trained) == @is_trained_at(player, [home.club], on)
   claim (result is not :not_local) == @is_trained_at(player, home.local_clubs, on)
 
@@ -165,7 +165,7 @@ pub fn Definition.label(self, player: Career, home: Home, on: Day) -> Label {
 pub data Milestone { label: Label, on: Date }
 
 // The labels that he lacks on the day `on`, and would earn by staying at the club, soonest first.
-pub fn Definition.forecast(self, player: Career, home: Home, on: Day) -> List<Milestone> {
+internal fn Definition.forecast(self, player: Career, home: Home, on: Day) -> List<Milestone> {
   claim @foretells(result, player.staying_at(home.club, on), home, on)
 
   future = player.staying_at(home.club, on)
@@ -197,7 +197,7 @@ pub fn Definition.forecast(self, player: Career, home: Home, on: Day) -> List<Mi
 }
 
 // Whether these are exactly the dates after the day `on` when his label changes, soonest first.
-pub spec fn Definition.foretells(
+internal spec fn Definition.foretells(
   self,
   milestones: [Milestone],
   future: Career,

@@ -1,13 +1,44 @@
 // The library's way in: checks what the analysts supply, and reviews it for each competition.
+pub module
+
 import json { Json }
 import time { Date }
 import unicode
-import ./career { Career, Flaw, Loan, Registration }
-import ./lists { Verdict }
-import ./places { Limits }
-import ./signings { Outcome }
-import ./standing { Assessor, Exemption, Standing }
-import ./training { Definition, Home, Label }
+import ./src/calendar
+import ./src/career { Career }
+import ./src/lists
+import ./src/places
+import ./src/signings
+import ./src/standing { Assessor }
+import ./src/training { Home }
+
+// The parts of a dossier.
+pub type Registration = career.Registration
+pub type Loan = career.Loan
+pub type Limits = places.Limits
+pub type Definition = training.Definition
+pub type Window = training.Window
+pub type MonthDay = calendar.MonthDay
+pub type EntireSeasons = training.EntireSeasons
+pub type LoanCredit = career.LoanCredit
+pub type Exemption = standing.Exemption
+pub type Count = places.Count
+pub type Positive = training.Positive
+
+// The parts of an answer.
+pub type Flaw = career.Flaw
+pub type Standing = standing.Standing
+pub type Presence = standing.Presence
+pub type Label = training.Label
+pub type Credit = training.Credit
+pub type Milestone = training.Milestone
+pub type Verdict = lists.Verdict
+pub type Breach = lists.Breach
+pub type Quota = places.Quota
+pub type Sheet = places.Sheet
+pub type Seat = places.Seat
+pub type Place = places.Place
+pub type Outcome = signings.Outcome
 
 pub data Dossier {
   club: Text,
@@ -67,7 +98,7 @@ pub type Squad { careers: Map<Text, Career>, entries: List<Entry> }
 type Entry { competition: Text, assessor: Assessor, limits: Limits, list: List<Text> }
 
 // Fails with a Problem.
-pub fn Squad.new(dossier: Dossier) -> Squad {
+pub fn Squad.new(dossier: Dossier) -> Squad fails Problem {
   claim succeeds == dossier.is_sound()
   claim if succeeds { are_careers_of(result.careers, dossier.players) }
   claim if succeeds {
@@ -236,7 +267,7 @@ pub NoSuchPlayer is Shown {
 }
 
 // Supposes that he joins on the dossier's date. Fails with NoSuchPlayer.
-pub fn Squad.try_signing(self, name: Str) -> List<Impact> {
+pub fn Squad.try_signing(self, name: Str) -> List<Impact> fails NoSuchPlayer {
   claim succeeds == @careers.has(name)
   claim if succeeds {
     result.size == @reviews().size

@@ -1,4 +1,4 @@
-import ./samples { date, loaned, registered, three_years }
+import ./src/samples { date, loaned, registered, three_years }
 
 // Al had his training in Wales, which only the League counts as local. Bo is 19.
 fn sample() -> Dossier {
