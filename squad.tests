@@ -83,6 +83,30 @@ test "a flawed career is refused with the player's name" {
   )
 }
 
+// The dates on which Bo would earn a label, if he were signed on 2026-09-01.
+fn dates_once_signed(parent: Str, borrower: Str, loans_count_for: LoanCredit) -> List<Date> {
+  club = changed(d => {
+    d.players[1] = Player {
+      name: "Bo",
+      born: date("2009-01-01"),
+      registrations: [registered(parent, "2026-08-01")],
+      loans: [loaned(borrower, "2026-08-01", "2027-05-31")],
+    }
+
+    d.competitions[1].training.loans_count_for = loans_count_for
+  })
+
+  club.try_signing("Bo")[1].signing.forecast.map(milestone => milestone.on)
+}
+
+test "a borrowed player who's signed starts his training at once" {
+  expect dates_once_signed("Valley", "Town", :parent) == [date("2029-08-31")]
+}
+
+test "a lent player who's brought back starts his training at once" {
+  expect dates_once_signed("Town", "Valley", :borrower) == [date("2029-08-31")]
+}
+
 test "a dossier reads back from its JSON" {
   expect json.decode_strict<Dossier>(json.encode(sample())) == sample()
 }

@@ -115,11 +115,14 @@ test "signing says when he's already listed, or no place could be his" with scen
   )
 }
 
-test "a signing who's named before he has joined fits, and is still a breach" with scenarios {
-  outcome =
-    run_on(without_luc().replace(`"list": [`, `"list": ["Ben Carver", `), "signing in 'Ben Carver'")
-  expect outcome.exit_code == 1 and outcome.stdout.starts_with("League: Ben Carver fits")
-  expect outcome.stdout.contains("Already in breach: Ben Carver isn't playing for the club.")
+test "naming a signing before he has joined is a breach for check, and not for signing"
+    with scenarios {
+  named = without_luc().replace(`"list": [`, `"list": ["Ben Carver", `)
+  outcome = run_on(named, "signing in 'Ben Carver'")
+  expect outcome == run_on(without_luc(), "signing in 'Ben Carver'") and outcome.exit_code == 0
+
+  other = run_on(named, each("check in", "signing in 'Tom Hale'"))
+  expect other.exit_code == 1 and other.stdout.contains("Ben Carver isn't playing for the club.")
 }
 
 test "signing refuses a player who isn't in the dossier" with scenarios {
