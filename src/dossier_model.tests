@@ -2,7 +2,7 @@
 // and places from a search of every arrangement.
 import sim
 import time { Date }
-import ./career { LoanCredit }
+import ./career { LoanCredit, Registration }
 import ./lists { Breach, Verdict }
 import ./model { Allowance, Birth, CarriedOn, Club, Fixtures, History, Rules, Stretch }
 import ./places { Limits, Place }
@@ -200,5 +200,33 @@ test "a dossier's reviews and signings are the model's" (_run: Int) {
       expect impact.outcome == outcome
       expect impact.is_clear() == (ruling.is_passed() and outcome is not :forces_off(_) | :no_place)
     }
+  }
+}
+
+// The dossier as the analysts would write it once he has joined, and is on every list.
+fn with_signing_recorded(take dossier: Dossier, position: Int) -> Dossier {
+  (club, today) = (copy dossier.club, dossier.as_of)
+  yesterday = model.after(today, -1)
+  edit player = dossier.players[position]
+  player.registrations.retain(each => each.from < today)
+  player.loans.retain(each => each.from < today)
+  for edit each in player.registrations { each.to = min(each.to else today, yesterday) }
+  for edit each in player.loans { each.to = min(each.to, yesterday) }
+  player.registrations.push(Registration { club, from: today, to: none })
+
+  for edit competition in dossier.competitions { competition.list.push_unique(names[position]) }
+  dossier
+}
+
+test "what's said of a signing is what a check shows once he has joined" (_run: Int) {
+  as_of = model.after(date("2004-03-01"), Sim.below(900))
+  dossier = dossier_of(names.map(_ => drawn_history()), [drawn_cup("Cup")], as_of)
+  for position, name in names {
+    impact = Squad.new(dossier).try_signing(name)[0]
+    review = Squad.new(with_signing_recorded(dossier, position)).reviews()[0]
+    expect impact.signing == review.standings[name]
+    expect impact.is_clear() == review.verdict.is_passed()
+    expect impact.verdict.breaches.filter(breach => breach is not :too_many(_, _, _))
+      == review.verdict.breaches.filter(breach => breach is not :too_many(_, _, _))
   }
 }
