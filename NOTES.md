@@ -12,9 +12,6 @@ The spec is a short brief. These are the choices that an owner is likeliest to w
   share a day are refused, and the library doesn't guess.
 - **Is one calendar for each competition enough?** Entire seasons are measured between the same two
   dates in every year and at every club, though real fixtures move.
-- **Should naming a signing on a list before he has joined count against him?** Here it does.
-  `signing` says that he fits, but also reports that he isn't playing for the club, and exits with
-  1.
 
 ## Rules that must always hold
 1. No day of a player's career is credited to two clubs in the same competition.
@@ -43,6 +40,9 @@ The spec is a short brief. These are the choices that an owner is likeliest to w
   and not of exemptions.
 - Any loan to another club breaks an exemption's unbroken stay, whoever gets the training credit. A
   stay that was long enough still counts after it has ended.
-- A signing is supposed to join on the date of the check. If a list is already over its limits, he's
-  measured against the players who have places, and the breach is reported too.
+- A signing is supposed to join on the date of the check, as the club's own player. That ends any
+  loan, so a borrowed player is bought and a lent one is brought back, and his forecast starts from
+  there. He may already be named on a list, which is a breach for `check` but not for his `signing`.
+- If a list is already over its limits, a signing is measured against the players who have places,
+  and the breach is reported too.
 - The table in `check` has the club's own players and those on loan to it, and nobody else.

@@ -108,16 +108,17 @@ These are proved for every input on which the call returns. The numbers are thos
   named as left without one. The breaches are exactly the repeated names, the absent players and the
   broken limits, except that a limit on a kind of player is only cited if some places are reserved
   against that kind.
-- **Signings (6).** A new player is said to have room exactly when the list would pass with him on
-  it, once he has joined. Otherwise, dropping any one of those who are named to make way is enough,
-  and dropping any other one isn't. For a list that's already in breach, both are about what remains
-  of it without its repeats, its absent players and those who have no place.
+- **Signings (6).** A signing is assessed on his own past, and as the club's own player from the
+  date of the check on. A new player is said to have room exactly when the list would pass with him
+  on it. Otherwise, dropping any one of those who are named to make way is enough, and dropping any
+  other one isn't. For a list that's already in breach, both are about what remains of it without
+  its repeats, its absent players and those who have no place.
 - **Forecasts (7).** "Staying" leaves every earlier day as it was, and puts him at the club on every
   later one, once a loan to or from the club that's under way has ended. A forecast has exactly the
   dates on which that career changes his label, soonest first, up to the end of the year 9999.
-- **Exit codes.** A command's answer is clear exactly when no list has a breach and, for `signing`,
-  each has room for him. It exits with 0 for a clear answer and 1 for any other, unless the output
-  is lost.
+- **Exit codes.** `check`'s answer is clear exactly when no list has a breach. `signing`'s is clear
+  exactly when each list has room for him, and no breach but his own absence. A command exits with 0
+  for a clear answer and 1 for any other, unless the output is lost.
 
 The proofs start at a `Dossier`, and end at the data that the library returns and the exit code.
 These are only tested, by example unless a model covers them:
@@ -134,5 +135,6 @@ checked at run time, as each value is read or built.
 
 Standings are compared with a model that goes one day at a time, on drawn careers and rules. The
 reviews and signings of whole drawn dossiers are compared with that model and a search of every
-arrangement of places. The largest test has 5,000 players on four lists, and each command takes
-about a second on it.
+arrangement of places. Each signing is also compared with a check of the dossier in which his
+transfer is recorded. The largest test has 5,000 players on four lists, and each command takes about
+a second on it.

@@ -93,6 +93,7 @@ pub Problem is Shown {
 // A dossier that has been checked, so that reviewing it can't fail.
 pub type Squad { careers: Map<Text, Career>, entries: List<Entry> }
   claim every entry in @entries { entry.list.all(name => @careers.has(name)) }
+  claim every entry in @entries { entry.assessor.on < calendar.forever }
 
 // The club's entry in one competition.
 type Entry { competition: Text, assessor: Assessor, limits: Limits, list: List<Text> }
@@ -257,7 +258,8 @@ pub fn Squad.reviews(self) -> List<Review> {
   @entries.map(entry => entry.review(@careers))
 }
 
-// What adding one of the dossier's players to a competition's list would do.
+// What adding one of the dossier's players to a competition's list would do. `verdict` is on the
+// list as it stands, but for his own absence, and `signing` is his standing once he has joined.
 pub data Impact { competition: Text, verdict: Verdict, signing: Standing, outcome: Outcome }
 
 pub data NoSuchPlayer { name: Text }
@@ -266,30 +268,45 @@ pub NoSuchPlayer is Shown {
   fn text(self) -> Text { "{@name} isn't one of the players" }
 }
 
-// Supposes that he joins on the dossier's date. Fails with NoSuchPlayer.
+// Supposes that he joins on the dossier's date, as the club's own player, which ends any loan.
 pub fn Squad.try_signing(self, name: Str) -> List<Impact> fails NoSuchPlayer {
   claim succeeds == @careers.has(name)
   claim if succeeds {
-    result.size == @reviews().size
-      and every at, review in @reviews() { result[at].is_for(name, review) }
+    result.size == @reviews().size and every at, review in @reviews() {
+      @entries[at].is_impact_of(result[at], review.verdict, name, @careers[name])
+    }
   }
 
-  if not @careers.has(name) { fail NoSuchPlayer { name } }
-  @reviews().map(review => {
-    signing = review.standings.get(name) else panic("a review has every player")
-    outcome = signings.outcome(review.verdict, signing)
-    Impact { competition: review.competition, verdict: review.verdict, signing, outcome }
-  })
+  player = @careers.get(name) else fail NoSuchPlayer { name }
+  reviews = @reviews()
+  List.filled_by(reviews.size, at => @entries[at].impact(reviews[at].verdict, name, player))
 }
 
-spec fn Impact.is_for(self, name: Str, review: Review) -> Bool {
-  @competition == review.competition
-    and @verdict == review.verdict
-    and review.standings.get(name) == @signing
-    and @outcome == signings.outcome(@verdict, @signing)
+fn Entry.impact(self, verdict: Verdict, name: Str, player: Career) -> Impact {
+  proved require @assessor.on < calendar.forever
+  claim @is_impact_of(result, verdict, name, player)
+
+  signing = @assessor.assess(name, player.joining(@assessor.home.club, @assessor.on))
+  outcome = signings.outcome(verdict, signing)
+  Impact { competition: @competition, verdict: verdict.excusing(name), signing, outcome }
 }
 
-// Whether the list passes now, and would still pass with him on it.
+spec fn Entry.is_impact_of(
+  self,
+  impact: Impact,
+  verdict: Verdict,
+  name: Str,
+  player: Career,
+) -> Bool {
+  impact.competition == @competition
+    and impact.verdict == verdict.excusing(name)
+    and impact.signing.player == name
+    and impact.signing.presence is :at_club  // The proofs in signings.stet ask for this.
+    and @assessor.is_true_of(impact.signing, player.joining(@assessor.home.club, @assessor.on))
+    and impact.outcome == signings.outcome(verdict, impact.signing)
+}
+
+// Whether the list would pass with him on it.
 pub fn Impact.is_clear(self) -> Bool {
   claim result == (@verdict.breaches.size == 0 and @outcome is not :forces_off(_) | :no_place)
 

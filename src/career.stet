@@ -271,6 +271,24 @@ pub fn Career.staying_at(self, club: Str, day: Day) -> Career {
   Career { born: @born, registrations, loans: cut_at(@loans, from) }
 }
 
+// The career that he'd have as `club`'s own player from `day` on. Any loan ends the day before.
+pub fn Career.joining(self, club: Str, day: Day) -> Career {
+  claim result.born == @born
+  claim every earlier: Day {
+    every credit: LoanCredit {
+      if earlier < day { result.club_on(earlier, credit) == @club_on(earlier, credit) }
+    }
+  }
+
+  claim every later in day..forever {
+    every credit: LoanCredit { result.club_on(later, credit) == club }
+  }
+
+  var registrations = cut_at(@registrations, day)
+  registrations.push(Spell { club, span: Span { start: day, end: forever } })
+  Career { born: @born, registrations, loans: cut_at(@loans, day) }
+}
+
 fn cut_at(spells: [Spell], day: Day) -> List<Spell> {
   spells.map(spell => Spell { ..spell, span: spell.span.before(day) })
 }

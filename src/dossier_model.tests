@@ -164,7 +164,7 @@ fn Cup.place_for(self, seated: [Standing], signing: Standing) -> Place {
 }
 
 fn Cup.outcome(self, ruling: Ruling, signing: Standing) -> Outcome {
-  if ruling.seated.has(signing) or ruling.exempt.has(signing) { return :already_listed }
+  if names_of(ruling.seated + ruling.exempt).has(signing.player) { return :already_listed }
   if signing.is_exempt { return :exempt }
   if @can_seat(ruling.seated + [signing]) { return :fits(@place_for(ruling.seated, signing)) }
   leavers = ruling.seated.filter(leaver => {
@@ -192,13 +192,17 @@ test "a dossier's reviews and signings are the model's" (_run: Int) {
     expect reviews[at].standings.keys() == names and reviews[at].standings.values() == standings
     expect_verdict(reviews[at].verdict, cup, ruling)
 
-    for position, signing in standings {
+    for position, name in names {
+      signing = model.modeled_signing(name, histories[position], cup.rules, as_of)
+      others = ruling.name_breaches.filter(breach => breach != :not_at_club(name))
+      once_joined = Ruling { ..ruling, name_breaches: others }
       impact = impacts[position][at]
       outcome = cup.outcome(ruling, signing)
       expect impact.competition == cup.name and impact.signing == signing
-      expect_verdict(impact.verdict, cup, ruling)
+      expect_verdict(impact.verdict, cup, once_joined)
       expect impact.outcome == outcome
-      expect impact.is_clear() == (ruling.is_passed() and outcome is not :forces_off(_) | :no_place)
+      expect impact.is_clear()
+        == (once_joined.is_passed() and outcome is not :forces_off(_) | :no_place)
     }
   }
 }

@@ -18,6 +18,16 @@ pub data Verdict {
 
 pub fn Verdict.is_passed(self) -> Bool { @breaches.is_empty() }
 
+// It's no breach to have named a player who's about to join. Naming him twice still is.
+pub fn Verdict.excusing(self, joiner: Str) -> Verdict {
+  claim result == Verdict { ..self, breaches: result.breaches }
+  claim every breach: Breach {
+    result.breaches.has(breach) == (@breaches.has(breach) and breach != :not_at_club(joiner))
+  }
+
+  Verdict { ..self, breaches: @breaches.filter(breach => breach != :not_at_club(joiner)) }
+}
+
 // Places are given in the order of the list, so those who are named last are the first to miss out.
 pub fn judge(limits: Limits, list: [Standing]) -> Verdict {
   claim result.sheet.limits == limits

@@ -193,7 +193,22 @@ fn is_exempt(pages: [Page], allowance: Allowance, on: Int) -> Bool {
 }
 
 pub fn modeled(name: Str, history: History, rules: Rules, today: Date) -> Standing {
-  pages = diary_of(history)
+  standing_in(diary_of(history), name, rules, today)
+}
+
+pub fn modeled_signing(name: Str, history: History, rules: Rules, today: Date) -> Standing {
+  pages = diary_of(history).map(page => {
+    if page.date < today {
+      page
+    } else {
+      Page { date: page.date, parent: :ours, playing: :ours, loan_from: none }
+    }
+  })
+
+  standing_in(pages, name, rules, today)
+}
+
+fn standing_in(pages: [Page], name: Str, rules: Rules, today: Date) -> Standing {
   on = pages.find_where(page => page.date == today) else panic("the diary has that date")
   presence: Presence = match (pages[on].parent, pages[on].playing) {
     (_, some(:ours)) => :at_club
