@@ -110,6 +110,11 @@ test "a transfer is ignored even if it's due during a loan that's under way" {
   expect forecast_of(rules, borrowed, "2016-09-01") == ["club_trained 2020-06-30"]
 }
 
+test "a forecast credits no day before his birth" {
+  rules = Definition { ..three_years(), from_age: 0, window: :seasons }
+  expect forecast_of(rules, career_of([]), "1999-09-01") == ["club_trained 2003-03-10"]
+}
+
 test "a forecast stops at the end of the calendar" {
   player = Career.new(date("9980-01-01"), [registered("Town", "9998-01-01", "9999-12-31")], [])
   expect forecast_of(by_seasons(), player, each("9999-01-01", "9999-12-31")) == []
