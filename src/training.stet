@@ -41,6 +41,9 @@ pub data Credit { days: Int, seasons: Int }
 internal fn Definition.age_window(self, born: Date) -> Span {
   claim every date: Date { result.has(date.day_number()) == @is_in_window(born, date) }
 
+  // All credit is counted within this window, so nobody is trained before he's born.
+  claim result.start >= calendar.birthday(born, 0)
+
   match @window {
     :birthdays => Span {
       start: calendar.birthday(born, @from_age),
