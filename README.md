@@ -94,8 +94,9 @@ These are proved for every input on which the call returns. The numbers are thos
 - **Days (1).** No day is credited to two clubs in the same competition. A day goes to the club
   whose registration covers it, or to the borrower where the competition says so.
 - **Training (2).** The age window has exactly the dates on which he's of the stated ages, or that
-  are in the seasons from the one birthday to the other. His credited days, and his entire seasons,
-  are exactly those that he has served in that window before the date of the check.
+  are in the seasons from the one birthday to the other, and none before his birth. His credited
+  days, and his entire seasons, are exactly those that he has served in that window before the date
+  of the check.
 - **Labels (4).** He has a label exactly when he has enough days or enough entire seasons for it.
   He's exempt exactly when he's young enough for an exemption, and has had the unbroken stay that it
   asks.

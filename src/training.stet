@@ -50,7 +50,10 @@ internal fn Definition.age_window(self, born: Date) -> Span {
       end: calendar.birthday(born, @to_age),
     }
     :seasons => Span {
-      start: calendar.season_of_birthday(born, @from_age, @season_starts).start,
+      start: max(
+        calendar.birthday(born, 0),
+        calendar.season_of_birthday(born, @from_age, @season_starts).start,
+      ),
       end: calendar.season_of_birthday(born, @to_age, @season_starts).end,
     }
   }
@@ -59,9 +62,10 @@ internal fn Definition.age_window(self, born: Date) -> Span {
 spec fn Definition.is_in_window(self, born: Date, date: Date) -> Bool {
   match @window {
     :birthdays => @from_age <= calendar.age_on(date, born) < @to_age
-    :seasons => calendar.season_of_turning(born, @from_age, @season_starts)
-      <= calendar.season_on(date, @season_starts)
-      <= calendar.season_of_turning(born, @to_age, @season_starts)
+    :seasons => calendar.age_on(date, born) >= 0
+      and calendar.season_of_turning(born, @from_age, @season_starts)
+        <= calendar.season_on(date, @season_starts)
+        <= calendar.season_of_turning(born, @to_age, @season_starts)
   }
 }
 
