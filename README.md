@@ -108,12 +108,13 @@ These are proved for every input on which the call returns. The numbers are thos
   list's order, unless no arrangement has room for him beside those who hold places. The rest are
   named as left without one. The breaches are exactly the repeated names, the absent players and the
   broken limits, except that a limit on a kind of player is only cited if some places are reserved
-  against that kind.
+  against that kind. No breach is given twice.
 - **Signings (6).** A signing is assessed on his own past, and as the club's own player from the
   date of the check on. A new player is said to have room exactly when the list would pass with him
   on it. Otherwise, dropping any one of those who are named to make way is enough, and dropping any
   other one isn't. For a list that's already in breach, both are about what remains of it without
-  its repeats, its absent players and those who have no place.
+  its repeats, its absent players and those who have no place. The place that he's offered is the
+  narrowest free one that he may fill.
 - **Forecasts (7).** "Staying" leaves every earlier day as it was, and puts him at the club on every
   later one, once a loan to or from the club that's under way has ended. A forecast has exactly the
   dates on which that career changes his label, soonest first, up to the end of the year 9999.
@@ -127,8 +128,7 @@ These are only tested, by example unless a model covers them:
   hands back its answer.
 - Which reason a refused dossier is given.
 - The printed report.
-- The order of the standings and of the breaches, and that no breach is given twice.
-- That the place which a signing is offered is the narrowest that he may fill.
+- The order of the standings and of the breaches.
 - That a review ends, and doesn't panic. A drawn test tries the widest dates, ages and limits.
 
 The ranges of the numbers in a dossier, such as that no more places are reserved than there are, are

@@ -57,8 +57,9 @@ pub fn judge(limits: Limits, list: [Standing]) -> Verdict {
     result.sheet.has(named.player) or not result.sheet.has_room_for(named.label)
   }
 
-  // Every breach is given, and nothing else is.
+  // Every breach is given once, and nothing else is.
   claim every breach: Breach { result.breaches.has(breach) == commits(breach, limits, list) }
+  claim result.breaches.all_distinct(breach => breach)
 
   (present, name_breaches) = roll_call(list)
   seniors = present.filter(named => not named.is_exempt)
@@ -79,6 +80,7 @@ fn roll_call(list: [Standing]) -> (List<Standing>, List<Breach>) {
   claim if result.1.is_empty() { result.0 == list }
   claim result.0 == present_once(list)
   claim every breach: Breach { result.1.has(breach) == is_wrong_name(breach, list) }
+  claim result.1.all_distinct(breach => breach)
 
   var present = List<Standing>(), breaches = List<Breach>()
   for at, named in list {
@@ -141,6 +143,7 @@ fn fill_places(limits: Limits, seniors: [Standing]) -> Sheet {
 fn broken_quotas(limits: Limits, seniors: [Standing]) -> List<Breach> {
   claim result.is_empty() == keeps_quotas(limits, seniors)
   claim every breach: Breach { result.has(breach) == is_excess(breach, limits, seniors) }
+  claim result.all_distinct(breach => breach)
 
   var breaches = List<Breach>()
   for quota in Quota.all {

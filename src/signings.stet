@@ -30,6 +30,15 @@ pub fn outcome(verdict: Verdict, signing: Standing) -> Outcome {
       and (place is not :local or signing.label is not :not_local)
   }
 
+  // He's only offered a wider place if the narrower ones that he may fill are taken.
+  claim if result is :fits(:local | :open) and signing.label is :club_trained {
+    verdict.sheet.free(:club) == 0
+  }
+
+  claim if result is :fits(:open) and signing.label is not :not_local {
+    verdict.sheet.free(:local) == 0
+  }
+
   claim if result is :forces_off(one_of) {
     one_of.size > 0 and one_of == leavers_for(verdict.sheet, signing.label)
   }
