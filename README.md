@@ -84,8 +84,8 @@ fn costly_competitions(dossier_json: Str, player: Str) -> List<Text> {
 ```
 
 ## What's proved, and what's only tested
-These are proved for every input on which the call returns. The numbers are those of the rules in
-[NOTES.md](NOTES.md).
+`Squad.new`, `reviews` and `try_signing` are proved to end, and never to panic, given enough memory.
+These are proved too. The numbers are those of the rules in [NOTES.md](NOTES.md).
 
 - **Dossiers.** `Squad.new` accepts a dossier exactly when every name in it is declared once, each
   competition counts the club itself as local, and no career contradicts itself. Each review is of
@@ -129,7 +129,6 @@ These are only tested, by example unless a model covers them:
 - Which reason a refused dossier is given.
 - The printed report.
 - The order of the standings and of the breaches.
-- That a review ends, and doesn't panic. A drawn test tries the widest dates, ages and limits.
 
 The ranges of the numbers in a dossier, such as that no more places are reserved than there are, are
 checked at run time, as each value is read or built.

@@ -93,13 +93,14 @@ pub Problem is Shown {
 // A dossier that has been checked, so that reviewing it can't fail.
 pub type Squad { careers: Map<Text, Career>, entries: List<Entry> }
   claim every entry in @entries { entry.list.all(name => @careers.has(name)) }
-  claim every entry in @entries { entry.assessor.on < calendar.forever }
 
 // The club's entry in one competition.
 type Entry { competition: Text, assessor: Assessor, limits: Limits, list: List<Text> }
 
 // Fails with a Problem.
 pub fn Squad.new(dossier: Dossier) -> Squad fails Problem {
+  claim never panics
+  claim terminates
   claim succeeds == dossier.is_sound()
   claim if succeeds { are_careers_of(result.careers, dossier.players) }
   claim if succeeds {
@@ -252,6 +253,8 @@ pub data Review { competition: Text, standings: Map<Text, Standing>, verdict: Ve
 
 // One review for each competition, in the dossier's order.
 pub fn Squad.reviews(self) -> List<Review> {
+  claim never panics
+  claim terminates
   claim result.size == @entries.size
   claim every at, review in result { @entries[at].is_answered_by(review, @careers) }
 
@@ -270,6 +273,8 @@ pub NoSuchPlayer is Shown {
 
 // Supposes that he joins on the dossier's date, as the club's own player, which ends any loan.
 pub fn Squad.try_signing(self, name: Str) -> List<Impact> fails NoSuchPlayer {
+  claim never panics
+  claim terminates
   claim succeeds == @careers.has(name)
   claim if succeeds {
     result.size == @reviews().size and every at, review in @reviews() {
@@ -283,7 +288,6 @@ pub fn Squad.try_signing(self, name: Str) -> List<Impact> fails NoSuchPlayer {
 }
 
 fn Entry.impact(self, verdict: Verdict, name: Str, player: Career) -> Impact {
-  proved require @assessor.on < calendar.forever
   claim @is_impact_of(result, verdict, name, player)
 
   signing = @assessor.assess(name, player.joining(@assessor.home.club, @assessor.on))

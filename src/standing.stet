@@ -41,7 +41,12 @@ pub data Standing {
 }
 
 // One competition's rules about players, as they apply to one club on one day.
-pub data Assessor { training: Definition, exemptions: List<Exemption>, home: Home, on: Day }
+pub data Assessor {
+  training: Definition,
+  exemptions: List<Exemption>,
+  home: Home,
+  on: time.DayNumber,
+}
 
 pub fn Assessor.assess(self, name: Str, player: Career) -> Standing {
   claim result.player == name
