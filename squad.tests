@@ -111,6 +111,21 @@ test "a dossier reads back from its JSON" {
   expect json.decode_strict<Dossier>(json.encode(sample())) == sample()
 }
 
+test "a field that's left out has the default that README.md gives" {
+  competition = json.decode_strict<Dossier>(
+    `{"club": "Town", "as_of": "2026-09-01", "associations": {}, "players": [], `
+      + `"competitions": [{"name": "Cup", "limits": {"places": 2}, "list": [], `
+      + `"training": {"associations": ["England"], "to_age": 21, "window": "birthdays", `
+      + `"days": 1095, "loans_count_for": "borrower"}, `
+      + `"exemptions": [{"born_from": "2005-01-01"}]}]}`
+  ).competitions[0]
+  expect competition.limits == Limits { places: 2, reserved: 0, reserved_for_club_trained: 0 }
+  expect competition.training
+    == Definition { ..three_years(), from_age: 0, season_starts: MonthDay { month: 7, day: 1 } }
+  expect competition.exemptions
+    == [Exemption { born_from: date("2005-01-01"), unbroken_days_at_club: 0, from_age: 0 }]
+}
+
 test "the widest dates, ages and limits can be reviewed" (
   dates: [Date; 3],
   as_of: Date,

@@ -38,6 +38,28 @@ test "check names the players who can't be on a list" with scenarios {
     """)
 }
 
+// The League's list has two club-trained players, two association-trained ones and two others.
+fn league_report(limits: Str) -> Text {
+  run_on(example.replace(`"places": 7, "reserved": 4`, limits), "check in").stdout
+}
+
+test "check says which places must stay empty, and no others" with scenarios {
+  expect league_report(`"places": 7, "reserved": 5`)
+    .contains("Must stay empty: 1 (1 reserved for locally trained).\n")
+  expect league_report(`"places": 9, "reserved": 7, "reserved_for_club_trained": 3`)
+    .contains("Must stay empty: 3 (1 reserved for club-trained, 2 reserved for locally trained).\n")
+}
+
+test "check names each limit that's broken" with scenarios {
+  expect league_report(`"places": 3, "reserved": 2, "reserved_for_club_trained": 1`).starts_with("""
+    League: in breach
+      Breach: too many players who need a place (6, and the limit is 3).
+      Breach: too many players who aren't club-trained (4, and the limit is 2).
+      Breach: too many players who aren't locally trained (2, and the limit is 1).
+      Left without a place: Owen Pryce, Rui Matos, Luc Perrin.
+    """)
+}
+
 test "check shows that a player who isn't listed would be exempt" with scenarios {
   newcomer = `{"name": "Zed", "born": "2010-01-01", `
     + `"registrations": [{"club": "Northbridge", "from": "2026-08-01"}]},`
@@ -59,6 +81,13 @@ table Mistake | right: Str             | wrong: Str           | message: Str {
   misspelled  | `"loans"`              | `"loan"`             | `"players[1]": line 15: loan isn't allowed here. Did you mean loans?`
   overlap     | `"to": "2020-06-30"`   | `"to": "2020-07-01"` | `Dan Reeve: registered with both Eastham and Northbridge on 2020-07-01`
   no_club     | `"Wales": ["Aberlas"]` | `"Wales": []`        | `Owen Pryce: Aberlas isn't in any of the associations`
+  twice       | `"Ben Carver"`         | `"tom hale"`         | `tom hale is declared twice`
+  no_player   | `["Tom Hale",`         | `["Tom Hall",`       | `League: Tom Hall isn't one of the players`
+  no_country  | `["England"]`          | `["Britain"]`        | `European Cup: Britain isn't one of the associations`
+  not_local   | `["England"]`          | `["Wales"]`          | `European Cup: its associations must include that of Northbridge`
+  backward    | `"to": "2020-06-30"`   | `"to": "2010-06-30"` | `Dan Reeve: the spell at Eastham from 2011-07-01 ends before it starts`
+  unborn      | `"1998-04-12"`         | `"2018-04-12"`       | `Tom Hale: the spell at Northbridge from 2008-07-01 starts before his birth`
+  no_parent   | `"2021-07-01"`         | `"2018-07-01"`       | `Josh Okafor: not registered with another club for all of the loan to Porto Velho from 2018-07-01`
 }
 
 test "a mistake in the dossier is explained, and nothing is judged" with scenarios {
