@@ -12,6 +12,18 @@ The spec is a short brief. These are the choices that an owner is likeliest to w
   share a day are refused, and the library doesn't guess.
 - **Is one calendar for each competition enough?** Entire seasons are measured between the same two
   dates in every year and at every club, though real fixtures move.
+- **On a list that's already over its limits, should `signing` count everyone who has to go?** Here
+  it says "One of these must go", and names those who are already without a place on another line.
+  They have to go too.
+- **Should `signing` be able to try a loan, or a later date?** Here it's always a permanent move on
+  the date of the check. `check` judges any other move, once it's recorded.
+- **Should input that looks like a slip be refused?** Here these are taken as written:
+  - `entire_seasons` from `07-01` to `07-01`, which is one day long. Three of them can make a player
+    locally trained in two years.
+  - `entire_seasons` that run across `season_starts`, as they do if `from` and `to` are swapped.
+  - A player who's born after the date of the check, and so may be exempt.
+  - Two names that differ only in inner spaces or invisible characters, which are two players.
+  - A dossier with no competitions, for which both commands print nothing and exit with 0.
 
 ## Rules that must always hold
 1. No day of a player's career is credited to two clubs in the same competition.
@@ -21,7 +33,7 @@ The spec is a short brief. These are the choices that an owner is likeliest to w
 5. A list is passed if it keeps every limit, and only then. Nobody is left without a place when
    moving others around would make room.
 6. When we're told that a signing fits, he does. When we're told who could make way, dropping any
-   one of them is enough.
+   one of them is enough, along with any names that were already wrong or without a place.
 7. A young player who stays does qualify on the date that we were given, and not before.
 
 ## Other rules that a user would notice

@@ -25,6 +25,8 @@ credited time and places. [test/check.out](test/check.out) has all of it.
     European Cup: Nuno Faria would force someone off
       He is not locally trained.
       One of these must go: Josh Okafor, Owen Pryce, Rui Matos, Luc Perrin.
+      Already in breach: too many players who aren't locally trained (5, and the limit is 4).
+      Already without a place: Théo Marchal.
 
 The exit code is 0 if every list passes (and, for `signing`, has room for him), 1 if not, 2 if the
 input is refused and 3 if the output is lost.
@@ -124,8 +126,8 @@ These are proved too. The numbers are those of the rules in [NOTES.md](NOTES.md)
 
 The proofs start at a `Dossier`, and end at the data that the library returns and the exit code.
 These are only tested, by example unless a model covers them:
-- Reading the arguments, the file and its JSON, and `run`, which passes them to the command and
-  hands back its answer.
+- Reading the arguments, the file and its JSON, with the defaults of its optional fields, and `run`,
+  which passes them to the command and hands back its answer.
 - Which reason a refused dossier is given.
 - The printed report.
 - The order of the standings and of the breaches.

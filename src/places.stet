@@ -81,7 +81,7 @@ pub fn Sheet.has(self, player: Str) -> Bool { @seats.any(seat => seat.player == 
 
 pub fn Sheet.free(self, place: Place) -> Int { @limits.size_of(place) - filled(@seats, place) }
 
-// The reserved places that must stay empty, because nobody on the list can fill them.
+// The reserved places that must stay empty, because nobody who needs a place can fill them.
 pub fn Sheet.empty_reserved(self) -> Int {
   spec own = labeled(@seats, :club_trained)
   spec local = own + labeled(@seats, :association_trained)
