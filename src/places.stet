@@ -132,9 +132,8 @@ pub proof fn no_arrangement_has_more_room(sheet: Sheet, label: Label, arrangemen
     sheet.toward(quota) + Int(counts(quota, label)) == labels.count(each => counts(quota, each))
   }
 
-  prove arrangement.count(seat => counts(:not_local, seat.label)) <= filled(arrangement, :open)
-
   // Each quota's players can only be in the places that make up its limit.
+  prove arrangement.count(seat => counts(:not_local, seat.label)) <= filled(arrangement, :open)
   prove arrangement.count(seat => counts(:not_club_trained, seat.label))
     <= filled(arrangement, :open) + filled(arrangement, :local)
   prove arrangement.count(seat => counts(:everyone, seat.label))
