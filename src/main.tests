@@ -96,6 +96,32 @@ test "a mistake in the dossier is explained, and nothing is judged" with scenari
     == CommandResult { exit_code: 2, stderr: "squad: {mistake.message}\n" }
 }
 
+// Both commands have to refuse this dossier, with just this message.
+fn expect_refusal(dossier: Str, message: Str) {
+  expect run_on(dossier, each("check in", "signing in 'Nuno Faria'"))
+    == CommandResult { exit_code: 2, stderr: "squad: {message}\n" }
+}
+
+// The example with other dates for the European Cup's entire seasons.
+fn with_season(from: Str, to: Str) -> Text {
+  example.replace(`"08-15", "to": "05-25"`, "\"{from}\", \"to\": \"{to}\"")
+}
+
+test "a season that's shorter than 180 days is refused" with scenarios {
+  (from, to) = each(("07-01", "07-01"), ("05-25", "08-15"), ("09-01", "02-26"), ("09-04", "03-01"))
+  expect_refusal(
+    with_season(from, to),
+    "European Cup: entire_seasons from {from} to {to} are shorter than the minimum of 180 days",
+  )
+}
+
+test "a season of 180 days counts, even across season_starts" with scenarios {
+  expect run_on(with_season("09-01", "02-27"), "signing in 'Kai Mensah'").stdout
+    .contains("By staying, Kai Mensah is club-trained from 2027-02-28.")
+  expect run_on(with_season("01-03", "07-01"), "check in").stdout
+    .contains("Kai Mensah    association-trained  792 days, 2 seasons")
+}
+
 test "a missing file is reported" with scenarios {
   expect run_on(example, "check x")
     == CommandResult { exit_code: 2, stderr: "squad: \"x\": no such file or folder\n" }
