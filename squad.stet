@@ -94,6 +94,9 @@ pub Problem is Shown {
 pub type Squad { careers: Map<Text, Career>, entries: List<Entry> }
   claim every entry in @entries { entry.list.all(name => @careers.has(name)) }
 
+  // Nobody is credited with an entire season that's shorter than 180 days.
+  claim every entry in @entries { entry.assessor.training.has_no_short_season() }
+
 // The club's entry in one competition.
 type Entry { competition: Text, assessor: Assessor, limits: Limits, list: List<Text> }
 

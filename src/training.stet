@@ -32,6 +32,14 @@ pub data Definition {
   loans_count_for: LoanCredit,
 } where from_age <= to_age, "from_age is above to_age"
 
+// Whether the entire season of every year, leap or common, lasts at least 180 days.
+pub spec fn Definition.has_no_short_season(self) -> Bool {
+  rule = @entire_seasons else return true
+  every year in calendar.min_year..calendar.max_year {
+    rule.from.through(rule.to, year).size() >= 180
+  }
+}
+
 // The club whose squad it is, and all the clubs that a competition counts as local.
 pub data Home { club: Text, local_clubs: List<Text> } where local_clubs.has(club)
 
