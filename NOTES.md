@@ -13,6 +13,7 @@ None.
 6. When we're told that a signing fits, he does. When we're told who could make way, dropping any
    one of them is enough, along with any names that were already wrong or without a place.
 7. A young player who stays does qualify on the date that we were given, and not before.
+8. Nobody is credited with an entire season that's shorter than 180 days.
 
 ## Other rules that a user would notice
 - Someone born on 29 February has his birthday on 1 March in a common year.

@@ -58,7 +58,7 @@ A player is *club-trained* if he has enough training at the club itself. Failing
 | `window` | `birthdays` runs from the first birthday to the day before the second. `seasons` takes in the whole season of each. |
 | `season_starts`? | When one season gives way to the next. The default is `07-01`. |
 | `days` | How many days in the window are enough. They needn't be in a row. |
-| `entire_seasons`? | Another way to qualify: `count` seasons in the window with every day credited, `from` one date `to` another, such as `08-15` and `05-25`. |
+| `entire_seasons`? | Another way to qualify: `count` seasons in the window with every day credited, `from` one date `to` another, such as `08-15` and `05-25`. A season shorter than 180 days is refused, counting both dates and never 29 February. It may run across `season_starts`. |
 | `loans_count_for` | Whether a day on loan goes to the `parent` or the `borrower`. |
 
 A player who meets any one of the `exemptions` needs no place.

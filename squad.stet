@@ -73,6 +73,7 @@ pub type Problem =
   | unknown_association(association: Text, competition: Text)
   | unknown_player(player: Text, competition: Text)
   | club_is_not_local(club: Text, competition: Text)
+  | short_season(competition: Text, from: MonthDay, to: MonthDay)
   | bad_career(player: Text, flaw: Flaw)
 
 pub Problem is Shown {
@@ -85,6 +86,9 @@ pub Problem is Shown {
       :unknown_player(name, competition) => "{competition}: {name} isn't one of the players"
       :club_is_not_local(club, competition) =>
         "{competition}: its associations must include that of {club}"
+      :short_season(competition, from, to) =>
+        "{competition}: entire_seasons from {from} to {to} are shorter than the minimum of "
+          + "{training.min_season_days} days"
       :bad_career(player, flaw) => "{player}: {flaw}"
     }
   }
@@ -134,7 +138,7 @@ pub fn Squad.new(dossier: Dossier) -> Squad fails Problem {
   Squad { careers, entries }
 }
 
-// Every name is declared, and only once, and no career contradicts itself.
+// Every name is declared, and only once, no season is too short, and no career contradicts itself.
 spec fn Dossier.is_sound(self) -> Bool {
   clubs = @associations.values().flat_map(members => members)
   players = @players.map(player => player.name)
@@ -152,6 +156,7 @@ spec fn Dossier.is_sound(self) -> Bool {
       competition.training.associations.all(name => @associations.has(name))
         and @is_member(@club, competition.training.associations)
         and competition.list.all(name => players.has(name))
+        and competition.training.has_no_short_season()
     }
 }
 
@@ -219,7 +224,12 @@ fn entry_in(competition: Competition, dossier: Dossier, careers: Map<Text, Caree
   claim succeeds
     == (associations.all(name => dossier.associations.has(name))
       and dossier.is_member(dossier.club, associations)
-      and competition.list.all(name => careers.has(name)))
+      and competition.list.all(name => careers.has(name))
+      and competition.training.has_no_short_season())
+
+  if competition.training.entire_seasons is some(rule) and rule.is_too_short() {
+    fail Problem.short_season(competition.name, rule.from, rule.to)
+  }
 
   var local_clubs = List<Text>()
   for name in competition.training.associations {

@@ -1,4 +1,4 @@
-import ./src/samples { date, loaned, registered, three_years }
+import ./src/samples { date, loaned, month_day, registered, three_years }
 
 // Al had his training in Wales, which only the League counts as local. Bo is 19.
 fn sample() -> Dossier {
@@ -76,6 +76,14 @@ test "a competition has to count the club itself as local" {
   ]) fails Problem.club_is_not_local("Town", "Cup")
 }
 
+test "a season that's too short is refused with the competition's name" {
+  july = month_day("07-01")
+  one_day = EntireSeasons { count: 3, from: july, to: july }
+  expect changed(
+    d => d.competitions[1].training.entire_seasons = one_day
+  ) fails Problem.short_season("Cup", july, july)
+}
+
 test "a flawed career is refused with the player's name" {
   expect changed(d => d.players[0].registrations[0].to = none) fails Problem.bad_career(
     "Al",
@@ -134,21 +142,26 @@ test "the widest dates, ages and limits can be reviewed" (
   exemptions: List<Exemption>,
 ) {
   [born, from, to] = dates.sorted() else panic("there are three dates")
-  club = changed(d => {
-    d.as_of = as_of
-    d.players[0] = Player {
-      name: "Al",
-      born,
-      registrations: [Registration { club: "Town", from, to }],
+  rules = Definition { ..training, associations: ["England"] }
+  cup = Competition { name: "Cup", limits, training: rules, exemptions, list: ["Bo"] }
+  var dossier = Dossier { ..sample(), as_of, competitions: [cup] }
+  dossier.players[0] = Player {
+    name: "Al",
+    born,
+    registrations: [Registration { club: "Town", from, to }],
+  }
+
+  // A drawn slip is refused, and then mended so that the rest is still reviewed.
+  if rules.entire_seasons is some(rule) and rule.is_too_short() {
+    expect Squad.new(dossier) fails Problem.short_season("Cup", rule.from, rule.to)
+    dossier.competitions[0].training.entire_seasons = EntireSeasons {
+      count: rule.count,
+      from: month_day("12-31"),
+      to: month_day("12-30"),
     }
+  }
 
-    rules = Definition { ..training, associations: ["England"] }
-    d.competitions = [
-      Competition { name: "Cup", limits, training: rules, exemptions, list: ["Bo"] },
-    ]
-  })
-
-  al = club.try_signing("Al")[0].signing
+  al = Squad.new(dossier).try_signing("Al")[0].signing
   expect al.club_credit.days <= max(time.days_between(from, as_of), 0)
   expect al.forecast.all(milestone => milestone.on > as_of)
 }

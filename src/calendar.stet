@@ -91,6 +91,14 @@ internal fn MonthDay.through(self, last: MonthDay, year: Year) -> Span {
   Span { start: @in_year(year), end: last.in_year(last_year) + 1 }
 }
 
+// How many days there are from this date through the next `last`, never counting 29 February.
+internal fn MonthDay.days_through(self, last: MonthDay) -> Int {
+  claim every year in min_year..max_year { result <= @through(last, year).size() }
+
+  // Neither 2001 nor 2002 is a leap year.
+  @through(last, 2001).size()
+}
+
 // Someone who was born on 29 February turns a year older on 1 March in a common year, as in
 // English law.
 pub fn birthday(born: Date, age: Age) -> Day {

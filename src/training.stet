@@ -21,6 +21,11 @@ pub type Window = birthdays | seasons
 // Another way to qualify: being there on every day from `from` through `to`, in `count` seasons.
 pub data EntireSeasons { count: Positive, from: MonthDay, to: MonthDay }
 
+// A shorter season is a slip, such as swapped dates, and would make a player local too soon.
+pub const min_season_days = 180
+
+pub fn EntireSeasons.is_too_short(self) -> Bool { @from.days_through(@to) < min_season_days }
+
 pub data Definition {
   associations: List<Text>,  // Training at any of their clubs is local.
   from_age: Age = 0,
