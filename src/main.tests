@@ -122,6 +122,25 @@ test "a season of 180 days counts, even across season_starts" with scenarios {
     .contains("Kai Mensah    association-trained  792 days, 2 seasons")
 }
 
+test "a player who's pasted in again with other spacing can't fill two places" with scenarios {
+  name = each("Tom\u{a0}Hale", "Tom  Hale", "Tom \u{200b}Hale")
+  again = `{"name": "`
+    + name
+    + `", "born": "1998-04-12", `
+    + `"registrations": [{"club": "Northbridge", "from": "2008-07-01"}]},`
+  dossier = example
+    .replace(`{"name": "Ben Carver"`, again + `{"name": "Ben Carver"`)
+    .replace(`"list": [`, "\"list\": [\"{name}\", ")
+  expect_refusal(dossier, "{name} is declared twice")
+}
+
+test "a blank name is refused" with scenarios {
+  expect_refusal(
+    example.replace("Ben Carver", each("", `\u0020\u200b`)),
+    "one of the players has a blank name",
+  )
+}
+
 test "a missing file is reported" with scenarios {
   expect run_on(example, "check x")
     == CommandResult { exit_code: 2, stderr: "squad: \"x\": no such file or folder\n" }
