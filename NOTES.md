@@ -14,6 +14,7 @@ None.
    one of them is enough, along with any names that were already wrong or without a place.
 7. A young player who stays does qualify on the date that we were given, and not before.
 8. Nobody is credited with an entire season that's shorter than 180 days.
+9. No two accepted players have names that differ only in case, spacing or invisible characters.
 
 ## Other rules that a user would notice
 - Someone born on 29 February has his birthday on 1 March in a common year.
@@ -22,8 +23,7 @@ None.
 - Two registrations that share a day are refused, even if it's the day of a transfer.
 - A loan needs an end date, and a registration with another club on each of its days. Loans can't
   overlap, and no spell can start before birth.
-- Names have to be spelled exactly as they're declared. Two declared names that differ only in case
-  or outer spaces are refused, and so is a field that isn't known.
+- A field that isn't known is refused.
 - A player on loan to the club may be listed. Listing one who's out on loan or at another club on
   the date of the check is a breach, even if he's young enough to be exempt.
 - Places are given in the list's order, so the players named last are the first to miss out.

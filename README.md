@@ -42,6 +42,13 @@ with made-up competitions. No real competition's rules are built in. A field wit
 | `players` | `name`, `born`, `registrations` and `loans`?, for the squad and any possible signings. A spell has `club`, `from` and `to`, and includes both dates. A registration may leave out `to`. |
 | `competitions` | `name`, `limits`, `training`, `exemptions`? and `list`, which is the proposed names. |
 
+A name has to be used exactly as it's declared. Two players, clubs, associations or competitions are
+refused as declared twice if their names differ only in case, white space, control characters or
+invisible characters (Unicode's default ignorable ones). A name with nothing else in it is refused
+as blank. Accents tell names apart, though it doesn't matter whether an accented letter is typed as
+one character or two. **No other duplicate is detected**, so "Théo Marchal", "Theo Marchal" and
+"T. Marchal" are three players, and a look-alike letter from another alphabet makes a fourth.
+
 | In `limits` | Meaning |
 |-|-|
 | `places` | The size of a full list, such as 25. |

@@ -65,9 +65,13 @@ pub data Competition {
 
 pub Dossier is Json
 
+// The kinds of name that a dossier declares.
+pub type Section = players | clubs | associations | competitions
+
 // Why a dossier was refused. Every name has to be declared, or a misspelled club would silently
 // cost a player his training.
 pub type Problem =
+  | blank_name(among: Section)
   | declared_twice(name: Text)
   | unknown_club(club: Text, named_by: Text)
   | unknown_association(association: Text, competition: Text)
@@ -79,6 +83,7 @@ pub type Problem =
 pub Problem is Shown {
   fn text(self) -> Text {
     match self {
+      :blank_name(section) => "one of the {section.name} has a blank name"
       :declared_twice(name) => "{name} is declared twice"
       :unknown_club(club, named_by) => "{named_by}: {club} isn't in any of the associations"
       :unknown_association(name, competition) =>
@@ -116,10 +121,10 @@ pub fn Squad.new(dossier: Dossier) -> Squad fails Problem {
   }
 
   clubs = dossier.associations.values().flat_map(members => members)
-  refuse_repeats(dossier.associations.keys())
-  refuse_repeats(clubs)
-  refuse_repeats(dossier.players.map(player => player.name))
-  refuse_repeats(dossier.competitions.map(competition => competition.name))
+  check_names(:associations, dossier.associations.keys())
+  check_names(:clubs, clubs)
+  check_names(:players, dossier.players.map(player => player.name))
+  check_names(:competitions, dossier.competitions.map(competition => competition.name))
 
   known_clubs = Set.of(clubs)
   if not known_clubs.has(dossier.club) { fail Problem.unknown_club(dossier.club, "club") }
@@ -134,7 +139,8 @@ pub fn Squad.new(dossier: Dossier) -> Squad fails Problem {
     careers.has(name) == dossier.players.map(player => player.name).has(name)
   }
 
-  entries = dossier.competitions.map(competition => entry_in(competition, dossier, careers))
+  var entries = List<Entry>()
+  for competition in dossier.competitions { entries.push(entry_in(competition, dossier, careers)) }
   Squad { careers, entries }
 }
 
@@ -160,7 +166,12 @@ spec fn Dossier.is_sound(self) -> Bool {
     }
 }
 
-spec fn are_distinct(names: [Text]) -> Bool { names.all_distinct(name => unicode.name_key(name)) }
+// Each name has visible characters, and those differ from any other's by more than case.
+spec fn are_distinct(names: [Text]) -> Bool {
+  opaque
+
+  names.all(name => not key_of(name).is_empty()) and names.all_distinct(name => key_of(name))
+}
 
 spec fn are_careers_of(careers: Map<Text, Career>, players: [Player]) -> Bool {
   careers.keys() == players.map(player => player.name) and every player in players {
@@ -189,14 +200,32 @@ spec fn Dossier.is_member(self, club: Str, associations: [Text]) -> Bool {
   }
 }
 
-// Names that differ only in case or outer spaces are repeats, or one player could be listed twice.
-fn refuse_repeats(names: [Text]) {
+// Names that differ only in case, spacing or invisible characters are repeats, or one player could
+// be listed twice.
+fn check_names(section: Section, names: [Text]) {
   claim succeeds == are_distinct(names)
 
+  if names.any(name => key_of(name).is_empty()) { fail Problem.blank_name(section) }
   var seen = Set<Text>()
-  for name in names {
-    if not seen.add(unicode.name_key(name)) { fail Problem.declared_twice(name) }
+  for at, name in names {
+    invariant every key: Text {
+      seen.has(key) == names[..at].any(each => key_of(each) == key)
+    }
+
+    if not seen.add(key_of(name)) { fail Problem.declared_twice(name) }
   }
+}
+
+// The filter comes first, so that nothing is left between a letter and its accent.
+fn key_of(name: Str) -> Text {
+  claim never panics
+  claim terminates
+
+  unicode.name_key(Text.from_chars(name.char_list().filter(c => is_visible(c))))
+}
+
+fn is_visible(c: Char) -> Bool {
+  not (c.is_space() or unicode.category(c) is :control or unicode.is_default_ignorable(c))
 }
 
 fn career_of(player: Player, known_clubs: Set<Text>) -> Career {

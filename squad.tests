@@ -96,6 +96,13 @@ const unseen: List<(Int, Int)> = [
   (0xe0000, 0xe0fff),
 ]
 
+test "every character is visible but for spaces, controls and those that are ignorable" {
+  for code in 0..=0x10_ffff {
+    c = Char.of(u32(code)) else continue
+    expect is_visible(c) == not unseen.any(((first, last)) => first <= code <= last)
+  }
+}
+
 // Each row has the ways to type one character. The last is a Cyrillic letter that looks like e.
 const spellings: List<List<Text>> = [
   ["e", "E"],
@@ -120,8 +127,6 @@ fn drawn_name(rows: [Int]) -> Text {
 
   name
 }
-
-type Section = players | clubs | associations | competitions
 
 // What's said of the sample once these names are declared too.
 fn answer_with(section: Section, names: [Text]) -> Text {

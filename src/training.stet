@@ -39,6 +39,8 @@ pub data Definition {
 
 // Whether the entire season of every year, leap or common, lasts at least 180 days.
 pub spec fn Definition.has_no_short_season(self) -> Bool {
+  opaque
+
   rule = @entire_seasons else return true
   every year in calendar.min_year..calendar.max_year {
     rule.from.through(rule.to, year).size() >= 180
