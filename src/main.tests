@@ -141,6 +141,22 @@ test "a blank name is refused" with scenarios {
   )
 }
 
+// The example with one more player, Zed, who has never had a club.
+fn with_zed(born: Str) -> Text {
+  zed = `{"name": "Zed", "born": "` + born + `", "registrations": []},`
+  example.replace(`"players": [`, `"players": [` + zed)
+}
+
+test "a birth after as_of is refused" with scenarios {
+  born = each("2098-01-01", "2026-09-02")
+  expect_refusal(with_zed(born), "Zed: born on {born}, which is after as_of")
+}
+
+test "a birth on as_of is accepted" with scenarios {
+  expect run_on(with_zed("2026-09-01"), "signing in Zed").stdout
+    .starts_with("League: Zed is exempt")
+}
+
 test "a missing file is reported" with scenarios {
   expect run_on(example, "check x")
     == CommandResult { exit_code: 2, stderr: "squad: \"x\": no such file or folder\n" }
