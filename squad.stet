@@ -106,6 +106,11 @@ pub type Squad { careers: Map<Text, Career>, entries: List<Entry> }
   // Nobody is credited with an entire season that's shorter than 180 days.
   claim every entry in @entries { entry.assessor.training.has_no_short_season() }
 
+  // Nobody is assessed before he's born.
+  claim every entry in @entries {
+    every _, player in @careers { player.born.day_number() <= entry.assessor.on }
+  }
+
 // The club's entry in one competition.
 type Entry { competition: Text, assessor: Assessor, limits: Limits, list: List<Text> }
 
