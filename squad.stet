@@ -78,6 +78,7 @@ pub type Problem =
   | unknown_player(player: Text, competition: Text)
   | club_is_not_local(club: Text, competition: Text)
   | short_season(competition: Text, from: MonthDay, to: MonthDay)
+  | not_born_yet(player: Text, born: Date)
   | bad_career(player: Text, flaw: Flaw)
 
 pub Problem is Shown {
@@ -94,6 +95,7 @@ pub Problem is Shown {
       :short_season(competition, from, to) =>
         "{competition}: entire_seasons from {from} to {to} are shorter than the minimum of "
           + "{training.min_season_days} days"
+      :not_born_yet(player, born) => "{player}: born on {born}, which is after as_of"
       :bad_career(player, flaw) => "{player}: {flaw}"
     }
   }
@@ -137,6 +139,7 @@ pub fn Squad.new(dossier: Dossier) -> Squad fails Problem {
   for at, player in dossier.players {
     invariant are_careers_of(careers, dossier.players[..at])
 
+    if player.born > dossier.as_of { fail Problem.not_born_yet(player.name, player.born) }
     careers[player.name] = career_of(player, known_clubs)
   }
 
@@ -149,7 +152,8 @@ pub fn Squad.new(dossier: Dossier) -> Squad fails Problem {
   Squad { careers, entries }
 }
 
-// Every name is declared, and only once, no season is too short, and no career contradicts itself.
+// Every name is declared, and only once, no season is too short, every player has been born, and no
+// career contradicts itself.
 spec fn Dossier.is_sound(self) -> Bool {
   clubs = @associations.values().flat_map(members => members)
   players = @players.map(player => player.name)
@@ -159,7 +163,8 @@ spec fn Dossier.is_sound(self) -> Bool {
     and are_distinct(@competitions.map(competition => competition.name))
     and clubs.has(@club)
     and (every player in @players {
-      player.registrations.all(each => clubs.has(each.club))
+      player.born <= @as_of
+        and player.registrations.all(each => clubs.has(each.club))
         and player.loans.all(each => clubs.has(each.club))
         and career.is_consistent(player.born, player.registrations, player.loans)
     })

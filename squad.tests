@@ -254,6 +254,14 @@ test "the widest dates, ages and limits can be reviewed" (
   }
 
   // A drawn slip is refused, and then mended so that the rest is still reviewed.
+  for at in 0..dossier.players.size {
+    player = dossier.players[at]
+    if player.born > as_of {
+      expect Squad.new(dossier) fails Problem.not_born_yet(player.name, player.born)
+      dossier.players[at].born = as_of
+    }
+  }
+
   if rules.entire_seasons is some(rule) and rule.is_too_short() {
     expect Squad.new(dossier) fails Problem.short_season("Cup", rule.from, rule.to)
     dossier.competitions[0].training.entire_seasons = EntireSeasons {
