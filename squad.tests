@@ -186,6 +186,15 @@ test "a season that's too short is refused with the competition's name" {
   ) fails Problem.short_season("Cup", july, july)
 }
 
+test "a dossier with empty lists and no players is accepted" {
+  club = changed(d => {
+    d.players.clear()
+    for edit competition in d.competitions { competition.list.clear() }
+  })
+
+  expect club.reviews().map(review => review.verdict.is_passed()) == [true, true]
+}
+
 test "a flawed career is refused with the player's name" {
   expect changed(d => d.players[0].registrations[0].to = none) fails Problem.bad_career(
     "Al",

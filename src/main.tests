@@ -157,6 +157,11 @@ test "a birth on as_of is accepted" with scenarios {
     .starts_with("League: Zed is exempt")
 }
 
+test "a dossier with no competitions is refused" with scenarios {
+  (start, _) = example.cut_text(`"competitions"`)
+  expect_refusal(start + `"competitions": []}`, "the dossier has no competitions")
+}
+
 test "a missing file is reported" with scenarios {
   expect run_on(example, "check x")
     == CommandResult { exit_code: 2, stderr: "squad: \"x\": no such file or folder\n" }
