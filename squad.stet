@@ -105,6 +105,9 @@ pub Problem is Shown {
 pub type Squad { careers: Map<Text, Career>, entries: List<Entry> }
   claim every entry in @entries { entry.list.all(name => @careers.has(name)) }
 
+  // A squad is never clear just because nothing was checked.
+  claim not @entries.is_empty()
+
   // Nobody is credited with an entire season that's shorter than 180 days.
   claim every entry in @entries { entry.assessor.training.has_no_short_season() }
 
