@@ -40,7 +40,7 @@ with made-up competitions. No real competition's rules are built in. A field wit
 | `club`, `as_of` | Whose squad it is, and the date of the check. Only earlier days are credited. |
 | `associations` | The clubs in each association. Every club in the file has to be here. |
 | `players` | `name`, `born`, `registrations` and `loans`?, for the squad and any possible signings. There may be none. A birth after `as_of` is refused. A spell has `club`, `from` and `to`, and includes both dates. A registration may leave out `to`. |
-| `competitions` | `name`, `limits`, `training`, `exemptions`? and `list`, which is the proposed names. |
+| `competitions` | `name`, `limits`, `training`, `exemptions`? and `list`, which is the proposed names and may be empty. A dossier with no competitions is refused. |
 
 A name has to be used exactly as it's declared. Two players, clubs, associations or competitions are
 refused as declared twice if their names differ only in case, white space, control characters or

@@ -71,6 +71,7 @@ pub type Section = players | clubs | associations | competitions
 // Why a dossier was refused. Every name has to be declared, or a misspelled club would silently
 // cost a player his training.
 pub type Problem =
+  | no_competitions
   | blank_name(among: Section)
   | declared_twice(name: Text)
   | unknown_club(club: Text, named_by: Text)
@@ -84,6 +85,7 @@ pub type Problem =
 pub Problem is Shown {
   fn text(self) -> Text {
     match self {
+      :no_competitions => "the dossier has no competitions"
       :blank_name(section) => "one of the {section.name} has a blank name"
       :declared_twice(name) => "{name} is declared twice"
       :unknown_club(club, named_by) => "{named_by}: {club} isn't in any of the associations"
@@ -130,6 +132,8 @@ pub fn Squad.new(dossier: Dossier) -> Squad fails Problem {
       and every at, entry in result.entries { entry.is_for(dossier.competitions[at], dossier) }
   }
 
+  if dossier.competitions.is_empty() { fail Problem.no_competitions }
+
   clubs = dossier.associations.values().flat_map(members => members)
   check_names(:associations, dossier.associations.keys())
   check_names(:clubs, clubs)
@@ -155,12 +159,13 @@ pub fn Squad.new(dossier: Dossier) -> Squad fails Problem {
   Squad { careers, entries }
 }
 
-// Every name is declared, and only once, no season is too short, every player has been born, and no
-// career contradicts itself.
+// There's a competition, every name is declared, and only once, no season is too short, every
+// player has been born, and no career contradicts itself.
 spec fn Dossier.is_sound(self) -> Bool {
   clubs = @associations.values().flat_map(members => members)
   players = @players.map(player => player.name)
-  are_distinct(@associations.keys())
+  not @competitions.is_empty()
+    and are_distinct(@associations.keys())
     and are_distinct(clubs)
     and are_distinct(players)
     and are_distinct(@competitions.map(competition => competition.name))
