@@ -162,6 +162,17 @@ test "a dossier with no competitions is refused" with scenarios {
   expect_refusal(start + `"competitions": []}`, "the dossier has no competitions")
 }
 
+test "help is printed, and exits with 0" with scenarios {
+  expect run_on(example, each("check --help", "help check")) == CommandResult {
+    stdout: """
+      usage: squad check FILE
+      label the players and judge each list
+        -h, --help
+
+      """,
+  }
+}
+
 test "a missing file is reported" with scenarios {
   expect run_on(example, "check x")
     == CommandResult { exit_code: 2, stderr: "squad: \"x\": no such file or folder\n" }

@@ -22,8 +22,18 @@ diff "$here/signing.out" out
 expect_exit 2 check missing.json
 expect_exit 2 signing "$example"
 
-if [ -w /dev/full ]; then
+expect_lost() {
   code=0
-  "$PROGRAM" check "$example" > /dev/full || code=$?
-  [ "$code" = 3 ] || { echo "lost output: expected exit code 3, but got $code"; exit 1; }
+  "$PROGRAM" "$@" > /dev/full 2> err || code=$?
+  [ "$code" = 3 ] || { echo "$* to a full disk: expected exit code 3, but got $code"; exit 1; }
+  grep -q "^squad: output was lost: " err
+}
+
+if [ -w /dev/full ]; then
+  expect_lost check "$example"
+  expect_lost signing "$example" "Nuno Faria"
+  expect_lost --help
+  expect_lost -h
+  expect_lost help signing
+  expect_lost check --help
 fi
