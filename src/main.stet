@@ -57,6 +57,11 @@ fn main() -> u8 {
   claim if run failed _ { result == 2 }
   claim run called or cli.report called
 
+  // Any other way to print or to exit could lose output without exit code 3.
+  claim Console.print never called, Console.line never called, Stdout.write never called
+  claim Exit.quit never called
+  claim if result <= 1 { io.write_stdout returned _ }
+
   options = cli.read<Options>("squad") catch e { return cli.report(e) }
   answer = run(options.command) catch e {
     return io.report(2, "squad: {system.unquoted_line("{e}")}")
