@@ -55,18 +55,27 @@ fn main() -> u8 {
   claim if io.write_stdout returned _ { result <= 1 }
   claim if io.write_stdout failed _ { result == 3 }
   claim if run failed _ { result == 2 }
-  claim run called or cli.report called
+  claim run called or cli.report called or cli.read failed cli.Error { reason: :help, .. }
 
   // Any other way to print or to exit could lose output without exit code 3.
   claim Console.print never called, Console.line never called, Stdout.write never called
   claim Exit.quit never called
   claim if result <= 1 { io.write_stdout returned _ }
 
-  options = cli.read<Options>("squad") catch e { return cli.report(e) }
+  options = cli.read<Options>("squad", prints_help: false) catch e {
+    if e.reason is not :help { return cli.report(e) }
+    return finish(e.help.map(line => "{line}\n").join(""), 0)
+  }
+
   answer = run(options.command) catch e {
     return io.report(2, "squad: {system.unquoted_line("{e}")}")
   }
 
-  io.write_stdout(answer.text) catch e { return io.report(3, "squad: output was lost: {e}") }
-  if answer.is_clear { 0 } else { 1 }
+  finish(answer.text, if answer.is_clear { 0 } else { 1 })
+}
+
+// Prints the text, and returns `exit_code` unless the text was lost.
+fn finish(text: Str, exit_code: u8) -> u8 {
+  io.write_stdout(text) catch e { return io.report(3, "squad: output was lost: {e}") }
+  exit_code
 }
