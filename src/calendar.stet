@@ -94,6 +94,7 @@ internal fn MonthDay.through(self, last: MonthDay, year: Year) -> Span {
 // How many days there are from this date through the next `last`, never counting 29 February.
 internal fn MonthDay.days_through(self, last: MonthDay) -> Int {
   claim every year in min_year..max_year { result <= @through(last, year).size() }
+  claim any year in min_year..max_year { result == @through(last, year).size() }
 
   // Neither 2001 nor 2002 is a leap year.
   @through(last, 2001).size()

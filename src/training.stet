@@ -43,7 +43,8 @@ pub spec fn Definition.has_no_short_season(self) -> Bool {
 
   rule = @entire_seasons else return true
   every year in calendar.min_year..calendar.max_year {
-    rule.from.through(rule.to, year).size() >= 180
+    season = rule.from.through(rule.to, year)
+    season.end - season.start >= 180
   }
 }
 
