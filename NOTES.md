@@ -1,7 +1,9 @@
 # Notes
 
 ## Open questions
-None.
+- **Should Turkish capitals count as a difference of case alone (rule 9)?** Case follows Unicode's
+  default rules, which pair `I` with `i`. So "Yıldız" and "YILDIZ" are two players, and so are
+  "İlkay" and "ilkay". Their dots are treated like accents, which tell names apart.
 
 ## Rules that must always hold
 1. No day of a player's career is credited to two clubs in the same competition.
@@ -36,9 +38,9 @@ None.
   and not of exemptions.
 - Any loan to another club breaks an exemption's unbroken stay, whoever gets the training credit. A
   stay that was long enough still counts after it has ended.
-- A signing is a permanent move on `as_of`, and never a loan or a later move. It ends any
-  loan, so a borrowed player is bought and a lent one is brought back, and his forecast starts from
-  there. He may already be named on a list, which is a breach for `check` but not for his `signing`.
+- A signing is a permanent move on `as_of`, and never a loan or a later move. It ends any loan, so a
+  borrowed player is bought and a lent one is brought back, and his forecast starts from there. He
+  may already be named on a list, which is a breach for `check` but not for his `signing`.
 - If a list is already over its limits, a signing is measured against the players who have places,
   and the breach is reported too. Those already without a place are named on a separate line, and
   have to go as well.

@@ -47,7 +47,8 @@ refused as declared twice if their names differ only in case, white space, contr
 invisible characters (Unicode's default ignorable ones). A name with nothing else in it is refused
 as blank. Accents tell names apart, though it doesn't matter whether an accented letter is typed as
 one character or two. **No other duplicate is detected**, so "Théo Marchal", "Theo Marchal" and
-"T. Marchal" are three players, and a look-alike letter from another alphabet makes a fourth.
+"T. Marchal" are three players, and a look-alike letter from another alphabet makes a fourth. Case
+follows Unicode's default rules, so the Turkish `ı` and `İ` both differ from `i` and `I`.
 
 | In `limits` | Meaning |
 |-|-|
@@ -96,10 +97,12 @@ fn costly_competitions(dossier_json: Str, player: Str) -> List<Text> {
 `Squad.new`, `reviews` and `try_signing` are proved to end, and never to panic, given enough memory.
 These are proved too. The numbers are those of the rules in [NOTES.md](NOTES.md).
 
-- **Dossiers.** `Squad.new` accepts a dossier exactly when every name in it is declared once, each
-  competition counts the club itself as local, and no career contradicts itself. Each review is of
-  that competition's own list, limits, training, exemptions and local clubs, on the dossier's date,
-  and each player is assessed on his own records.
+- **Dossiers (8, 9).** `Squad.new` accepts a dossier exactly when it has a competition, every name
+  in it is declared once and isn't blank, each competition counts the club itself as local and has
+  no entire season shorter than 180 days in any year, nobody is born after `as_of`, and no career
+  contradicts itself. Which spellings count as the same name, or as blank, is only tested. Each
+  review is of that competition's own list, limits, training, exemptions and local clubs, on the
+  dossier's date, and each player is assessed on his own records.
 - **Days (1).** No day is credited to two clubs in the same competition. A day goes to the club
   whose registration covers it, or to the borrower where the competition says so.
 - **Training (2).** The age window has exactly the dates on which he's of the stated ages, or that
@@ -129,14 +132,16 @@ These are proved too. The numbers are those of the rules in [NOTES.md](NOTES.md)
   dates on which that career changes his label, soonest first, up to the end of the year 9999.
 - **Exit codes.** `check`'s answer is clear exactly when no list has a breach. `signing`'s is clear
   exactly when each list has room for him, and no breach but his own absence. A command exits with 0
-  for a clear answer and 1 for any other, unless the output is lost.
+  for a clear answer and 1 for any other. If writing the answer or the help fails, it exits with 3.
 
 The proofs start at a `Dossier`, and end at the data that the library returns and the exit code.
 These are only tested, by example unless a model covers them:
 - Reading the arguments, the file and its JSON, with the defaults of its optional fields, and `run`,
   which passes them to the command and hands back its answer.
+- That names are compared without their case, spacing and invisible characters (9). The test of
+  what's ignored tries every character, and whole names are drawn.
 - Which reason a refused dossier is given.
-- The printed report.
+- The printed report, and the help's text.
 - The order of the standings and of the breaches.
 
 The ranges of the numbers in a dossier, such as that no more places are reserved than there are, are
