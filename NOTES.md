@@ -1,9 +1,7 @@
 # Notes
 
 ## Open questions
-- **Should Turkish capitals count as a difference of case alone (rule 9)?** Case follows Unicode's
-  default rules, which pair `I` with `i`. So "Yıldız" and "YILDIZ" are two players, and so are
-  "İlkay" and "ilkay". Their dots are treated like accents, which tell names apart.
+None.
 
 ## Rules that must always hold
 1. No day of a player's career is credited to two clubs in the same competition.
@@ -17,6 +15,10 @@
 7. A young player who stays does qualify on the date that we were given, and not before.
 8. Nobody is credited with an entire season that's shorter than 180 days.
 9. No two accepted players have names that differ only in case, spacing or invisible characters.
+10. A plan gets exactly the verdicts that `check` gives once its moves are recorded.
+11. Releasing the suggested players brings every list within its limits, and no fewer of those who
+    may leave would.
+12. Nobody whom we keep, sign or borrow is suggested to leave.
 
 ## Other rules that a user would notice
 - Someone born on 29 February has his birthday on 1 March in a common year.
@@ -26,6 +28,8 @@
 - A loan needs an end date, and a registration with another club on each of its days. Loans can't
   overlap, and no spell can start before birth.
 - A field that isn't known is refused.
+- Case follows Unicode's default rules, even in Turkish names (rule 9). So "Yıldız" and "YILDIZ" are
+  two players, and so are "İlkay" and "ilkay".
 - A player on loan to the club may be listed. Listing one who's out on loan or at another club on
   the date of the check is a breach, even if he's young enough to be exempt.
 - Places are given in the list's order, so the players named last are the first to miss out.
@@ -45,3 +49,11 @@
   and the breach is reported too. Those already without a place are named on a separate line, and
   have to go as well.
 - The table in `check` has the club's own players and those on loan to it, and nobody else.
+- A plan may sign a player who's already ours, or borrow one who's already on loan to us. A loan may
+  end on `as_of` itself, and may run across a renewal. Lending a player to our own club is refused.
+- A release also cancels any later registration with us.
+- A move's `lists` never takes a player off a list that already names him, and an empty one adds him
+  to none. A name may be repeated in `lists` or in `keep`, and `keep` may name any of the players.
+- What lending costs is measured against the forecast that `check` gives without the plan, even for
+  a player who's on no list or already on loan. A loan that brings his date forward gets no line.
+- A player on loan to us may be suggested to leave, like one of our own.
