@@ -289,6 +289,53 @@ pub fn Career.joining(self, club: Str, day: Day) -> Career {
   Career { born: @born, registrations, loans: cut_at(@loans, day) }
 }
 
+// The career that he'd have with this loan, in place of any others from its first day on. It's none
+// unless he's registered with another club on each of its days.
+pub fn Career.with_loan(self, loan: Spell) -> Career? {
+  claim (result is not none) == every day in loan.span.start..loan.span.end {
+    @club_on(day, :parent) is some(parent) and parent != loan.club
+  }
+
+  claim if result is some(lent) {
+    lent.born == @born and every day: Day {
+      lent.club_on(day, :parent) == @club_on(day, :parent)
+        and if loan.span.has(day) {
+          lent.club_on(day, :borrower) == loan.club
+        } else {
+          lent.club_on(day, :borrower)
+            == @club_on(day, if day < loan.span.start { :borrower } else { :parent })
+        }
+    }
+  }
+
+  if not has_parent_throughout(loan, @registrations) { return none }
+  Career { ..self, loans: cut_at(@loans, loan.span.start) + [loan] }
+}
+
+// The career that he'd have if he left `club` for good on `day`. Any loan ends the day before.
+pub fn Career.leaving(self, club: Str, day: Day) -> Career {
+  claim result.born == @born
+  claim every earlier: Day {
+    every credit: LoanCredit {
+      if earlier < day { result.club_on(earlier, credit) == @club_on(earlier, credit) }
+    }
+  }
+
+  claim every later in day..forever { not result.belongs_to(club, later) }
+
+  registrations = @registrations.map(spell => {
+    Spell { ..spell, span: if spell.club == club { spell.span.before(day) } else { spell.span } }
+  })
+
+  Career { born: @born, registrations, loans: cut_at(@loans, day) }
+}
+
+pub fn Career.is_registered_throughout(self, club: Str, span: Span) -> Bool {
+  claim result == every day in span.start..span.end { @club_on(day, :parent) == club }
+
+  @days_credited(span, [club], :parent) == span.size()
+}
+
 fn cut_at(spells: [Spell], day: Day) -> List<Spell> {
   spells.map(spell => Spell { ..spell, span: spell.span.before(day) })
 }
