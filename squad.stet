@@ -8,6 +8,7 @@ import ./src/calendar
 import ./src/career { Career }
 import ./src/lists
 import ./src/places
+import ./src/plans
 import ./src/signings
 import ./src/standing { Assessor }
 import ./src/training { Home }
@@ -25,6 +26,14 @@ pub type Exemption = standing.Exemption
 pub type Count = places.Count
 pub type Positive = training.Positive
 
+// The parts of a transfer plan.
+pub type Plan = plans.Plan
+pub type Move = plans.Move
+pub type Sign = plans.Sign
+pub type Borrow = plans.Borrow
+pub type Lend = plans.Lend
+pub type Release = plans.Release
+
 // The parts of an answer.
 pub type Flaw = career.Flaw
 pub type Standing = standing.Standing
@@ -39,6 +48,7 @@ pub type Sheet = places.Sheet
 pub type Seat = places.Seat
 pub type Place = places.Place
 pub type Outcome = signings.Outcome
+pub type PlanProblem = plans.PlanProblem
 
 pub data Dossier {
   club: Text,
@@ -104,7 +114,13 @@ pub Problem is Shown {
 }
 
 // A dossier that has been checked, so that reviewing it can't fail.
-pub type Squad { careers: Map<Text, Career>, entries: List<Entry> }
+pub type Squad {
+  club: Text,
+  as_of: Date,
+  known_clubs: Set<Text>,
+  careers: Map<Text, Career>,
+  entries: List<Entry>,
+}
   claim every entry in @entries { entry.list.all(name => @careers.has(name)) }
 
   // A squad is never clear just because nothing was checked.
@@ -156,7 +172,7 @@ pub fn Squad.new(dossier: Dossier) -> Squad fails Problem {
 
   var entries = List<Entry>()
   for competition in dossier.competitions { entries.push(entry_in(competition, dossier, careers)) }
-  Squad { careers, entries }
+  Squad { club: dossier.club, as_of: dossier.as_of, known_clubs, careers, entries }
 }
 
 // There's a competition, every name is declared, and only once, no season is too short, every
@@ -375,6 +391,33 @@ pub fn Impact.is_clear(self) -> Bool {
   claim result == (@verdict.breaches.size == 0 and @outcome is not :forces_off(_) | :no_place)
 
   @verdict.is_passed() and @outcome.has_room()
+}
+
+// What would come of a plan. `reviews` are those of the dossier with its moves recorded.
+pub data Appraisal { reviews: List<Review> }
+
+// Makes all of the plan's moves together, on the dossier's date.
+pub fn Squad.try_plan(self, plan: Plan) -> Appraisal fails PlanProblem {
+  Appraisal { reviews: @after(plan).reviews() }
+}
+
+// Whether every list would pass.
+pub fn Appraisal.is_clear(self) -> Bool { @reviews.all(review => review.verdict.is_passed()) }
+
+fn Squad.after(self, plan: Plan) -> Squad {
+  plans.check_names(plan, @careers, @known_clubs, @entries.map(entry => entry.competition))
+  var careers = @careers
+  for move in plan.moves {
+    before = @careers.get(move.player()) else panic("every moved name has been checked")
+    careers[move.player()] = plans.career_after(move, before, @club, @as_of)
+  }
+
+  entries = @entries.map(entry => Entry {
+    ..entry,
+    list: plans.list_after(plan, entry.competition, entry.list),
+  })
+
+  Squad { ..self, careers, entries }
 }
 
 fn Entry.review(self, careers: Map<Text, Career>) -> Review {

@@ -2,13 +2,14 @@
 // and places from a search of every arrangement.
 import sim
 import time { Date }
-import ./career { LoanCredit, Registration }
+import ./career { Loan, LoanCredit, Registration }
 import ./lists { Breach, Verdict }
 import ./model { Allowance, Birth, CarriedOn, Club, Fixtures, History, Rules, Stretch }
 import ./places { Limits, Place }
+import ./plans { Borrow, Lend, Move, Plan, Release, Sign }
 import ./samples { can_all_be_seated, date }
 import ./signings { Outcome }
-import ../squad { Competition, Dossier, Squad }
+import ../squad { Competition, Dossier, Player, Squad }
 import ./standing { Standing }
 import ./training { Label, Window }
 
@@ -233,4 +234,102 @@ test "what's said of a signing is what a check shows once he has joined" (_run: 
     expect impact.verdict.breaches.filter(breach => breach is not :too_many(_, _, _))
       == review.verdict.breaches.filter(breach => breach is not :too_many(_, _, _))
   }
+}
+
+fn drawn_move(player: Str, as_of: Date) -> Move {
+  to = model.after(as_of, sim.one_of([-1, 0, 1, 30, 30, 200, 200, 600]))
+  some_lists: List<Text> = ["League", "Cup"].filter(_ => Sim.below(2) == 0).map(name => "{name}")
+  lists: List<Text>? = if Sim.below(2) == 0 { none } else { some_lists }
+  match Sim.below(4) {
+    0 => :sign(Sign { player, lists })
+    1 => :borrow(Borrow { player, to, lists })
+    2 => :lend(Lend { player, club: sim.one_of(Club.all).name, to })
+    else => :release(Release { player })
+  }
+}
+
+fn parent_on(player: Player, day: Date) -> Str? {
+  (try player.registrations.first_where(each => each.from <= day <= (each.to else day))).club
+}
+
+fn parents_between(player: Player, first: Date, last: Date) -> List<Str?> {
+  List.filled_by(time.days_between(first, last) + 1, days => {
+    parent_on(player, model.after(first, days))
+  })
+}
+
+fn is_allowed(move: Move, player: Player, today: Date) -> Bool {
+  match move {
+    :sign(_) => true
+    :borrow(borrow) => borrow.to >= today
+      and parents_between(player, today, borrow.to).all(club => club is not none and club != "ours")
+    :lend(lend) => lend.to >= today
+      and lend.club != "ours"
+      and parents_between(player, today, lend.to).all(club => club == "ours")
+    :release(_) => parent_on(player, today) == "ours"
+      or player.loans.any(loan => loan.club == "ours" and loan.from <= today <= loan.to)
+  }
+}
+
+// The dossier as the analysts would write it once this move is made.
+fn with_move_recorded(take dossier: Dossier, move: Move) -> Dossier {
+  today = dossier.as_of
+  yesterday = model.after(today, -1)
+  name: Text = move.player()
+  edit player = dossier.players.first_where(each => each.name == name) else panic("he's a player")
+  player.loans.retain(each => each.from < today)
+  for edit each in player.loans { each.to = min(each.to, yesterday) }
+  if move is :sign(_) or (move is :release(_) and parent_on(player, today) == "ours") {
+    player.registrations.retain(each => each.from < today)
+    for edit each in player.registrations { each.to = min(each.to else today, yesterday) }
+  }
+
+  var lists: List<Text>? = none
+  match move {
+    :sign(sign) => {
+      player.registrations.push(Registration { club: "ours", from: today, to: none })
+      lists = sign.lists
+    }
+    :borrow(borrow) => {
+      player.loans.push(Loan { club: "ours", from: today, to: borrow.to })
+      lists = borrow.lists
+    }
+    :lend(lend) => player.loans.push(Loan { club: lend.club, from: today, to: lend.to })
+    :release(_) => player.registrations.retain(each => each.club != "ours" or each.from < today)
+  }
+
+  for edit competition in dossier.competitions {
+    if move is :lend(_) | :release(_) {
+      competition.list.retain(each => each != name)
+    } else if not (lists is some(only) and not only.has(competition.name)) {
+      competition.list.push_unique(name)
+    }
+  }
+
+  dossier
+}
+
+test "a plan gets the reviews of the dossier in which its moves are recorded" (_run: Int) {
+  as_of = model.after(date("2004-03-01"), Sim.below(900))
+  cups = [drawn_cup("League"), drawn_cup("Cup")]
+  dossier = dossier_of(names.map(_ => drawn_history()), cups, as_of)
+  club = Squad.new(dossier)
+  var plan = Plan { moves: [] }, recorded = dossier
+  for _ in 0..Sim.below(8) {
+    player = sim.one_of(dossier.players)
+    move = drawn_move(player.name, as_of)
+    is_first = plan.moves.all(each => each.player() != player.name)
+    if is_first and is_allowed(move, player, as_of) {
+      plan.moves.push(move)
+      recorded = with_move_recorded(recorded, move)
+    } else {
+      expect club.try_plan(Plan { moves: plan.moves + [move] }) fails _
+    }
+  }
+
+  appraisal = club.try_plan(plan)
+  reviews = Squad.new(recorded).reviews()
+  expect appraisal.reviews == reviews
+  expect appraisal.reviews.all(review => review.standings.keys() == names)
+  expect appraisal.is_clear() == reviews.all(review => review.verdict.breaches.is_empty())
 }

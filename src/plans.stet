@@ -1,0 +1,136 @@
+// A transfer plan, and what its moves do to careers and lists.
+import time { Date }
+import ./calendar { Span }
+import ./career { Career, Spell }
+
+// `keep` names the players who won't be let go.
+pub data Plan { moves: List<Move>, keep: List<Text> = [] }
+
+// Each takes effect on the dossier's date, and ends or cancels his loans from that day on.
+pub type Move = sign(Sign) | borrow(Borrow) | lend(Lend) | release(Release)
+
+// `lists` names the only competitions to add him to. A loan includes its `to` date.
+pub data Sign { player: Text, lists: List<Text>? = none }
+pub data Borrow { player: Text, to: Date, lists: List<Text>? = none }
+pub data Lend { player: Text, club: Text, to: Date }
+pub data Release { player: Text }
+
+// Why a plan was refused.
+pub type PlanProblem =
+  | unknown_player(player: Text)
+  | unknown_club(player: Text, club: Text)
+  | unknown_competition(player: Text, competition: Text)
+  | moved_twice(player: Text)
+  | must_be_kept(player: Text)
+  | loan_ends_too_soon(player: Text, to: Date)
+  | cannot_borrow(player: Text, to: Date)
+  | cannot_lend(player: Text, to: Date)
+  | lent_to_own_club(player: Text, club: Text)
+  | cannot_release(player: Text)
+
+pub PlanProblem is Shown {
+  fn text(self) -> Text {
+    match self {
+      :unknown_player(player) => "{player} isn't one of the players"
+      :unknown_club(player, club) => "{player}: {club} isn't in any of the associations"
+      :unknown_competition(player, name) => "{player}: {name} isn't one of the competitions"
+      :moved_twice(player) => "{player} has more than one move"
+      :must_be_kept(player) => "{player} is in keep, so he can't be lent or released"
+      :loan_ends_too_soon(player, to) => "{player}: the loan ends on {to}, which is before as_of"
+      :cannot_borrow(player, to) =>
+        "{player}: not registered with another club on every day from as_of through {to}"
+      :cannot_lend(player, to) =>
+        "{player}: not registered with the club on every day from as_of through {to}"
+      :lent_to_own_club(player, club) => "{player}: {club} can't lend him to itself"
+      :cannot_release(player) => "{player}: neither the club's own nor on loan to it on as_of"
+    }
+  }
+}
+
+pub fn Move.player(self) -> Str {
+  match self {
+    :sign(sign) => sign.player
+    :borrow(borrow) => borrow.player
+    :lend(lend) => lend.player
+    :release(release) => release.player
+  }
+}
+
+fn Move.is_outgoing(self) -> Bool { self is :lend(_) | :release(_) }
+
+// The only competitions that he's to be added to, or none if he's to be added to all.
+fn Move.only_lists(self) -> List<Text>? {
+  match self {
+    :sign(sign) => sign.lists
+    :borrow(borrow) => borrow.lists
+    :lend(_) | :release(_) => some([])
+  }
+}
+
+// Fails with a PlanProblem if a name isn't declared, or the plan contradicts itself.
+pub fn check_names(plan: Plan, careers: Map<Text, Career>, clubs: Set<Text>, competitions: [Text]) {
+  for player in plan.keep {
+    if not careers.has(player) { fail PlanProblem.unknown_player(player) }
+  }
+
+  for at, move in plan.moves {
+    player = move.player()
+    if not careers.has(player) { fail PlanProblem.unknown_player(player) }
+    if move is :lend(lend) and not clubs.has(lend.club) {
+      fail PlanProblem.unknown_club(player, lend.club)
+    }
+
+    for name in move.only_lists() else [] {
+      if not competitions.has(name) { fail PlanProblem.unknown_competition(player, name) }
+    }
+
+    if plan.moves[..at].any(each => each.player() == player) {
+      fail PlanProblem.moved_twice(player)
+    }
+
+    if move.is_outgoing() and plan.keep.has(player) { fail PlanProblem.must_be_kept(player) }
+  }
+}
+
+// His career once `club` has made this move. Fails with a PlanProblem if it can't be made.
+pub fn career_after(move: Move, before: Career, club: Str, as_of: Date) -> Career {
+  today = as_of.day_number()
+  match move {
+    :sign(_) => before.joining(club, today)
+    :borrow(borrow) => {
+      span = loan_span(borrow.player, as_of, borrow.to)
+      before.with_loan(Spell { club, span })
+        else fail PlanProblem.cannot_borrow(borrow.player, borrow.to)
+    }
+    :lend(lend) => {
+      span = loan_span(lend.player, as_of, lend.to)
+      if not before.is_registered_throughout(club, span) {
+        fail PlanProblem.cannot_lend(lend.player, lend.to)
+      }
+
+      before.with_loan(Spell { club: lend.club, span })
+        else fail PlanProblem.lent_to_own_club(lend.player, club)
+    }
+    :release(release) => {
+      if not before.belongs_to(club, today) { fail PlanProblem.cannot_release(release.player) }
+      before.leaving(club, today)
+    }
+  }
+}
+
+fn loan_span(player: Str, as_of: Date, to: Date) -> Span {
+  if to < as_of { fail PlanProblem.loan_ends_too_soon(player, to) }
+  Span.of_dates(as_of, to)
+}
+
+// A competition's list once the moves are made.
+pub fn list_after(plan: Plan, competition: Str, list: [Text]) -> List<Text> {
+  outgoing = plan.moves.filter(move => move.is_outgoing()).map(move => "{move.player()}")
+  incoming = plan.moves.filter(move => move.joins(competition)).map(move => "{move.player()}")
+  list.filter(name => not outgoing.has(name)) + incoming.filter(name => not list.has(name))
+}
+
+fn Move.joins(self, competition: Str) -> Bool {
+  names = @only_lists() else return true
+  names.has(competition)
+}
