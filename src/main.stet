@@ -4,14 +4,15 @@ import io
 import json
 import system
 import ./report
-import ../squad { Dossier, Squad }
+import ../squad { Dossier, Plan, Squad }
 
 // Tests a football squad against the registration rules of several competitions.
 data Options { command: Command }
 
 type Command =
-  | check(file: cli.File)                  // label the players and judge each list
-  | signing(file: cli.File, player: Text)  // say whether he would force someone off
+  | check(file: cli.File)                    // label the players and judge each list
+  | signing(file: cli.File, player: Text)    // say whether he would force someone off
+  | plan(dossier: cli.File, plan: cli.File)  // try several moves together
 
 Options is cli.Cli { command as "COMMAND" }
 
@@ -25,7 +26,7 @@ fn check(club: Squad) -> Answer {
 
   reviews = club.reviews()
   Answer {
-    text: reviews.map(review => report.of_review(review)).join("\n"),
+    text: report.of_reviews(reviews),
     is_clear: reviews.all(review => review.verdict.is_passed()),
   }
 }
@@ -43,10 +44,22 @@ fn signing(club: Squad, player: Str) -> Answer {
   }
 }
 
+fn appraise(club: Squad, plan: Plan) -> Answer {
+  claim succeeds == (club.try_plan(plan) succeeds)
+  claim if succeeds {
+    result.is_clear
+      == every review in club.try_plan(plan).reviews { review.verdict.breaches.size == 0 }
+  }
+
+  appraisal = club.try_plan(plan)
+  Answer { text: report.of_appraisal(appraisal), is_clear: appraisal.is_clear() }
+}
+
 fn run(command: Command) -> Answer {
   match command {
     :check(file) => check(load(file))
     :signing(file, player) => signing(load(file), player)
+    :plan(dossier, plan) => appraise(load(dossier), Plan.from_json(io.read(plan.path())))
   }
 }
 

@@ -235,3 +235,70 @@ test "signing refuses a player who isn't in the dossier" with scenarios {
   expect run_on(example, "signing in Zed")
     == CommandResult { exit_code: 2, stderr: "squad: Zed isn't one of the players\n" }
 }
+
+// Runs `plan` on a dossier and the text of a plan, and checks that neither file is changed.
+fn run_plan(dossier: Str, plan: Str) -> CommandResult {
+  var outcome = CommandResult {}
+  scenarios.run(main, autostart: false, files: [("in", dossier), ("moves", plan)], () => {
+    outcome = run_command("plan in moves")
+    expect scenarios.read_file("in") == dossier and scenarios.read_file("moves") == plan
+  })
+
+  outcome
+}
+
+fn plan_of(moves: Str) -> Text { `{"moves": [` + moves + "]}" }
+
+test "a plan with no moves prints what check does, and then its verdict" with scenarios {
+  expect run_plan(without_luc(), plan_of(""))
+    == CommandResult { stdout: run_on(without_luc(), "check in").stdout + "\nPlan: clear\n" }
+
+  outcome = run_plan(example, plan_of(""))
+  expect outcome.exit_code == 1
+  expect outcome.stdout.starts_with(example_checked + "\nPlan: in breach\n")
+}
+
+table BadMove | move: Str                                     | message: Str {
+  no_player   | `{"player": "Zed", "move": "sign"}`           | `Zed isn't one of the players`
+  no_club     | `{"player": "Tom Hale", "move": "lend", "club": "Rome", "to": "2027-01-31"}` | `Tom Hale: Rome isn't in any of the associations`
+  no_list     | `{"player": "Ben Carver", "move": "sign", "lists": ["League", "Cup"]}` | `Ben Carver: Cup isn't one of the competitions`
+  no_kind     | `{"player": "Tom Hale", "move": "sell"}`      | `Tom Hale (sell): moves[0].move must be sign, borrow, lend or release`
+  twice       | `{"player": "Tom Hale", "move": "release"}, {"player": "Tom Hale", "move": "release"}` | `Tom Hale has more than one move`
+  too_soon    | `{"player": "Ben Carver", "move": "borrow", "to": "2026-08-31"}` | `Ben Carver: the loan ends on 2026-08-31, which is before as_of`
+  ours        | `{"player": "Sam Birch", "move": "borrow", "to": "2027-01-31"}` | `Sam Birch: not registered with another club on every day from as_of through 2027-01-31`
+  theirs      | `{"player": "Ben Carver", "move": "lend", "club": "Valmont", "to": "2027-01-31"}` | `Ben Carver: not registered with the club on every day from as_of through 2027-01-31`
+  to_us       | `{"player": "Tom Hale", "move": "lend", "club": "Northbridge", "to": "2027-01-31"}` | `Tom Hale: Northbridge can't lend him to itself`
+  stranger    | `{"player": "Ben Carver", "move": "release"}` | `Ben Carver: neither the club's own nor on loan to it on as_of`
+  nameless    | `{"move": "release"}`                         | `"moves[0].player": is needed`
+  no_move     | `{"player": "Tom Hale"}`                      | `"moves[0].move": is needed`
+  no_end      | `{"player": "Ben Carver", "move": "borrow"}`  | `Ben Carver (borrow): moves[0].to is needed`
+  unknown     | `{"player": "Ben Carver", "move": "sign", "fee": 9}` | `Ben Carver (sign): moves[0].fee isn't allowed here`
+  sign_to     | `{"player": "Ben Carver", "move": "sign", "to": "2027-01-31"}` | `Ben Carver (sign): moves[0].to isn't allowed here`
+  lists_out   | `{"player": "Tom Hale", "move": "release", "lists": []}` | `Tom Hale (release): moves[0].lists isn't allowed here`
+}
+
+fn expect_plan_refusal(plan: Str, message: Str) {
+  expect run_plan(example, plan) == CommandResult { exit_code: 2, stderr: "squad: {message}\n" }
+}
+
+test "a mistake in a move is explained, and nothing is judged" with scenarios {
+  mistake = each(BadMove.all)
+  expect_plan_refusal(plan_of(mistake.move), mistake.message)
+}
+
+test "a plan needs its moves, and may only add keep" with scenarios {
+  expect_plan_refusal(`{"keep": []}`, `"moves": is needed`)
+  expect_plan_refusal(`{"moves": [], "keep": ["Zed"]}`, "Zed isn't one of the players")
+  expect_plan_refusal(
+    `{"moves": [], "keeps": []}`,
+    "line 1: keeps isn't allowed here. Did you mean keep?",
+  )
+}
+
+test "a player who's kept can't be lent or released" with scenarios {
+  move = each(`"release"`, `"lend", "club": "Valmont", "to": "2027-01-31"`)
+  expect_plan_refusal(
+    `{"keep": ["Tom Hale"], "moves": [{"player": "Tom Hale", "move": ` + move + "}]}",
+    "Tom Hale is in keep, so he can't be lent or released",
+  )
+}

@@ -1,4 +1,5 @@
 // A transfer plan, and what its moves do to careers and lists.
+import json { Json }
 import time { Date }
 import ./calendar { Span }
 import ./career { Career, Spell }
@@ -15,8 +16,25 @@ pub data Borrow { player: Text, to: Date, lists: List<Text>? = none }
 pub data Lend { player: Text, club: Text, to: Date }
 pub data Release { player: Text }
 
+pub Plan is Json
+pub Move is Json { tag = :member("move") }
+
+// Reads a plan's file. Unlike a plain decode, this says whose move is wrong, and of what kind.
+pub fn Plan.from_json(source: [u8]) -> Plan fails json.Error | PlanProblem {
+  document = json.parse(source)
+  for node in document.at("moves").items() {
+    (player, kind) = (node.at("player").text(), node.at("move").text())
+    _ = node.decode_strict<Move>() catch e {
+      fail PlanProblem.unreadable_move(player, kind, "{e.path} {e.reason}")
+    }
+  }
+
+  json.decode_strict<Plan>(source)
+}
+
 // Why a plan was refused.
 pub type PlanProblem =
+  | unreadable_move(player: Text, kind: Text, reason: Text)
   | unknown_player(player: Text)
   | unknown_club(player: Text, club: Text)
   | unknown_competition(player: Text, competition: Text)
@@ -31,6 +49,7 @@ pub type PlanProblem =
 pub PlanProblem is Shown {
   fn text(self) -> Text {
     match self {
+      :unreadable_move(player, kind, reason) => "{player} ({kind}): {reason}"
       :unknown_player(player) => "{player} isn't one of the players"
       :unknown_club(player, club) => "{player}: {club} isn't in any of the associations"
       :unknown_competition(player, name) => "{player}: {name} isn't one of the competitions"

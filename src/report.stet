@@ -1,14 +1,16 @@
-// Puts reviews and signings into words.
+// Puts reviews, signings and plans into words.
 import printf
 import unicode
 import ./lists { Breach, Verdict }
 import ./places { Place }
 import ./signings { Outcome }
-import ../squad { Impact, Review }
+import ../squad { Appraisal, Impact, Review }
 import ./standing { Standing }
 import ./training { Credit, Milestone }
 
-pub fn of_review(review: Review) -> Text {
+pub fn of_reviews(reviews: [Review]) -> Text { reviews.map(review => of_review(review)).join("\n") }
+
+fn of_review(review: Review) -> Text {
   verdict = review.verdict
   players = review.standings.values().filter(each => each.presence is not :elsewhere)
   details = verdict.breaches.map(breach => "Breach: {describe_breach(breach)}.")
@@ -49,6 +51,11 @@ fn describe_outcome(outcome: Outcome) -> Text {
     :forces_off(_) => "would force someone off"
     :no_place => "can't be listed, since there's no place that he may fill"
   }
+}
+
+pub fn of_appraisal(appraisal: Appraisal) -> Text {
+  heading = if appraisal.is_clear() { "Plan: clear" } else { "Plan: in breach" }
+  of_reviews(appraisal.reviews) + "\n" + section(heading, [])
 }
 
 // Names come from a file, so they mustn't be able to add lines or control the terminal.
