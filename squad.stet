@@ -48,6 +48,7 @@ pub type Sheet = places.Sheet
 pub type Seat = places.Seat
 pub type Place = places.Place
 pub type Outcome = signings.Outcome
+pub type LendingCost = plans.LendingCost
 pub type PlanProblem = plans.PlanProblem
 
 pub data Dossier {
@@ -394,11 +395,15 @@ pub fn Impact.is_clear(self) -> Bool {
 }
 
 // What would come of a plan. `reviews` are those of the dossier with its moves recorded.
-pub data Appraisal { reviews: List<Review> }
+pub data Appraisal {
+  reviews: List<Review>,
+  lending_costs: List<LendingCost>,  // By competition, and then by move.
+}
 
 // Makes all of the plan's moves together, on the dossier's date.
 pub fn Squad.try_plan(self, plan: Plan) -> Appraisal fails PlanProblem {
-  Appraisal { reviews: @after(plan).reviews() }
+  changed = @after(plan)
+  Appraisal { reviews: changed.reviews(), lending_costs: @lending_costs(plan, changed) }
 }
 
 // Whether every list would pass.
@@ -408,8 +413,7 @@ fn Squad.after(self, plan: Plan) -> Squad {
   plans.check_names(plan, @careers, @known_clubs, @entries.map(entry => entry.competition))
   var careers = @careers
   for move in plan.moves {
-    before = @careers.get(move.player()) else panic("every moved name has been checked")
-    careers[move.player()] = plans.career_after(move, before, @club, @as_of)
+    careers[move.player()] = plans.career_after(move, @career_of(move.player()), @club, @as_of)
   }
 
   entries = @entries.map(entry => Entry {
@@ -418,6 +422,20 @@ fn Squad.after(self, plan: Plan) -> Squad {
   })
 
   Squad { ..self, careers, entries }
+}
+
+fn Squad.lending_costs(self, plan: Plan, changed: Squad) -> List<LendingCost> {
+  lent = plan.moves.filter(move => move is :lend(_))
+  @entries.flat_map(entry => lent.filter_map(move => {
+    name = move.player()
+    before = entry.assessor.assess(name, @career_of(name))
+    after = entry.assessor.assess(name, changed.career_of(name))
+    plans.lending_cost(entry.competition, name, before.forecast, after.forecast)
+  }))
+}
+
+fn Squad.career_of(self, name: Str) -> read Career {
+  @careers.get(name) else panic("every name in a plan has been checked")
 }
 
 fn Entry.review(self, careers: Map<Text, Career>) -> Review {

@@ -6,10 +6,10 @@ import ./career { Loan, LoanCredit, Registration }
 import ./lists { Breach, Verdict }
 import ./model { Allowance, Birth, CarriedOn, Club, Fixtures, History, Rules, Stretch }
 import ./places { Limits, Place }
-import ./plans { Borrow, Lend, Move, Plan, Release, Sign }
+import ./plans { Borrow, Lend, LendingCost, Move, Plan, Release, Sign }
 import ./samples { can_all_be_seated, date }
 import ./signings { Outcome }
-import ../squad { Competition, Dossier, Player, Squad }
+import ../squad { Competition, Dossier, Player, Review, Squad }
 import ./standing { Standing }
 import ./training { Label, Window }
 
@@ -309,6 +309,32 @@ fn with_move_recorded(take dossier: Dossier, move: Move) -> Dossier {
   dossier
 }
 
+fn club_trained_dates(review: Review, player: Str) -> List<Date> {
+  review.standings[player].forecast.filter(each => each.label is :club_trained).map(each => each.on)
+}
+
+fn lending_costs(plan: Plan, before: [Review], after: [Review]) -> List<LendingCost> {
+  var costs = List<LendingCost>()
+  for at, review in before {
+    for move in plan.moves {
+      :lend(lend) = move else continue
+      [instead_of] = club_trained_dates(review, lend.player) else continue
+      dates = club_trained_dates(after[at], lend.player)
+      if dates.all(day => day > instead_of) {
+        from: Date? = dates.first()
+        costs.push(LendingCost {
+          competition: review.competition,
+          player: lend.player,
+          from,
+          instead_of,
+        })
+      }
+    }
+  }
+
+  costs
+}
+
 test "a plan gets the reviews of the dossier in which its moves are recorded" (_run: Int) {
   as_of = model.after(date("2004-03-01"), Sim.below(900))
   cups = [drawn_cup("League"), drawn_cup("Cup")]
@@ -331,5 +357,6 @@ test "a plan gets the reviews of the dossier in which its moves are recorded" (_
   reviews = Squad.new(recorded).reviews()
   expect appraisal.reviews == reviews
   expect appraisal.reviews.all(review => review.standings.keys() == names)
+  expect appraisal.lending_costs == lending_costs(plan, club.reviews(), reviews)
   expect appraisal.is_clear() == reviews.all(review => review.verdict.breaches.is_empty())
 }

@@ -302,3 +302,44 @@ test "a player who's kept can't be lent or released" with scenarios {
     "Tom Hale is in keep, so he can't be lent or released",
   )
 }
+
+// Each case has a dossier, a plan and, unless it's refused, what's printed.
+const plan_files = embed "../test/plans/"
+
+fn plan_file(name: Str) -> Text {
+  (_, bytes) = plan_files.first_where(file => file.0 == name) else panic("that file exists")
+  bytes.utf8_lossy()
+}
+
+fn run_case(name: Str) -> CommandResult {
+  run_plan(plan_file("{name}.dossier.json"), plan_file("{name}.plan.json"))
+}
+
+test "a plan that passes exits with 0, and says what its loans cost" with scenarios {
+  name = each("borrow_sign_release", "lend_youngsters")
+  expect run_case(name) == CommandResult { stdout: plan_file("{name}.out") }
+}
+
+test "a loan can't outlast his contract, or follow his signing" with scenarios {
+  (name, message) = each(
+    (
+      "loan_past_contract",
+      "Kai Mensah: not registered with the club on every day from as_of through 2027-07-01",
+    ),
+    ("two_moves", "Nuno Faria has more than one move"),
+  )
+  expect run_case(name) == CommandResult { exit_code: 2, stderr: "squad: {message}\n" }
+}
+
+// What's said after the verdict if Sam Birch, who's on loan through 2027-05-31, is lent afresh.
+fn cost_of_lending_sam(to: Str) -> Text {
+  move = `{"player": "Sam Birch", "move": "lend", "club": "Valmont", "to": "` + to + `"}`
+  printed = run_plan(without_luc(), plan_of(move)).stdout
+  printed.cut_text("Plan: clear\n").1 else panic("the plan is clear")
+}
+
+test "a new loan only costs what it adds to the one that it replaces" with scenarios {
+  expect cost_of_lending_sam(each("2026-09-01", "2027-05-31")) == ""
+  expect cost_of_lending_sam("2027-06-01")
+    == "  European Cup: Sam Birch is club-trained from 2028-05-01 instead of 2028-04-30.\n"
+}

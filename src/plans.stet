@@ -3,6 +3,7 @@ import json { Json }
 import time { Date }
 import ./calendar { Span }
 import ./career { Career, Spell }
+import ./training { Milestone }
 
 // `keep` names the players who won't be let go.
 pub data Plan { moves: List<Move>, keep: List<Text> = [] }
@@ -152,4 +153,24 @@ pub fn list_after(plan: Plan, competition: Str, list: [Text]) -> List<Text> {
 fn Move.joins(self, competition: Str) -> Bool {
   names = @only_lists() else return true
   names.has(competition)
+}
+
+// A loan puts off the date on which he'd be club-trained. With no `from`, he no longer would be.
+pub data LendingCost { competition: Text, player: Text, from: Date?, instead_of: Date }
+
+// Compares his forecasts without the loan and with it.
+pub fn lending_cost(
+  competition: Str,
+  player: Str,
+  before: [Milestone],
+  after: [Milestone],
+) -> LendingCost? {
+  instead_of = try club_trained_from(before)
+  from = club_trained_from(after)
+  if from is some(date) and date <= instead_of { return none }
+  LendingCost { competition, player, from, instead_of }
+}
+
+fn club_trained_from(forecast: [Milestone]) -> Date? {
+  (try forecast.first_where(milestone => milestone.label is :club_trained)).on
 }

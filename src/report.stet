@@ -3,6 +3,7 @@ import printf
 import unicode
 import ./lists { Breach, Verdict }
 import ./places { Place }
+import ./plans { LendingCost }
 import ./signings { Outcome }
 import ../squad { Appraisal, Impact, Review }
 import ./standing { Standing }
@@ -55,7 +56,13 @@ fn describe_outcome(outcome: Outcome) -> Text {
 
 pub fn of_appraisal(appraisal: Appraisal) -> Text {
   heading = if appraisal.is_clear() { "Plan: clear" } else { "Plan: in breach" }
-  of_reviews(appraisal.reviews) + "\n" + section(heading, [])
+  details = appraisal.lending_costs.map(cost => cost_line(cost))
+  of_reviews(appraisal.reviews) + "\n" + section(heading, details)
+}
+
+fn cost_line(cost: LendingCost) -> Text {
+  from = cost.from else return "{cost.competition}: {cost.player} no longer becomes club-trained."
+  "{cost.competition}: {cost.player} is club-trained from {from} instead of {cost.instead_of}."
 }
 
 // Names come from a file, so they mustn't be able to add lines or control the terminal.
