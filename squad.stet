@@ -6,6 +6,7 @@ import time { Date }
 import unicode
 import ./src/calendar
 import ./src/career { Career }
+import ./src/departures { Listing }
 import ./src/lists
 import ./src/places
 import ./src/plans
@@ -49,6 +50,7 @@ pub type Seat = places.Seat
 pub type Place = places.Place
 pub type Outcome = signings.Outcome
 pub type LendingCost = plans.LendingCost
+pub type Departures = departures.Departures
 pub type PlanProblem = plans.PlanProblem
 
 pub data Dossier {
@@ -398,12 +400,20 @@ pub fn Impact.is_clear(self) -> Bool {
 pub data Appraisal {
   reviews: List<Review>,
   lending_costs: List<LendingCost>,  // By competition, and then by move.
+  departures: Departures,            // Who else must leave.
 }
 
 // Makes all of the plan's moves together, on the dossier's date.
 pub fn Squad.try_plan(self, plan: Plan) -> Appraisal fails PlanProblem {
   changed = @after(plan)
-  Appraisal { reviews: changed.reviews(), lending_costs: @lending_costs(plan, changed) }
+  reviews = changed.reviews()
+  listings = List.filled_by(reviews.size, at => changed.entries[at].listing(reviews[at]))
+  may_leave = @careers.keys().filter(name => plans.may_leave(plan, name))
+  Appraisal {
+    reviews,
+    lending_costs: @lending_costs(plan, changed),
+    departures: departures.find(listings, may_leave),
+  }
 }
 
 // Whether every list would pass.
@@ -436,6 +446,10 @@ fn Squad.lending_costs(self, plan: Plan, changed: Squad) -> List<LendingCost> {
 
 fn Squad.career_of(self, name: Str) -> read Career {
   @careers.get(name) else panic("every name in a plan has been checked")
+}
+
+fn Entry.listing(self, review: Review) -> Listing {
+  Listing { limits: @limits, list: @list.map(name => review.standings[name]) }
 }
 
 fn Entry.review(self, careers: Map<Text, Career>) -> Review {

@@ -65,8 +65,9 @@ pub fn in_any_smallest(
 }
 
 // A set of at most `room` that's enough. It tries the last player first.
-fn search(take pool: List<Candidate>, excess: [Count], room: Int) -> List<Candidate>? {
+fn search(candidates: [Candidate], excess: [Count], room: Int) -> List<Candidate>? {
   if excess.all(over => over == 0) { return some([]) }
+  var pool = copy candidates
   while not is_hopeless(pool, excess, room) {
     last = try pool.pop()
     if search(pool, last.excess_after(excess), room - 1) is some(others) { return others + [last] }

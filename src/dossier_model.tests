@@ -3,6 +3,7 @@
 import sim
 import time { Date }
 import ./career { Loan, LoanCredit, Registration }
+import ./departures { Departures }
 import ./lists { Breach, Verdict }
 import ./model { Allowance, Birth, CarriedOn, Club, Fixtures, History, Rules, Stretch }
 import ./places { Limits, Place }
@@ -335,21 +336,46 @@ fn lending_costs(plan: Plan, before: [Review], after: [Review]) -> List<LendingC
   costs
 }
 
-test "a plan gets the reviews of the dossier in which its moves are recorded" (_run: Int) {
+// Records the release of every set of these players in turn. Counting in binary puts the sets in
+// order of their last player, then of their next-to-last, and so on.
+fn departures_from(dossier: Dossier, may_leave: [Text]) -> Departures {
+  var sets = List<List<Text>>()
+  for bits in 0..1 << may_leave.size {
+    var leavers = List<Text>(), released = copy dossier
+    for at, player in may_leave {
+      if (bits >> at) % 2 == 0 { continue }
+      leavers.push(player)
+      released = with_move_recorded(released, :release(Release { player }))
+    }
+
+    reviews = Squad.new(released).reviews()
+    if reviews.all(review => review.verdict.without_place.is_empty()) {
+      if leavers.is_empty() { return :not_needed }
+      sets.push(leavers)
+    }
+  }
+
+  fewest = sets.map(set => set.size).min() else return :not_enough
+  sets.retain(set => set.size == fewest)
+  :fewest(sets[sets.size - 1], may_leave.filter(player => sets.any(set => set.has(player))))
+}
+
+test "a plan's appraisal is what checks show once its moves are recorded" (_run: Int) {
   as_of = model.after(date("2004-03-01"), Sim.below(900))
   cups = [drawn_cup("League"), drawn_cup("Cup")]
   dossier = dossier_of(names.map(_ => drawn_history()), cups, as_of)
   club = Squad.new(dossier)
-  var plan = Plan { moves: [] }, recorded = dossier
+  var plan = Plan { moves: [], keep: names.filter(_ => Sim.below(8) == 0) }, recorded = dossier
   for _ in 0..Sim.below(8) {
     player = sim.one_of(dossier.players)
     move = drawn_move(player.name, as_of)
     is_first = plan.moves.all(each => each.player() != player.name)
-    if is_first and is_allowed(move, player, as_of) {
+    is_kept = plan.keep.has(player.name) and move is :lend(_) | :release(_)
+    if is_first and not is_kept and is_allowed(move, player, as_of) {
       plan.moves.push(move)
       recorded = with_move_recorded(recorded, move)
     } else {
-      expect club.try_plan(Plan { moves: plan.moves + [move] }) fails _
+      expect club.try_plan(Plan { ..plan, moves: plan.moves + [move] }) fails _
     }
   }
 
@@ -359,4 +385,8 @@ test "a plan gets the reviews of the dossier in which its moves are recorded" (_
   expect appraisal.reviews.all(review => review.standings.keys() == names)
   expect appraisal.lending_costs == lending_costs(plan, club.reviews(), reviews)
   expect appraisal.is_clear() == reviews.all(review => review.verdict.breaches.is_empty())
+
+  spoken_for = plan.keep + plan.moves.map(move => "{move.player()}")
+  expect appraisal.departures
+    == departures_from(recorded, names.filter(name => not spoken_for.has(name)))
 }

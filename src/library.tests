@@ -1,8 +1,9 @@
 // Imports the library by its name, and so sees only what another project would.
 import json
 import squad {
-  Competition, Definition, Dossier, EntireSeasons, Exemption, Limits, Loan, Milestone, MonthDay,
-  NoSuchPlayer, Player, Problem, Registration, Seat, Squad,
+  Competition, Definition, Departures, Dossier, EntireSeasons, Exemption, Lend, LendingCost, Limits,
+  Loan, Milestone, MonthDay, NoSuchPlayer, Plan, PlanProblem, Player, Problem, Registration, Seat,
+  Sign, Squad,
 }
 import time { Date }
 
@@ -64,4 +65,34 @@ test "a caller can build a dossier and read its review" {
   expect review.standings.values()[0].forecast
     == [Milestone { label: :club_trained, on: Date { year: 2028, month: 6, day: 30 } }]
   expect Squad.new(Dossier { ..dossier, players: [] }) fails Problem.unknown_player("Al", "Cup")
+}
+
+test "a caller can build or read a plan, and try it" {
+  club = Squad.new(json.decode_strict<Dossier>(example))
+  plan = Plan {
+    moves: [
+      :sign(Sign { player: "Nuno Faria" }),
+      :lend(Lend { player: "Sam Birch", club: "Valmont", to: july(2029) }),
+    ],
+    keep: ["Luc Perrin"],
+  }
+
+  expect Plan.from_json(json.encode(plan)) == plan
+  appraisal = club.try_plan(plan)
+  expect not appraisal.is_clear()
+  expect appraisal.lending_costs == [
+    LendingCost {
+      competition: "European Cup",
+      player: "Sam Birch",
+      from: none,
+      instead_of: Date { year: 2028, month: 4, day: 30 },
+    },
+  ]
+  expect appraisal.departures == Departures.fewest(
+    ["Rui Matos", "Théo Marchal"],
+    ["Josh Okafor", "Owen Pryce", "Rui Matos", "Théo Marchal"],
+  )
+  expect club.try_plan(Plan { ..plan, keep: ["Sam Birch"] }) fails PlanProblem.must_be_kept(
+    "Sam Birch"
+  )
 }

@@ -72,6 +72,13 @@ pub fn judge(limits: Limits, list: [Standing]) -> Verdict {
   }
 }
 
+// Those on a list who count toward its limits.
+pub fn seniors_of(list: [Standing]) -> List<Standing> {
+  claim result == needing_places(list)
+
+  roll_call(list).0.filter(named => not named.is_exempt)
+}
+
 // Returns the named players who are at the club, once each, and a breach for the other names.
 fn roll_call(list: [Standing]) -> (List<Standing>, List<Breach>) {
   claim result.0.all_distinct(named => named.player)

@@ -253,9 +253,16 @@ test "a plan with no moves prints what check does, and then its verdict" with sc
   expect run_plan(without_luc(), plan_of(""))
     == CommandResult { stdout: run_on(without_luc(), "check in").stdout + "\nPlan: clear\n" }
 
-  outcome = run_plan(example, plan_of(""))
-  expect outcome.exit_code == 1
-  expect outcome.stdout.starts_with(example_checked + "\nPlan: in breach\n")
+  expect run_plan(example, plan_of("")) == CommandResult {
+    exit_code: 1,
+    stdout: example_checked + """
+
+      Plan: in breach
+        Fewest to leave: 1, such as Théo Marchal.
+        Could be among them: Josh Okafor, Owen Pryce, Rui Matos, Luc Perrin, Théo Marchal.
+
+      """,
+  }
 }
 
 table BadMove | move: Str                                     | message: Str {
@@ -342,4 +349,23 @@ test "a new loan only costs what it adds to the one that it replaces" with scena
   expect cost_of_lending_sam(each("2026-09-01", "2027-05-31")) == ""
   expect cost_of_lending_sam("2027-06-01")
     == "  European Cup: Sam Birch is club-trained from 2028-05-01 instead of 2028-04-30.\n"
+}
+
+test "a plan that's over a limit exits with 1, and says who else must leave" with scenarios {
+  name = each("two_targets", "two_must_leave", "nobody_may_leave", "eleven_must_leave")
+  expect run_case(name) == CommandResult { exit_code: 1, stdout: plan_file("{name}.out") }
+}
+
+test "ten may be suggested, and more are only asked for if they would be enough" with scenarios {
+  twelve_for_one_place = plan_file("eleven_must_leave.dossier.json")
+  expect run_plan(twelve_for_one_place, plan_of(`{"player": "P7", "move": "release"}`)).stdout
+    .contains("  Fewest to leave: 10, such as P2, P3, P4, P5, P6, P8, P9, P10, P11, P12.\n")
+  expect run_plan(twelve_for_one_place, `{"moves": [], "keep": ["P1", "P2"]}`).stdout
+    .ends_with("Plan: in breach\n  No departures would be enough.\n")
+}
+
+test "a repeated or absent name is a breach that nobody is asked to leave for" with scenarios {
+  names = `"list": ["Nuno Faria", "Rui Matos", `
+  outcome = run_plan(without_luc().replace(`"list": [`, names), plan_of(""))
+  expect outcome.exit_code == 1 and outcome.stdout.ends_with("\nPlan: in breach\n")
 }

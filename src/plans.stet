@@ -155,6 +155,11 @@ fn Move.joins(self, competition: Str) -> Bool {
   names.has(competition)
 }
 
+// Whether he may be suggested to leave as well.
+pub fn may_leave(plan: Plan, player: Str) -> Bool {
+  not plan.keep.has(player) and plan.moves.all(move => move.player() != player)
+}
+
 // A loan puts off the date on which he'd be club-trained. With no `from`, he no longer would be.
 pub data LendingCost { competition: Text, player: Text, from: Date?, instead_of: Date }
 

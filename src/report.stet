@@ -1,6 +1,7 @@
 // Puts reviews, signings and plans into words.
 import printf
 import unicode
+import ./departures { Departures }
 import ./lists { Breach, Verdict }
 import ./places { Place }
 import ./plans { LendingCost }
@@ -56,13 +57,26 @@ fn describe_outcome(outcome: Outcome) -> Text {
 
 pub fn of_appraisal(appraisal: Appraisal) -> Text {
   heading = if appraisal.is_clear() { "Plan: clear" } else { "Plan: in breach" }
-  details = appraisal.lending_costs.map(cost => cost_line(cost))
+  details =
+    appraisal.lending_costs.map(cost => cost_line(cost)) + departure_lines(appraisal.departures)
   of_reviews(appraisal.reviews) + "\n" + section(heading, details)
 }
 
 fn cost_line(cost: LendingCost) -> Text {
   from = cost.from else return "{cost.competition}: {cost.player} no longer becomes club-trained."
   "{cost.competition}: {cost.player} is club-trained from {from} instead of {cost.instead_of}."
+}
+
+fn departure_lines(answer: Departures) -> List<Text> {
+  match answer {
+    :not_needed => []
+    :fewest(such_as, could_be_among) => [
+      "Fewest to leave: {such_as.size}, such as {such_as.join(", ")}.",
+      "Could be among them: {could_be_among.join(", ")}.",
+    ]
+    :too_many => ["More than {departures.max_leavers} would have to leave."]
+    :not_enough => ["No departures would be enough."]
+  }
 }
 
 // Names come from a file, so they mustn't be able to add lines or control the terminal.

@@ -1,0 +1,6 @@
+{
+  "moves": [
+    {"player": "Nuno Faria", "move": "sign"}
+  ],
+  "keep": ["Rui Matos"]
+}

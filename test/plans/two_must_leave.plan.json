@@ -1,0 +1,6 @@
+{
+  "moves": [
+    {"player": "Ben Carver", "move": "sign"}
+  ],
+  "keep": ["Owen Pryce"]
+}

@@ -1,0 +1,6 @@
+{
+  "moves": [
+    {"player": "Nuno Faria", "move": "sign"},
+    {"player": "Ivo Serra", "move": "sign"}
+  ]
+}
