@@ -32,7 +32,7 @@ pub fn are_enough(leavers: [Candidate], excess: [Count]) -> Bool {
 // equal sets, it's the one whose last player comes latest, then whose next-to-last does, and so on.
 pub fn smallest(pool: [Candidate], excess: [Count], most: u8) -> List<Candidate>? {
   for room in 0..=most {
-    if search(pool, excess, room) is some(leavers) { return leavers }
+    if search(pool, excess, room, no_weights(excess)) is some(leavers) { return leavers }
   }
 
   none
@@ -50,7 +50,12 @@ pub fn in_any_smallest(
     if outside.any(each => each.can_replace(candidate, excess)) { continue }
     if not inside.any(each => candidate.can_replace(each, excess)) {
       others = pool[..at] + pool[at + 1..]
-      partners = search(others, candidate.excess_after(excess), smallest_set.size - 1) else {
+      partners = search(
+        others,
+        candidate.excess_after(excess),
+        u8(smallest_set.size - 1),
+        no_weights(excess),
+      ) else {
         outside.push(candidate)
         continue
       }
@@ -64,13 +69,27 @@ pub fn in_any_smallest(
   names
 }
 
-// A set of at most `room` that's enough. It tries the last player first.
-fn search(candidates: [Candidate], excess: [Count], room: Int) -> List<Candidate>? {
+// A set of at most `room` that's enough. It tries the last player first. The weights only affect
+// how long it takes.
+fn search(
+  candidates: [Candidate],
+  excess: [Count],
+  room: u8,
+  take weights: List<Weight>,
+) -> List<Candidate>? {
   if excess.all(over => over == 0) { return some([]) }
+  if excess.any(over => over > room) { return none }
+
+  for limit, over in excess {
+    if over == 0 { weights[limit] = 0 }
+  }
+
   var pool = copy candidates
-  while not is_hopeless(pool, excess, room) {
+  while are_enough(pool, excess) and not is_hopeless(pool, excess, room, edit weights) {
     last = try pool.pop()
-    if search(pool, last.excess_after(excess), room - 1) is some(others) { return others + [last] }
+    if search(pool, last.excess_after(excess), room - 1, copy weights) is some(others) {
+      return others + [last]
+    }
 
     // If a set had someone whom he can replace, there would have been one with him.
     pool.retain(each => not last.can_replace(each, excess))
@@ -79,6 +98,62 @@ fn search(candidates: [Candidate], excess: [Count], room: Int) -> List<Candidate
   none
 }
 
-fn is_hopeless(pool: [Candidate], excess: [Count], room: Int) -> Bool {
-  excess.any(over => over > room) or not are_enough(pool, excess)
+// How much a limit matters. A player's score is the weight of all the limits that he eases.
+type Weight = Int where 0 <= it <= max_weight
+
+// These two only trade the cost of a bound against how much of the search it saves.
+const max_weight = 1000
+const tuning_rounds = 10
+
+fn no_weights(excess: [Count]) -> List<Weight> { List.filled(excess.size, 0) }
+
+fn Candidate.score(self, weights: [Weight]) -> Int {
+  var total = 0
+  for limit, weight in weights {
+    total += if @eases(limit) { weight } else { 0 }
+  }
+
+  total
+}
+
+// Looks for weights by which even the best `room` players score less than the excess weighs.
+fn is_hopeless(pool: [Candidate], excess: [Count], room: u8, edit weights: List<Weight>) -> Bool {
+  for _ in 0..tuning_rounds {
+    scores = pool.map(each => each.score(weights))
+    best = highest(scores, room)
+    cutoff = scores[best.last() else break]
+    if most_scored(scores, room, cutoff) < weight_of(excess, weights) { return true }
+
+    // Weight moves toward the limits that the best players would leave broken.
+    left = List.filled_by(excess.size, limit => {
+      excess[limit] - best.count(at => pool[at].eases(limit))
+    })
+
+    if left.all(over => over <= 0) { break }
+    for limit, over in left {
+      weights[limit] = (weights[limit] + over).clamp(0, max_weight)
+    }
+  }
+
+  false
+}
+
+// The positions of the highest scores, from the top down.
+fn highest(scores: [Int], count: u8) -> List<Int> {
+  var order = List.filled_by(scores.size, at => at)
+  order.sort_by_int(at => -scores[at])
+  order.truncate(count)
+  order
+}
+
+// No `room` of the scores add up to more than this, whatever the cutoff. It's exact if that's the
+// lowest of the best.
+fn most_scored(scores: [Int], room: u8, cutoff: Int) -> i128 {
+  i128(room) * cutoff + scores.sum(score => i128(max(score - cutoff, 0)))
+}
+
+fn weight_of(excess: [Count], weights: [Weight]) -> i128 {
+  var total: i128 = 0
+  for limit, over in excess { total += i128(over) * weights[limit] }
+  total
 }
