@@ -62,3 +62,18 @@ signed = run("signing", "large.json", "Signing")
 assert signed.returncode == 1, signed.stderr
 assert signed.stdout.count("One of these must go: Player 2, Player 3, Player 6,") == 4
 assert signed.stdout.count("Player ") == 4 * PLAYERS // 2
+
+# Every open place is taken, so each who leaves one makes room for one who isn't locally trained.
+with open("plan.json", "w") as file:
+    lent = [{"player": f"Player {number}", "move": "lend", "club": "Lille", "to": "2027-05-31"}
+            for number in range(0, PLAYERS, 4)]
+    json.dump({"moves": lent + [{"player": "Signing", "move": "sign"}]}, file)
+
+planned = run("plan", "large.json", "plan.json")
+assert planned.returncode == 1, planned.stderr
+assert planned.stdout.count("out on loan") == 4 * PLAYERS // 4
+foreign = ", ".join(f"Player {number}" for number in range(PLAYERS) if number % 4 >= 2)
+assert planned.stdout.endswith(
+    "Plan: in breach\n  Fewest to leave: 1, such as Player 4999.\n"
+    f"  Could be among them: {foreign}.\n"
+)

@@ -3,6 +3,7 @@
 set -eu
 here=$(dirname "$0")
 example=$here/../examples/northbridge.json
+plan=$here/../examples/summer.json
 
 # Runs the program, saves what it prints in the file out, and checks its exit code.
 expect_exit() {
@@ -19,8 +20,12 @@ diff "$here/check.out" out
 expect_exit 1 signing "$example" "Nuno Faria"
 diff "$here/signing.out" out
 
+expect_exit 1 plan "$example" "$plan"
+diff "$here/plan.out" out
+
 expect_exit 2 check missing.json
 expect_exit 2 signing "$example"
+expect_exit 2 plan "$example" missing.json
 
 expect_lost() {
   code=0
@@ -32,6 +37,7 @@ expect_lost() {
 if [ -w /dev/full ]; then
   expect_lost check "$example"
   expect_lost signing "$example" "Nuno Faria"
+  expect_lost plan "$example" "$plan"
   expect_lost --help
   expect_lost -h
   expect_lost help signing
