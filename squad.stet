@@ -147,6 +147,13 @@ pub fn Squad.new(dossier: Dossier) -> Squad fails Problem {
   claim succeeds == dossier.is_sound()
   claim if succeeds { are_careers_of(result.careers, dossier.players) }
   claim if succeeds {
+    result.club == dossier.club and result.as_of == dossier.as_of and every club: Text {
+      result.known_clubs.has(club)
+        == dossier.associations.values().flat_map(members => members).has(club)
+    }
+  }
+
+  claim if succeeds {
     result.entries.size == dossier.competitions.size
       and every at, entry in result.entries { entry.is_for(dossier.competitions[at], dossier) }
   }
@@ -405,14 +412,26 @@ pub data Appraisal {
 
 // Makes all of the plan's moves together, on the dossier's date.
 pub fn Squad.try_plan(self, plan: Plan) -> Appraisal fails PlanProblem {
+  claim if succeeds and @after(plan) returns changed { result.reviews == changed.reviews() }
+
+  // Releasing the suggested players brings every list within its limits, and no fewer would.
+  claim if succeeds and @after(plan) returns changed {
+    departures.is_true_of(result.departures, changed.listings(result.reviews), @free_to_leave(plan))
+  }
+
+  // Nobody whom we keep, sign or borrow is suggested to leave.
+  claim if succeeds and result.departures is :fewest(such_as, could_be_among) {
+    every name in such_as + could_be_among {
+      not plan.keep.has(name) and plan.moves.all(move => move.player() != name)
+    }
+  }
+
   changed = @after(plan)
   reviews = changed.reviews()
-  listings = List.filled_by(reviews.size, at => changed.entries[at].listing(reviews[at]))
-  may_leave = @careers.keys().filter(name => plans.may_leave(plan, name))
   Appraisal {
     reviews,
     lending_costs: @lending_costs(plan, changed),
-    departures: departures.find(listings, may_leave),
+    departures: departures.find(changed.listings(reviews), @free_to_leave(plan)),
   }
 }
 
@@ -423,6 +442,9 @@ fn Squad.after(self, plan: Plan) -> Squad {
   plans.check_names(plan, @careers, @known_clubs, @entries.map(entry => entry.competition))
   var careers = @careers
   for move in plan.moves {
+    invariant every name: Text { careers.has(name) == @careers.has(name) }
+    invariant every name, player in careers { player.born == @careers[name].born }
+
     careers[move.player()] = plans.career_after(move, @career_of(move.player()), @club, @as_of)
   }
 
@@ -448,8 +470,35 @@ fn Squad.career_of(self, name: Str) -> read Career {
   @careers.get(name) else panic("every name in a plan has been checked")
 }
 
-fn Entry.listing(self, review: Review) -> Listing {
-  Listing { limits: @limits, list: @list.map(name => review.standings[name]) }
+// Each competition's limits and list, with the standings that its review gives.
+fn Squad.listings(self, reviews: [Review]) -> List<Listing> {
+  proved require reviews.size == @entries.size
+  proved require every at, entry in @entries { entry.is_answered_by(reviews[at], @careers) }
+
+  // These are the lists that the verdicts are on.
+  claim result.size == reviews.size and every at, listing in result {
+    reviews[at].verdict == lists.judge(listing.limits, listing.list)
+      and listing.limits == @entries[at].limits
+      and listing.list == @entries[at].list.map(name => reviews[at].standings[name])
+  }
+
+  List.filled_by(reviews.size, at => Listing {
+    limits: @entries[at].limits,
+    list: @entries[at].list.map(name => reviews[at].standings[name]),
+  })
+}
+
+// Those who may be suggested to leave, in the dossier's order.
+fn Squad.free_to_leave(self, plan: Plan) -> List<Text> {
+  claim result.all_distinct(name => name)
+  claim every name: Text {
+    result.has(name)
+      == (@careers.has(name)
+        and not plan.keep.has(name)
+        and plan.moves.all(move => move.player() != name))
+  }
+
+  @careers.keys().filter(name => plans.may_leave(plan, name))
 }
 
 fn Entry.review(self, careers: Map<Text, Career>) -> Review {

@@ -1,5 +1,7 @@
 // Chooses the fewest players whose leaving removes the excess over several limits at once. The
 // limits are known by their positions, and `excess` says how far over each one is.
+part lemmas/cover
+
 import ./places { Count }
 
 // A player who may leave, and whether he counts toward each limit.
@@ -9,6 +11,9 @@ pub fn Candidate.eases(self, limit: Int) -> Bool { @counts_toward.get(limit) == 
 
 // Whether his leaving would ease each broken limit that the other's would.
 fn Candidate.can_replace(self, other: Candidate, excess: [Count]) -> Bool {
+  claim result
+    == every limit, over in excess { over == 0 or not other.eases(limit) or @eases(limit) }
+
   for limit, over in excess {
     if over > 0 and other.eases(limit) and not @eases(limit) { return false }
   }
@@ -17,10 +22,31 @@ fn Candidate.can_replace(self, other: Candidate, excess: [Count]) -> Bool {
 }
 
 fn Candidate.excess_after(self, excess: [Count]) -> List<Count> {
+  claim is_left_by(self, excess, result)
+
   List.filled_by(excess.size, limit => max(excess[limit] - Int(@eases(limit)), 0))
 }
 
+pub spec fn removes(leavers: [Candidate], excess: [Count]) -> Bool {
+  every limit, over in excess { leavers.count(each => each.eases(limit)) >= over }
+}
+
+// Whether these are different players from the pool, and are enough.
+pub spec fn is_way_out(leavers: [Candidate], pool: [Candidate], excess: [Count]) -> Bool {
+  leavers.all_distinct(each => each.player)
+    and leavers.all(each => pool.has(each))
+    and removes(leavers, excess)
+}
+
+pub spec fn needs_more_than(room: Int, pool: [Candidate], excess: [Count]) -> Bool {
+  opaque
+
+  every rival: List<Candidate> { rival.size > room or not is_way_out(rival, pool, excess) }
+}
+
 pub fn are_enough(leavers: [Candidate], excess: [Count]) -> Bool {
+  claim result == removes(leavers, excess)
+
   for limit, over in excess {
     if leavers.count(each => each.eases(limit)) < over { return false }
   }
@@ -31,7 +57,18 @@ pub fn are_enough(leavers: [Candidate], excess: [Count]) -> Bool {
 // A smallest set that's enough, in the pool's order, or none if that takes more than `most`. Of
 // equal sets, it's the one whose last player comes latest, then whose next-to-last does, and so on.
 pub fn smallest(pool: [Candidate], excess: [Count], most: u8) -> List<Candidate>? {
+  proved require pool.all_distinct(each => each.player)
+  claim if result is some(leavers) {
+    is_way_out(leavers, pool, excess)
+      and leavers.size <= most
+      and needs_more_than(leavers.size - 1, pool, excess)
+  } else {
+    needs_more_than(most, pool, excess)
+  }
+
   for room in 0..=most {
+    invariant needs_more_than(room - 1, pool, excess)
+
     if search(pool, excess, room, no_weights(excess)) is some(leavers) { return leavers }
   }
 
@@ -44,6 +81,9 @@ pub fn in_any_smallest(
   excess: [Count],
   smallest_set: [Candidate],
 ) -> List<Text> {
+  proved require pool.all_distinct(each => each.player)
+  claim every name in result { pool.any(each => each.player == name) }
+
   var inside = copy smallest_set, outside = List<Candidate>(), names = List<Text>()
   for at, candidate in pool {
     // Most players can be settled by comparing them with one who has been.
@@ -77,6 +117,14 @@ fn search(
   room: u8,
   take weights: List<Weight>,
 ) -> List<Candidate>? {
+  proved require candidates.all_distinct(each => each.player), weights.size == excess.size
+  decreases room
+  claim if result is some(leavers) {
+    leavers.size <= room and is_way_out(leavers, candidates, excess)
+  } else {
+    needs_more_than(room, candidates, excess)
+  }
+
   if excess.all(over => over == 0) { return some([]) }
   if excess.any(over => over > room) { return none }
 
@@ -86,15 +134,23 @@ fn search(
 
   var pool = copy candidates
   while are_enough(pool, excess) and not is_hopeless(pool, excess, room, edit weights) {
-    last = try pool.pop()
-    if search(pool, last.excess_after(excess), room - 1, copy weights) is some(others) {
-      return others + [last]
-    }
+    invariant weights.size == excess.size
+    invariant pool.all_distinct(each => each.player) and pool.all(each => candidates.has(each))
+    invariant needs_more_than(room, candidates, excess) or not needs_more_than(room, pool, excess)
+    decreases pool.size
+
+    spec before = pool
+    last = pool.pop() else panic("it takes somebody to be enough")
+    left = last.excess_after(excess)
+    if search(pool, left, room - 1, copy weights) is some(others) { return others + [last] }
 
     // If a set had someone whom he can replace, there would have been one with him.
+    spec rest = pool
     pool.retain(each => not last.can_replace(each, excess))
+    proof nobody_he_replaces_is_needed(before, rest, pool, last, excess, left, room)
   }
 
+  proof if not removes(pool, excess) { part_is_not_enough(pool, excess, room) }
   none
 }
 
@@ -118,11 +174,25 @@ fn Candidate.score(self, weights: [Weight]) -> Int {
 
 // Looks for weights by which even the best `room` players score less than the excess weighs.
 fn is_hopeless(pool: [Candidate], excess: [Count], room: u8, edit weights: List<Weight>) -> Bool {
+  proved require weights.size == excess.size, excess.all(over => over <= room)
+  claim weights.size == excess.size
+  claim if result { needs_more_than(room, pool, excess) }
+
   for _ in 0..tuning_rounds {
+    invariant weights.size == excess.size
+
     scores = pool.map(each => each.score(weights))
     best = highest(scores, room)
     cutoff = scores[best.last() else break]
-    if most_scored(scores, room, cutoff) < weight_of(excess, weights) { return true }
+    if most_scored(scores, room, cutoff) < weight_of(excess, weights) {
+      prove scores.sum(score => max(score - cutoff, 0))
+          == pool.sum(each => max(score_of(each, weights) - cutoff, 0)) by {
+        the_scores_are_the_pools(scores, pool, weights, cutoff)
+      }
+
+      proof scores_fall_short(pool, excess, weights, room, cutoff)
+      return true
+    }
 
     // Weight moves toward the limits that the best players would leave broken.
     left = List.filled_by(excess.size, limit => {
@@ -140,6 +210,8 @@ fn is_hopeless(pool: [Candidate], excess: [Count], room: u8, edit weights: List<
 
 // The positions of the highest scores, from the top down.
 fn highest(scores: [Int], count: u8) -> List<Int> {
+  claim every at in result { 0 <= at < scores.size }
+
   var order = List.filled_by(scores.size, at => at)
   order.sort_by_int(at => -scores[at])
   order.truncate(count)
@@ -149,11 +221,21 @@ fn highest(scores: [Int], count: u8) -> List<Int> {
 // No `room` of the scores add up to more than this, whatever the cutoff. It's exact if that's the
 // lowest of the best.
 fn most_scored(scores: [Int], room: u8, cutoff: Int) -> i128 {
+  claim result == room * cutoff + scores.sum(score => max(score - cutoff, 0))
+
   i128(room) * cutoff + scores.sum(score => i128(max(score - cutoff, 0)))
 }
 
 fn weight_of(excess: [Count], weights: [Weight]) -> i128 {
+  proved require weights.size == excess.size
+  claim result == weighed(excess, weights)
+
   var total: i128 = 0
-  for limit, over in excess { total += i128(over) * weights[limit] }
+  for limit, over in excess {
+    invariant total == weighed(excess, weights[..limit])
+
+    total += i128(over) * weights[limit]
+  }
+
   total
 }

@@ -248,7 +248,7 @@ spec fn are_all_present_once(list: [Standing]) -> Bool {
   list.all_distinct(named => named.player) and list.all(named => named.presence is :at_club)
 }
 
-spec fn keeps_quotas(limits: Limits, seniors: [Standing]) -> Bool {
+pub spec fn keeps_quotas(limits: Limits, seniors: [Standing]) -> Bool {
   seniors.size <= limits.places
     and seniors.count(named => named.label is not :club_trained)
       <= limits.places - limits.reserved_for_club_trained

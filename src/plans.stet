@@ -89,6 +89,8 @@ fn Move.only_lists(self) -> List<Text>? {
 
 // Fails with a PlanProblem if a name isn't declared, or the plan contradicts itself.
 pub fn check_names(plan: Plan, careers: Map<Text, Career>, clubs: Set<Text>, competitions: [Text]) {
+  claim if succeeds { plan.moves.all(move => careers.has(move.player())) }
+
   for player in plan.keep {
     if not careers.has(player) { fail PlanProblem.unknown_player(player) }
   }
@@ -114,6 +116,8 @@ pub fn check_names(plan: Plan, careers: Map<Text, Career>, clubs: Set<Text>, com
 
 // His career once `club` has made this move. Fails with a PlanProblem if it can't be made.
 pub fn career_after(move: Move, before: Career, club: Str, as_of: Date) -> Career {
+  claim if succeeds { result.born == before.born }
+
   today = as_of.day_number()
   match move {
     :sign(_) => before.joining(club, today)
@@ -145,6 +149,10 @@ fn loan_span(player: Str, as_of: Date, to: Date) -> Span {
 
 // A competition's list once the moves are made.
 pub fn list_after(plan: Plan, competition: Str, list: [Text]) -> List<Text> {
+  claim every name in result {
+    list.has(name) or plan.moves.any(move => move.player() == name)
+  }
+
   outgoing = plan.moves.filter(move => move.is_outgoing()).map(move => "{move.player()}")
   incoming = plan.moves.filter(move => move.joins(competition)).map(move => "{move.player()}")
   list.filter(name => not outgoing.has(name)) + incoming.filter(name => not list.has(name))

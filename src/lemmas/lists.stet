@@ -85,3 +85,12 @@ pub proof fn an_unlisted_player_is_new(limits: Limits, list: [Standing], signing
     named.player != signing.player
   }
 }
+
+// Taking some players off a list changes nothing for the others.
+pub proof fn striking_off(list: [Standing], names: [Text]) {
+  decreases list.size
+  claim present_once(list.filter(named => not names.has(named.player)))
+    == present_once(list).filter(named => not names.has(named.player))
+
+  if list.size > 0 { striking_off(list[..list.size - 1], names) }
+}
