@@ -412,7 +412,12 @@ pub data Appraisal {
 
 // Makes all of the plan's moves together, on the dossier's date.
 pub fn Squad.try_plan(self, plan: Plan) -> Appraisal fails PlanProblem {
-  claim if succeeds and @after(plan) returns changed { result.reviews == changed.reviews() }
+  claim succeeds == @allows(plan)
+
+  // A plan gets exactly the verdicts that a check gives once its moves are recorded.
+  claim if succeeds and @after(plan) returns changed {
+    changed.records(plan, self) and result.reviews == changed.reviews()
+  }
 
   // Releasing the suggested players brings every list within its limits, and no fewer would.
   claim if succeeds and @after(plan) returns changed {
@@ -438,12 +443,46 @@ pub fn Squad.try_plan(self, plan: Plan) -> Appraisal fails PlanProblem {
 // Whether every list would pass.
 pub fn Appraisal.is_clear(self) -> Bool { @reviews.all(review => review.verdict.is_passed()) }
 
+spec fn Squad.allows(self, plan: Plan) -> Bool {
+  plans.is_coherent(plan, @careers, @known_clubs, @entries.map(entry => entry.competition))
+    and plan.moves.all(move => plans.is_possible(move, @careers[move.player()], @club, @as_of))
+}
+
+// Whether this is the squad `before`, with the plan's moves recorded and nothing else changed.
+spec fn Squad.records(self, plan: Plan, before: Squad) -> Bool {
+  @careers.keys() == before.careers.keys()
+    and before.has_careers_after(@careers, plan.moves)
+    and @entries.size == before.entries.size
+    and every at, entry in before.entries {
+      @entries[at] == Entry { ..entry, list: @entries[at].list }
+        and plans.is_list_after(@entries[at].list, plan, entry.competition, entry.list)
+    }
+}
+
+spec fn Squad.has_careers_after(self, careers: Map<Text, Career>, moves: [Move]) -> Bool {
+  every name, after in careers {
+    @careers.get(name) is some(before)
+      and after.born == before.born
+      and (after == before or moves.any(move => move.player() == name))
+      and moves.all(
+        move => move.player() != name or plans.is_recorded(move, before, after, @club, @as_of)
+      )
+  }
+}
+
 fn Squad.after(self, plan: Plan) -> Squad {
+  claim succeeds == @allows(plan)
+  claim if succeeds { result.records(plan, self) }
+
   plans.check_names(plan, @careers, @known_clubs, @entries.map(entry => entry.competition))
   var careers = @careers
-  for move in plan.moves {
+  for at, move in plan.moves {
     invariant every name: Text { careers.has(name) == @careers.has(name) }
-    invariant every name, player in careers { player.born == @careers[name].born }
+    invariant careers.keys() == @careers.keys()
+    invariant @has_careers_after(careers, plan.moves[..at])
+    invariant plan.moves[..at].all(
+      each => plans.is_possible(each, @careers[each.player()], @club, @as_of)
+    )
 
     careers[move.player()] = plans.career_after(move, @career_of(move.player()), @club, @as_of)
   }

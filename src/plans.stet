@@ -1,7 +1,7 @@
 // A transfer plan, and what its moves do to careers and lists.
 import json { Json }
 import time { Date }
-import ./calendar { Span }
+import ./calendar { Day, Span, forever }
 import ./career { Career, Spell }
 import ./training { Milestone }
 
@@ -89,13 +89,19 @@ fn Move.only_lists(self) -> List<Text>? {
 
 // Fails with a PlanProblem if a name isn't declared, or the plan contradicts itself.
 pub fn check_names(plan: Plan, careers: Map<Text, Career>, clubs: Set<Text>, competitions: [Text]) {
-  claim if succeeds { plan.moves.all(move => careers.has(move.player())) }
+  claim succeeds == is_coherent(plan, careers, clubs, competitions)
 
   for player in plan.keep {
     if not careers.has(player) { fail PlanProblem.unknown_player(player) }
   }
 
   for at, move in plan.moves {
+    invariant plan.moves[..at].all(each => each.is_declared(careers, clubs, competitions))
+    invariant plan.moves[..at].all(
+      each => not (each is :lend(_) | :release(_) and plan.keep.has(each.player()))
+    )
+    invariant plan.moves[..at].all_distinct(each => each.player())
+
     player = move.player()
     if not careers.has(player) { fail PlanProblem.unknown_player(player) }
     if move is :lend(lend) and not clubs.has(lend.club) {
@@ -114,9 +120,42 @@ pub fn check_names(plan: Plan, careers: Map<Text, Career>, clubs: Set<Text>, com
   }
 }
 
+// Every name is declared, nobody has two moves, and nobody who's kept is lent or released.
+pub spec fn is_coherent(
+  plan: Plan,
+  careers: Map<Text, Career>,
+  clubs: Set<Text>,
+  competitions: [Text],
+) -> Bool {
+  plan.keep.all(player => careers.has(player))
+    and plan.moves.all(move => move.is_declared(careers, clubs, competitions))
+    and plan.moves.all_distinct(move => move.player())
+    and plan.moves.all(
+      move => not (move is :lend(_) | :release(_) and plan.keep.has(move.player()))
+    )
+}
+
+spec fn Move.is_declared(
+  self,
+  careers: Map<Text, Career>,
+  clubs: Set<Text>,
+  competitions: [Text],
+) -> Bool {
+  careers.has(@player()) and match self {
+    :sign(sign) => not (sign.lists is some(names) and names.any(name => not competitions.has(name)))
+    :borrow(borrow) =>
+      not (borrow.lists is some(names) and names.any(name => not competitions.has(name)))
+    :lend(lend) => clubs.has(lend.club)
+    :release(_) => true
+  }
+}
+
 // His career once `club` has made this move. Fails with a PlanProblem if it can't be made.
 pub fn career_after(move: Move, before: Career, club: Str, as_of: Date) -> Career {
-  claim if succeeds { result.born == before.born }
+  claim succeeds == is_possible(move, before, club, as_of)
+  claim if succeeds {
+    result.born == before.born and is_recorded(move, before, result, club, as_of)
+  }
 
   today = as_of.day_number()
   match move {
@@ -142,6 +181,46 @@ pub fn career_after(move: Move, before: Career, club: Str, as_of: Date) -> Caree
   }
 }
 
+pub spec fn is_possible(move: Move, player: Career, club: Str, as_of: Date) -> Bool {
+  opaque
+
+  today = as_of.day_number()
+  match move {
+    :sign(_) => true
+    :borrow(borrow) => as_of <= borrow.to and every day in today..borrow.to.day_number() + 1 {
+      player.club_on(day, :parent) is some(parent) and parent != club
+    }
+    :lend(lend) => as_of <= lend.to
+      and lend.club != club
+      and every day in today..lend.to.day_number() + 1 { player.club_on(day, :parent) == club }
+    :release(_) =>
+      player.club_on(today, :parent) == club or player.club_on(today, :borrower) == club
+  }
+}
+
+// The days before `as_of` are as they were, and each later one is as the move says.
+pub spec fn is_recorded(move: Move, before: Career, after: Career, club: Str, as_of: Date) -> Bool {
+  opaque
+
+  every day: Day {
+    parent = after.club_on(day, :parent)
+    playing = after.club_on(day, :borrower)
+    has_same_parent = parent == before.club_on(day, :parent)
+    if day < as_of.day_number() {
+      has_same_parent and playing == before.club_on(day, :borrower)
+    } else {
+      day == forever or match move {
+        :sign(_) => parent == club and playing == club
+        :borrow(borrow) => has_same_parent
+          and if day <= borrow.to.day_number() { playing == club } else { playing == parent }
+        :lend(lend) => has_same_parent
+          and if day <= lend.to.day_number() { playing == lend.club } else { playing == parent }
+        :release(_) => parent != club and playing != club
+      }
+    }
+  }
+}
+
 fn loan_span(player: Str, as_of: Date, to: Date) -> Span {
   if to < as_of { fail PlanProblem.loan_ends_too_soon(player, to) }
   Span.of_dates(as_of, to)
@@ -153,12 +232,36 @@ pub fn list_after(plan: Plan, competition: Str, list: [Text]) -> List<Text> {
     list.has(name) or plan.moves.any(move => move.player() == name)
   }
 
-  outgoing = plan.moves.filter(move => move.is_outgoing()).map(move => "{move.player()}")
-  incoming = plan.moves.filter(move => move.joins(competition)).map(move => "{move.player()}")
-  list.filter(name => not outgoing.has(name)) + incoming.filter(name => not list.has(name))
+  claim is_list_after(result, plan, competition, list)
+
+  staying =
+    list.filter(name => not plan.moves.any(move => move.is_outgoing() and move.player() == name))
+  added = plan.moves.filter(move => move.joins(competition) and not list.has(move.player()))
+  staying + added.map(move => copy move.player())
+}
+
+// Those who stay keep their order, and those who are added follow in the plan's.
+pub spec fn is_list_after(after: [Text], plan: Plan, competition: Str, before: [Text]) -> Bool {
+  opaque
+
+  staying = before.filter(
+    name => not plan.moves.any(move => move is :lend(_) | :release(_) and move.player() == name)
+  )
+  added = plan.moves.filter(move => move.is_for(competition) and not before.has(move.player()))
+  after == staying + added.map(move => move.player())
+}
+
+spec fn Move.is_for(self, competition: Str) -> Bool {
+  match self {
+    :sign(sign) => not (sign.lists is some(names) and not names.has(competition))
+    :borrow(borrow) => not (borrow.lists is some(names) and not names.has(competition))
+    :lend(_) | :release(_) => false
+  }
 }
 
 fn Move.joins(self, competition: Str) -> Bool {
+  claim result == @is_for(competition)
+
   names = @only_lists() else return true
   names.has(competition)
 }
