@@ -412,6 +412,8 @@ pub data Appraisal {
 
 // Makes all of the plan's moves together, on the dossier's date.
 pub fn Squad.try_plan(self, plan: Plan) -> Appraisal fails PlanProblem {
+  claim never panics except ["deep recursion"]  // The search only goes ten players deep.
+  claim terminates
   claim succeeds == @allows(plan)
 
   // A plan gets exactly the verdicts that a check gives once its moves are recorded.
@@ -496,6 +498,10 @@ fn Squad.after(self, plan: Plan) -> Squad {
 }
 
 fn Squad.lending_costs(self, plan: Plan, changed: Squad) -> List<LendingCost> {
+  proved require plan.moves.all(
+    move => @careers.has(move.player()) and changed.careers.has(move.player())
+  )
+
   lent = plan.moves.filter(move => move is :lend(_))
   @entries.flat_map(entry => lent.filter_map(move => {
     name = move.player()
@@ -506,7 +512,9 @@ fn Squad.lending_costs(self, plan: Plan, changed: Squad) -> List<LendingCost> {
 }
 
 fn Squad.career_of(self, name: Str) -> read Career {
-  @careers.get(name) else panic("every name in a plan has been checked")
+  proved require @careers.has(name)
+
+  @careers[name]
 }
 
 // Each competition's limits and list, with the standings that its review gives.

@@ -82,6 +82,7 @@ pub fn in_any_smallest(
   smallest_set: [Candidate],
 ) -> List<Text> {
   proved require pool.all_distinct(each => each.player)
+  proved require 1 <= smallest_set.size <= 255
   claim every name in result { pool.any(each => each.player == name) }
 
   var inside = copy smallest_set, outside = List<Candidate>(), names = List<Text>()
@@ -163,7 +164,7 @@ const tuning_rounds = 10
 
 fn no_weights(excess: [Count]) -> List<Weight> { List.filled(excess.size, 0) }
 
-fn Candidate.score(self, weights: [Weight]) -> Int {
+fn Candidate.score(self, weights: [Weight]) -> Count {
   var total = 0
   for limit, weight in weights {
     total += if @eases(limit) { weight } else { 0 }
@@ -183,6 +184,7 @@ fn is_hopeless(pool: [Candidate], excess: [Count], room: u8, edit weights: List<
 
     scores = pool.map(each => each.score(weights))
     best = highest(scores, room)
+    prove every at in best { 0 <= at < pool.size }
     cutoff = scores[best.last() else break]
     if most_scored(scores, room, cutoff) < weight_of(excess, weights) {
       prove scores.sum(score => max(score - cutoff, 0))
@@ -199,6 +201,7 @@ fn is_hopeless(pool: [Candidate], excess: [Count], room: u8, edit weights: List<
       excess[limit] - best.count(at => pool[at].eases(limit))
     })
 
+    prove every over in left { over <= room }
     if left.all(over => over <= 0) { break }
     for limit, over in left {
       weights[limit] = (weights[limit] + over).clamp(0, max_weight)
@@ -209,7 +212,7 @@ fn is_hopeless(pool: [Candidate], excess: [Count], room: u8, edit weights: List<
 }
 
 // The positions of the highest scores, from the top down.
-fn highest(scores: [Int], count: u8) -> List<Int> {
+fn highest(scores: [Count], count: u8) -> List<Int> {
   claim every at in result { 0 <= at < scores.size }
 
   var order = List.filled_by(scores.size, at => at)
@@ -220,7 +223,7 @@ fn highest(scores: [Int], count: u8) -> List<Int> {
 
 // No `room` of the scores add up to more than this, whatever the cutoff. It's exact if that's the
 // lowest of the best.
-fn most_scored(scores: [Int], room: u8, cutoff: Int) -> i128 {
+fn most_scored(scores: [Count], room: u8, cutoff: Count) -> i128 {
   claim result == room * cutoff + scores.sum(score => max(score - cutoff, 0))
 
   i128(room) * cutoff + scores.sum(score => i128(max(score - cutoff, 0)))
@@ -233,6 +236,7 @@ fn weight_of(excess: [Count], weights: [Weight]) -> i128 {
   var total: i128 = 0
   for limit, over in excess {
     invariant total == weighed(excess, weights[..limit])
+    invariant 0 <= total <= limit * max_weight * Int.max_value()
 
     total += i128(over) * weights[limit]
   }
