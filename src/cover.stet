@@ -67,6 +67,7 @@ pub fn smallest(pool: [Candidate], excess: [Count], most: u8) -> List<Candidate>
   }
 
   for room in 0..=most {
+    // Every smaller size has been ruled out, so the first set that's found is a smallest.
     invariant needs_more_than(room - 1, pool, excess)
 
     if search(pool, excess, room, no_weights(excess)) is some(leavers) { return leavers }
@@ -135,8 +136,9 @@ fn search(
 
   var pool = copy candidates
   while are_enough(pool, excess) and not is_hopeless(pool, excess, room, edit weights) {
-    invariant weights.size == excess.size
     invariant pool.all_distinct(each => each.player) and pool.all(each => candidates.has(each))
+
+    // The players who have been dropped were no help.
     invariant needs_more_than(room, candidates, excess) or not needs_more_than(room, pool, excess)
     decreases pool.size
 
@@ -235,7 +237,6 @@ fn weight_of(excess: [Count], weights: [Weight]) -> i128 {
 
   var total: i128 = 0
   for limit, over in excess {
-    invariant total == weighed(excess, weights[..limit])
     invariant 0 <= total <= limit * max_weight * Int.max_value()
 
     total += i128(over) * weights[limit]

@@ -60,16 +60,13 @@ pub fn find(listings: [Listing], may_leave: [Text]) -> Departures {
   claim is_true_of(result, listings, may_leave)
 
   excesses = excesses_of_all(listings)
-  prove make_room([], listings) == are_removed(excesses, [])
   if excesses.is_empty() { return :not_needed }
   prove not excesses[0].is_removed_by([])
 
   pool = may_leave.map(player => candidate(player, excesses))
   excess = excesses.map(each => each.over)
-  prove is_pool_for(pool, excess, excesses)
   prove pool.map(each => each.player) == may_leave
   proof names_ease_alike(pool, excess, excesses)
-  prove make_room(may_leave, listings) == are_removed(excesses, may_leave)
   if not cover.are_enough(pool, excess) { return :not_enough }
   leavers = cover.smallest(pool, excess, max_leavers) else {
     proof no_names_do_better(max_leavers, pool, excess, excesses, listings, may_leave)
@@ -78,7 +75,6 @@ pub fn find(listings: [Listing], may_leave: [Text]) -> Departures {
 
   such_as = leavers.map(each => each.player)
   proof names_ease_alike(leavers, excess, excesses)
-  prove make_room(such_as, listings) == are_removed(excesses, such_as)
   proof no_names_do_better(leavers.size - 1, pool, excess, excesses, listings, may_leave)
   :fewest(such_as, cover.in_any_smallest(pool, excess, leavers))
 }
@@ -94,14 +90,7 @@ fn excesses_of_all(listings: [Listing]) -> List<Excess> {
   claim every leavers: List<Text> { make_room(leavers, listings) == are_removed(result, leavers) }
 
   var excesses = List<Excess>()
-  for at, listing in listings {
-    invariant excesses.all(each => each.is_real())
-    invariant every leavers: List<Text> {
-      make_room(leavers, listings[..at]) == are_removed(excesses, leavers)
-    }
-
-    excesses.append(excesses_of(listing))
-  }
+  for listing in listings { excesses.append(excesses_of(listing)) }
 
   excesses
 }
@@ -117,7 +106,6 @@ fn excesses_of(listing: Listing) -> List<Excess> {
   seniors = lists.seniors_of(listing.list)
   var excesses = List<Excess>()
   for at, quota in Quota.all {
-    invariant excesses.all(each => each.is_real())
     invariant every leavers: List<Text> {
       are_removed(excesses, leavers) == Quota.all[..at].all(each => is_kept(each, listing, leavers))
     }

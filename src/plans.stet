@@ -96,12 +96,6 @@ pub fn check_names(plan: Plan, careers: Map<Text, Career>, clubs: Set<Text>, com
   }
 
   for at, move in plan.moves {
-    invariant plan.moves[..at].all(each => each.is_declared(careers, clubs, competitions))
-    invariant plan.moves[..at].all(
-      each => not (each is :lend(_) | :release(_) and plan.keep.has(each.player()))
-    )
-    invariant plan.moves[..at].all_distinct(each => each.player())
-
     player = move.player()
     if not careers.has(player) { fail PlanProblem.unknown_player(player) }
     if move is :lend(lend) and not clubs.has(lend.club) {

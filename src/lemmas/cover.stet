@@ -28,7 +28,6 @@ proof fn part_of_sum(some_players: [Candidate], pool: [Candidate], value: fn(Can
   claim some_players.sum(value) <= pool.sum(value)
 
   if some_players.last() is some(last) and pool.find(last) is some(at) {
-    sum_without(pool, at, value)
     part_of_sum(some_players[..some_players.size - 1], pool.without(at), value)
   }
 }
@@ -56,7 +55,6 @@ proof fn enough_score_enough(leavers: [Candidate], excess: [Count], weights: [We
     limit = weights.size - 1
     enough_score_enough(leavers, excess, weights[..limit])
     one_more_limit(leavers, weights)
-    prove leavers.count(each => each.eases(limit)) * weight >= excess[limit] * weight
   }
 }
 
@@ -70,16 +68,6 @@ proof fn one_more_limit(leavers: [Candidate], weights: [Weight]) {
       + leavers.count(each => each.eases(limit)) * weights[limit]
 
   if leavers.size > 0 { one_more_limit(leavers[..leavers.size - 1], weights) }
-}
-
-proof fn above_the_cutoff(leavers: [Candidate], weights: [Weight], cutoff: Int) {
-  decreases leavers.size
-  claim leavers.sum(each => score_of(each, weights))
-    <= leavers.size * cutoff + leavers.sum(each => max(score_of(each, weights) - cutoff, 0))
-
-  if leavers.size > 0 {
-    above_the_cutoff(leavers[..leavers.size - 1], weights, cutoff)
-  }
 }
 
 proof fn the_scores_are_the_pools(
@@ -114,9 +102,7 @@ proof fn scores_fall_short(
     if is_way_out(rival, pool, excess) { rival.size > room }
   } by {
     enough_score_enough(rival, excess, weights)
-    above_the_cutoff(rival, weights, cutoff)
     part_of_sum(rival, pool, each => max(score_of(each, weights) - cutoff, 0))
-    prove rival.size * cutoff > room * cutoff
   }
 }
 
@@ -152,7 +138,6 @@ proof fn nobody_he_replaces_is_needed(
   } by {
     if (rival.find(last) else rival.find_where(each => not kept.has(each))) is some(at) {
       the_others_suffice(rival, at, last, excess, left)
-      distinct_without(rival, at, each => each.player)
       prove is_way_out(rival.without(at), rest, left)
     }
   }

@@ -49,15 +49,11 @@ proof fn leavers_come_off_each_count(listing: Listing, leavers: [Text]) {
   lists.striking_off(listing.list, leavers)
   remaining = lists.needing_places(listing.list.filter(named => not leavers.has(named.player)))
   either_filter_first(lists.present_once(listing.list), leavers)
-  prove remaining == seniors.filter(named => not leavers.has(named.player))
   who_remains(:everyone, seniors, leavers)
   who_remains(:not_club_trained, seniors, leavers)
   who_remains(:not_local, seniors, leavers)
-  prove remaining.size == remaining.count(each => places.counts(:everyone, each.label))
   prove remaining.count(each => each.label is not :club_trained)
     == remaining.count(each => places.counts(:not_club_trained, each.label))
-  prove remaining.count(each => each.label is :not_local)
-    == remaining.count(each => places.counts(:not_local, each.label))
 }
 
 proof fn either_filter_first(list: [Standing], leavers: [Text]) {
@@ -77,8 +73,6 @@ proof fn in_common(a: [Text], b: [Text]) {
   require a.all_distinct(name => name), b.all_distinct(name => name)
   claim a.count(name => b.has(name)) == b.count(name => a.has(name))
 
-  filter_is(a, name => b.has(name))
-  filter_is(b, name => a.has(name))
   pigeonhole(a.filter(name => b.has(name)), name => name, b.filter(name => a.has(name)))
   pigeonhole(b.filter(name => a.has(name)), name => name, a.filter(name => b.has(name)))
 }
@@ -93,7 +87,6 @@ proof fn names_ease_alike(leavers: [Candidate], excess: [Count], excesses: [Exce
     leavers.count(each => each.eases(limit)) == one.players.count(name => names.has(name))
   } by {
     in_common(one.players, names)
-    count_same(leavers, each => each.eases(limit), each => one.players.has(each.player))
   }
 }
 
@@ -120,13 +113,8 @@ proof fn no_names_do_better(
   } by {
     chosen = pool.filter(each => rival.has(each.player))
     names = chosen.map(each => each.player)
-    filter_is(pool, each => rival.has(each.player))
     pigeonhole(chosen, each => each.player, rival)
     names_ease_alike(chosen, excess, excesses)
-    prove not cover.is_way_out(chosen, pool, excess)
     prove every name: Text { names.has(name) == rival.has(name) }
-    prove every one in excesses { one.is_removed_by(names) == one.is_removed_by(rival) } by {
-      count_same(one.players, name => names.has(name), name => rival.has(name))
-    }
   }
 }
