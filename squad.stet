@@ -486,7 +486,7 @@ fn Squad.after(self, plan: Plan) -> Squad {
       each => plans.is_possible(each, @careers[each.player()], @club, @as_of)
     )
 
-    careers[move.player()] = plans.career_after(move, @career_of(move.player()), @club, @as_of)
+    careers[move.player()] = plans.career_after(move, @careers[move.player()], @club, @as_of)
   }
 
   entries = @entries.map(entry => Entry {
@@ -505,16 +505,10 @@ fn Squad.lending_costs(self, plan: Plan, changed: Squad) -> List<LendingCost> {
   lent = plan.moves.filter(move => move is :lend(_))
   @entries.flat_map(entry => lent.filter_map(move => {
     name = move.player()
-    before = entry.assessor.assess(name, @career_of(name))
-    after = entry.assessor.assess(name, changed.career_of(name))
+    before = entry.assessor.assess(name, @careers[name])
+    after = entry.assessor.assess(name, changed.careers[name])
     plans.lending_cost(entry.competition, name, before.forecast, after.forecast)
   }))
-}
-
-fn Squad.career_of(self, name: Str) -> read Career {
-  proved require @careers.has(name)
-
-  @careers[name]
 }
 
 // Each competition's limits and list, with the standings that its review gives.
