@@ -2,13 +2,15 @@
 
 A library, and a small command, that works out which footballers count as locally trained and tests
 one squad against the rules of several competitions. It reports breaches, places that must stay
-empty, young players who will qualify by staying, and whether a signing would force someone off.
+empty, young players who will qualify by staying, whether a signing would force someone off, and
+what would come of a whole transfer plan.
 
 ## The command
 Build it with `stet build`, and then:
 
     tmp/main check examples/northbridge.json
     tmp/main signing examples/northbridge.json "Nuno Faria"
+    tmp/main plan examples/northbridge.json examples/summer.json
 
 `check` begins each competition like this, and goes on to a table of the players, with their labels,
 credited time and places. [test/check.out](test/check.out) has all of it.
@@ -27,6 +29,14 @@ credited time and places. [test/check.out](test/check.out) has all of it.
       One of these must go: Josh Okafor, Owen Pryce, Rui Matos, Luc Perrin.
       Already in breach: too many players who aren't locally trained (5, and the limit is 4).
       Already without a place: Théo Marchal.
+
+`plan` prints what `check` would once all of a plan's moves are made, and then its own verdict, what
+its loans cost in training, and who else must leave. No file is changed.
+
+    Plan: in breach
+      European Cup: Kai Mensah is club-trained from 2027-12-01 instead of 2027-05-26.
+      Fewest to leave: 1, such as Théo Marchal.
+      Could be among them: Owen Pryce, Luc Perrin, Théo Marchal.
 
 The exit code is 0 if every list passes (and, for `signing`, has room for him), 1 if not, 2 if the
 input is refused and 3 if the output is lost.
@@ -76,10 +86,35 @@ A player who meets any one of the `exemptions` needs no place.
 | `born_from` | He was born on or after this date. |
 | `unbroken_days_at_club`?, `from_age`? | He has also played for the club for this many days in a row, since turning that age. |
 
+## The plan
+A plan is a JSON file like [examples/summer.json](examples/summer.json). It has `moves`, which may be
+empty, and `keep`?, which names players who won't be let go. Each move has a `player` and a `move`.
+It takes effect on `as_of`, and ends or cancels his loans from that day on.
+
+| `move` | Other fields | Meaning |
+|-|-|-|
+| `sign` | `lists`? | He becomes the club's own, as in `signing`. |
+| `borrow` | `to`, `lists`? | He's on loan to the club through `to`. He must be registered with another club on each of those days. |
+| `lend` | `club`, `to` | He's on loan to that other club through `to`. He must be registered with ours on each of those days. |
+| `release` | | He leaves for good. He must be the club's own, or on loan to it, on `as_of`. |
+
+Anyone lent or released comes off every list. Anyone signed or borrowed goes on the end of each list
+that doesn't name him, in the plan's order, or just of those in his `lists`. A plan is refused for
+an unknown name, two moves for one player, lending or releasing someone in `keep`, a loan that ends
+before `as_of`, a move that fails its condition, or a field that's missing or doesn't belong.
+
+If a list is over a limit, `plan` finds the smallest sets of players whose release would bring every
+list within its limits at once, using nobody who's in `keep` or has a move. Of equal sets, it shows
+the one whose last player comes latest in `players`, then whose next-to-last does, and so on. "Could
+be among them" has everyone who's in any of those sets. It says so instead if no departures would be
+enough, or if more than 10 would have to leave. Repeated or absent names stay breaches, and don't
+affect this.
+
 ## The library
 Add this folder to your project with `stet add DIR club/squad`. [squad.stet](squad.stet) has all the
 names that you can import. Build a `Dossier`, or read one from JSON, and `Squad.new` checks it.
-`reviews()` and `try_signing(name)` return plain data. None of it reads a file or the clock.
+`reviews()`, `try_signing(name)` and `try_plan(plan)` return plain data. Build a `Plan`, or read one
+with `Plan.from_json`. None of it reads a file or the clock.
 
 ```stet
 import json
@@ -95,7 +130,9 @@ fn costly_competitions(dossier_json: Str, player: Str) -> List<Text> {
 
 ## What's proved, and what's only tested
 `Squad.new`, `reviews` and `try_signing` are proved to end, and never to panic, given enough memory.
-These are proved too. The numbers are those of the rules in [NOTES.md](NOTES.md).
+So is `try_plan`, given enough stack for a search that's ten players deep, and trusting the claims
+of the standard library's sort. These are proved too. The numbers are those of the rules in
+[NOTES.md](NOTES.md).
 
 - **Dossiers (8, 9).** `Squad.new` accepts a dossier exactly when it has a competition, every name
   in it is declared once and isn't blank, each competition counts the club itself as local and has
@@ -130,17 +167,31 @@ These are proved too. The numbers are those of the rules in [NOTES.md](NOTES.md)
 - **Forecasts (7).** "Staying" leaves every earlier day as it was, and puts him at the club on every
   later one, once a loan to or from the club that's under way has ended. A forecast has exactly the
   dates on which that career changes his label, soonest first, up to the end of the year 9999.
-- **Exit codes.** `check`'s answer is clear exactly when no list has a breach. `signing`'s is clear
-  exactly when each list has room for him, and no breach but his own absence. A command exits with 0
-  for a clear answer and 1 for any other. If writing the answer or the help fails, it exits with 3.
+- **Plans (10).** `try_plan` accepts a plan exactly when its names are declared, nobody has two
+  moves, nobody in `keep` is lent or released, no loan ends before `as_of`, and each move meets its
+  condition. Its reviews are those of the squad with just these changes: each moved player's days
+  from `as_of` on are as his move says, and the lists lose and gain names as described above. That
+  a dossier which is edited to match gets the same reviews is only tested.
+- **Departures (11, 12).** Departures are only reported if a list is over a limit, and always then.
+  Taking the suggested players off every list brings all within their limits, and no fewer of those
+  who may leave would. Neither line names anyone who's in `keep` or has a move. "No departures would
+  be enough" is said exactly when all who may leave wouldn't be, and "More than 10" exactly when
+  they would and no ten would.
+- **Exit codes.** The answer of `check` or `plan` is clear exactly when no list has a breach.
+  `signing`'s is clear exactly when each list has room for him, and no breach but his own absence. A
+  command exits with 0 for a clear answer and 1 for any other. If writing the answer or the help
+  fails, it exits with 3.
 
-The proofs start at a `Dossier`, and end at the data that the library returns and the exit code.
-These are only tested, by example unless a model covers them:
-- Reading the arguments, the file and its JSON, with the defaults of its optional fields, and `run`,
+The proofs start at a `Dossier` and a `Plan`, and end at the data that the library returns and the
+exit code. These are only tested, by example unless a model covers them:
+- Reading the arguments, the files and their JSON, with the defaults of optional fields, and `run`,
   which passes them to the command and hands back its answer.
 - That names are compared without their case, spacing and invisible characters (9). The test of
   what's ignored tries every character, and whole names are drawn.
-- Which reason a refused dossier is given.
+- Which reason a refused dossier or plan is given.
+- What a plan's loans cost in training.
+- Which of several smallest sets of leavers is shown, that "Could be among them" has exactly those
+  who are in one, and the order of the names in both.
 - The printed report, and the help's text.
 - The order of the standings and of the breaches.
 
@@ -150,5 +201,11 @@ checked at run time, as each value is read or built.
 Standings are compared with a model that goes one day at a time, on drawn careers and rules. The
 reviews and signings of whole drawn dossiers are compared with that model and a search of every
 arrangement of places. Each signing is also compared with a check of the dossier in which his
-transfer is recorded. The largest test has 5,000 players on four lists, and each command takes about
-a second on it.
+transfer is recorded. So is each drawn plan, and its departures with a check of every set of
+releases. The largest test has 5,000 players on four lists, and each command takes about a second on
+it.
+
+How long it takes to find who must leave is only measured. With sixty players on four lists and ten
+to leave, it usually takes a few hundredths of a second, and took a quarter of a second on the worst
+squads that a search for slow ones found. With 5,000 players who are as evenly matched, it has taken
+up to 12 seconds. More lists can take much longer.
