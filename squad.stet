@@ -17,6 +17,7 @@ import ./src/training { Home }
 // The parts of a dossier.
 pub type Registration = career.Registration
 pub type Loan = career.Loan
+pub type AcademySpell = career.AcademySpell
 pub type Limits = places.Limits
 pub type Definition = training.Definition
 pub type Window = training.Window
@@ -66,6 +67,7 @@ pub data Player {
   born: Date,
   registrations: List<Registration>,
   loans: List<Loan> = [],
+  academy: List<AcademySpell> = [],
 }
 
 pub data Competition {
@@ -200,7 +202,8 @@ spec fn Dossier.is_sound(self) -> Bool {
       player.born <= @as_of
         and player.registrations.all(each => clubs.has(each.club))
         and player.loans.all(each => clubs.has(each.club))
-        and career.is_consistent(player.born, player.registrations, player.loans)
+        and player.academy.all(each => clubs.has(each.club))
+        and career.is_consistent(player.born, player.registrations, player.loans, player.academy)
     })
     and every competition in @competitions {
       competition.training.associations.all(name => @associations.has(name))
@@ -220,7 +223,7 @@ spec fn are_distinct(names: [Text]) -> Bool {
 spec fn are_careers_of(careers: Map<Text, Career>, players: [Player]) -> Bool {
   careers.keys() == players.map(player => player.name) and every player in players {
     careers.get(player.name) is some(found)
-      and found.is_made_from(player.born, player.registrations, player.loans)
+      and found.is_made_from(player.born, player.registrations, player.loans, player.academy)
   }
 }
 
@@ -274,19 +277,23 @@ fn is_visible(c: Char) -> Bool {
 
 fn career_of(player: Player, known_clubs: Set<Text>) -> Career {
   claim if succeeds {
-    result.is_made_from(player.born, player.registrations, player.loans)
+    result.is_made_from(player.born, player.registrations, player.loans, player.academy)
   }
 
   claim succeeds
     == (player.registrations.all(each => known_clubs.has(each.club))
       and player.loans.all(each => known_clubs.has(each.club))
-      and career.is_consistent(player.born, player.registrations, player.loans))
+      and player.academy.all(each => known_clubs.has(each.club))
+      and career.is_consistent(player.born, player.registrations, player.loans, player.academy))
 
-  for club in player.registrations.map(each => each.club) + player.loans.map(each => each.club) {
+  clubs = player.registrations.map(each => each.club)
+    + player.loans.map(each => each.club)
+    + player.academy.map(each => each.club)
+  for club in clubs {
     if not known_clubs.has(club) { fail Problem.unknown_club(club, player.name) }
   }
 
-  Career.new(player.born, player.registrations, player.loans) catch flaw {
+  Career.new(player.born, player.registrations, player.loans, player.academy) catch flaw {
     fail Problem.bad_career(player.name, flaw)
   }
 }

@@ -1,5 +1,5 @@
 import sim
-import ./src/samples { date, loaned, month_day, registered, three_years }
+import ./src/samples { date, loaned, month_day, registered, schooled, three_years }
 
 // Al had his training in Wales, which only the League counts as local. Bo is 19.
 fn sample() -> Dossier {
@@ -57,6 +57,9 @@ test "a name that isn't declared is refused" {
   )
   expect changed(
     d => d.players[1].loans.push(loaned("Porto", "2025-01-01", "2025-06-30"))
+  ) fails Problem.unknown_club("Porto", "Bo")
+  expect changed(
+    d => d.players[1].academy.push(schooled("Porto", "2020-01-01", "2020-06-30"))
   ) fails Problem.unknown_club("Porto", "Bo")
   expect changed(d => d.competitions[1].list.push("Cy")) fails Problem.unknown_player("Cy", "Cup")
   expect changed(

@@ -10,6 +10,9 @@ pub data Registration { club: Text, from: Date, to: Date? }
 // A spell at `club`, while the player stays registered with his parent club.
 pub data Loan { club: Text, from: Date, to: Date }
 
+// Training in `club`'s academy, which doesn't make him its player. Both dates are included.
+pub data AcademySpell { club: Text, from: Date, to: Date }
+
 // The club that a day on loan is credited to.
 pub type LoanCredit = parent | borrower
 
@@ -40,6 +43,7 @@ pub type Career {
   pub readonly born: Date,
   pub readonly registrations: List<Spell>,
   pub readonly loans: List<Spell>,
+  pub readonly academy: List<Spell>,  // These may overlap each other, and any other spell.
 }
   claim are_apart(@registrations) and are_apart(@loans)
   claim every loan in @loans { has_parent(loan, @registrations) }
@@ -68,33 +72,50 @@ spec fn loaned_spells(loans: [Loan]) -> [Spell] {
   loans.map(each => Spell { club: each.club, span: Span.of_dates(each.from, each.to) })
 }
 
+spec fn academy_spells(academy: [AcademySpell]) -> [Spell] {
+  academy.map(each => Spell { club: each.club, span: Span.of_dates(each.from, each.to) })
+}
+
 pub spec fn Career.is_made_from(
   self,
   born: Date,
   registrations: [Registration],
   loans: [Loan],
+  academy: [AcademySpell],
 ) -> Bool {
   opaque
 
   @born == born
     and @registrations == registered_spells(registrations)
     and @loans == loaned_spells(loans)
+    and @academy == academy_spells(academy)
 }
 
-pub spec fn is_consistent(born: Date, registrations: [Registration], loans: [Loan]) -> Bool {
+pub spec fn is_consistent(
+  born: Date,
+  registrations: [Registration],
+  loans: [Loan],
+  academy: [AcademySpell],
+) -> Bool {
   opaque
 
   registrations.all(each => born <= each.from <= (each.to else each.from))
     and loans.all(each => born <= each.from <= each.to)
+    and academy.all(each => born <= each.from <= each.to)
     and are_apart(registered_spells(registrations))
     and are_apart(loaned_spells(loans))
     and loaned_spells(loans).all(loan => has_parent(loan, registered_spells(registrations)))
 }
 
 // The spells may be in any order. Fails with a Flaw if they contradict each other.
-pub fn Career.new(born: Date, registrations: [Registration], loans: [Loan]) -> Career {
-  claim succeeds == is_consistent(born, registrations, loans)
-  claim if succeeds { result.is_made_from(born, registrations, loans) }
+pub fn Career.new(
+  born: Date,
+  registrations: [Registration],
+  loans: [Loan],
+  academy: [AcademySpell] = [],
+) -> Career {
+  claim succeeds == is_consistent(born, registrations, loans, academy)
+  claim if succeeds { result.is_made_from(born, registrations, loans, academy) }
 
   registered = registrations.map(each => checked_spell(born, each.club, each.from, each.to))
   if first_clash(registered) is some((first, second, on)) {
@@ -109,7 +130,8 @@ pub fn Career.new(born: Date, registrations: [Registration], loans: [Loan]) -> C
     }
   }
 
-  Career { born, registrations: registered, loans: loaned }
+  trained = academy.map(each => checked_spell(born, each.club, each.from, each.to))
+  Career { born, registrations: registered, loans: loaned, academy: trained }
 }
 
 fn checked_spell(born: Date, club: Str, from: Date, to: Date?) -> Spell {
@@ -268,7 +290,7 @@ pub fn Career.staying_at(self, club: Str, day: Day) -> Career {
   }
 
   registrations.push(Spell { club, span: Span { start: from, end: forever } })
-  Career { born: @born, registrations, loans: cut_at(@loans, from) }
+  Career { ..self, registrations, loans: cut_at(@loans, from) }
 }
 
 // The career that he'd have as `club`'s own player from `day` on. Any loan ends the day before.
@@ -286,7 +308,7 @@ pub fn Career.joining(self, club: Str, day: Day) -> Career {
 
   var registrations = cut_at(@registrations, day)
   registrations.push(Spell { club, span: Span { start: day, end: forever } })
-  Career { born: @born, registrations, loans: cut_at(@loans, day) }
+  Career { ..self, registrations, loans: cut_at(@loans, day) }
 }
 
 // The career that he'd have with this loan, in place of any others from its first day on. It's none
@@ -327,7 +349,7 @@ pub fn Career.leaving(self, club: Str, day: Day) -> Career {
     Spell { ..spell, span: if spell.club == club { spell.span.before(day) } else { spell.span } }
   })
 
-  Career { born: @born, registrations, loans: cut_at(@loans, day) }
+  Career { ..self, registrations, loans: cut_at(@loans, day) }
 }
 
 pub fn Career.is_registered_throughout(self, club: Str, span: Span) -> Bool {

@@ -157,6 +157,32 @@ test "a birth on as_of is accepted" with scenarios {
     .starts_with("League: Zed is exempt")
 }
 
+// The example with these spells in the academy of Nuno Faria, who was born on 2001-10-09.
+fn with_academy(spells: Str) -> Text {
+  example.replace(`"born": "2001-10-09",`, `"born": "2001-10-09", "academy": [` + spells + "],")
+}
+
+table BadSpell | spell: Str                                  | message: Str {
+  no_club      | `{"club": "Rome", "from": "2012-07-01", "to": "2013-06-30"}` | `Nuno Faria: Rome isn't in any of the associations`
+  backward     | `{"club": "Eastham", "from": "2012-07-01", "to": "2012-06-30"}` | `Nuno Faria: the spell at Eastham from 2012-07-01 ends before it starts`
+  unborn       | `{"club": "Eastham", "from": "2001-10-08", "to": "2013-06-30"}` | `Nuno Faria: the spell at Eastham from 2001-10-08 starts before his birth`
+  late_slip    | `{"club": "Eastham", "from": "2030-07-01", "to": "2030-06-30"}` | `Nuno Faria: the spell at Eastham from 2030-07-01 ends before it starts`
+  no_start     | `{"club": "Eastham", "to": "2013-06-30"}`   | `"players[9].academy[0].from": is needed`
+  no_end       | `{"club": "Eastham", "from": "2012-07-01"}` | `"players[9].academy[0].to": is needed`
+}
+
+test "a mistake in an academy spell is refused, though no competition counts it" with scenarios {
+  mistake = each(BadSpell.all)
+  expect_refusal(with_academy(mistake.spell), mistake.message)
+}
+
+test "academy spells may overlap, and change nothing where they don't count" with scenarios {
+  spells = `{"club": "Northbridge", "from": "2001-10-09", "to": "9999-12-31"}, `
+    + `{"club": "Eastham", "from": "2012-07-01", "to": "2012-07-01"}`
+  command = each("check in", "signing in 'Nuno Faria'")
+  expect run_on(with_academy(spells), command) == run_on(example, command)
+}
+
 test "a dossier with no competitions is refused" with scenarios {
   (start, _) = example.cut_text(`"competitions"`)
   expect_refusal(start + `"competitions": []}`, "the dossier has no competitions")

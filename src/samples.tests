@@ -1,7 +1,7 @@
 // Short ways to write the values that tests need, and a search that several of them share.
 import time { Date }
 import ./calendar { Day, MonthDay, Span }
-import ./career { Loan, Registration }
+import ./career { AcademySpell, Loan, Registration }
 import ./standing { Standing }
 import ./training { Credit, Definition, Home, Label }
 
@@ -20,6 +20,10 @@ pub fn registered(club: Str, from: Str, to: Str? = none) -> Registration {
 
 pub fn loaned(club: Str, from: Str, to: Str) -> Loan {
   Loan { club, from: date(from), to: date(to) }
+}
+
+pub fn schooled(club: Str, from: Str, to: Str) -> AcademySpell {
+  AcademySpell { club, from: date(from), to: date(to) }
 }
 
 pub fn town() -> Home { Home { club: "Town", local_clubs: ["Town", "City"] } }
