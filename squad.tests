@@ -244,6 +244,7 @@ test "a field that's left out has the default that README.md gives" {
   expect competition.limits == Limits { places: 2, reserved: 0, reserved_for_club_trained: 0 }
   expect competition.training
     == Definition { ..three_years(), from_age: 0, season_starts: MonthDay { month: 7, day: 1 } }
+  expect not competition.training.academy_counts
   expect competition.exemptions
     == [Exemption { born_from: date("2005-01-01"), unbroken_days_at_club: 0, from_age: 0 }]
 }

@@ -172,7 +172,7 @@ fn spell_on(spells: [Spell], day: Int) -> read Spell? {
 }
 
 // The one club that gets this day, if he had a club. With `:borrower`, it's the club that he was
-// playing for.
+// playing for. Being in an academy isn't having a club.
 pub fn Career.club_on(self, day: Int, credit: LoanCredit) -> Str? {
   spec is_lent = credit is :borrower and @loans.any(loan => loan.span.has(day))
   spec spells = if is_lent { @loans } else { @registrations }
@@ -186,24 +186,61 @@ pub fn Career.club_on(self, day: Int, credit: LoanCredit) -> Str? {
   (try spell_on(@registrations, day)).club
 }
 
-pub fn Career.is_credited(self, day: Int, clubs: [Text], credit: LoanCredit) -> Bool {
+// The one academy that has the best claim to this day, if he was in any.
+fn Career.academy_on(self, day: Int) -> Str? {
+  var first: read Spell? = none
+  for spell in @academy {
+    if not spell.span.has(day) { continue }
+    if first is some(other) and not spell.comes_before(other) { continue }
+    first = spell
+  }
+
+  (try first).club
+}
+
+// The names settle a tie, so that it doesn't matter in which order the spells were given.
+fn Spell.comes_before(self, other: Spell) -> Bool {
+  @span.start < other.span.start or (@span.start == other.span.start and @club < other.club)
+}
+
+// A day can only go to one club, so an academy only gets one on which he had no club.
+pub fn Career.is_credited(
+  self,
+  day: Int,
+  clubs: [Text],
+  credit: LoanCredit,
+  academy_counts: Bool,
+) -> Bool {
   spec is_lent = credit is :borrower and @loans.any(loan => loan.span.has(day))
   spec spells = if is_lent { @loans } else { @registrations }
-  claim result == spells.any(spell => spell.span.has(day) and clubs.has(spell.club))
+  claim if academy_counts and not spells.any(spell => spell.span.has(day)) {
+    result == (@academy_on(day) is some(club) and clubs.has(club))
+  } else {
+    result == spells.any(spell => spell.span.has(day) and clubs.has(spell.club))
+  }
 
-  @club_on(day, credit) is some(club) and clubs.has(club)
+  if @club_on(day, credit) is some(club) { return clubs.has(club) }
+  academy_counts and @academy_on(day) is some(club) and clubs.has(club)
 }
 
 // How many of the days in `span` are credited to one of `clubs`.
-pub fn Career.days_credited(self, span: Span, clubs: [Text], credit: LoanCredit) -> Int {
-  claim result == range_list(span.start, span.end).count(day => @is_credited(day, clubs, credit))
+pub fn Career.days_credited(
+  self,
+  span: Span,
+  clubs: [Text],
+  credit: LoanCredit,
+  academy_counts: Bool = false,
+) -> Int {
+  claim result == range_list(span.start, span.end)
+    .count(day => @is_credited(day, clubs, credit, academy_counts))
 
   var total = 0, from: Day = span.start
   while from < span.end {
-    invariant total == range_list(span.start, from).count(day => @is_credited(day, clubs, credit))
+    invariant total
+      == range_list(span.start, from).count(day => @is_credited(day, clubs, credit, academy_counts))
 
     until = min(@next_change(from), span.end)
-    if @is_credited(from, clubs, credit) { total += until - from }
+    if @is_credited(from, clubs, credit, academy_counts) { total += until - from }
     proof range_list_join(span.start, from, until)
     from = until
   }
@@ -261,6 +298,7 @@ pub fn Career.belongs_to(self, club: Str, day: Day) -> Bool {
 
 // The career that he'd have if he were at `club` from `day` on, whatever else has been agreed. Only
 // a loan that's under way, to or from that club, runs its course first, with the same parent club.
+// He has a club on every one of those days, so none of them goes to an academy.
 pub fn Career.staying_at(self, club: Str, day: Day) -> Career {
   // The past is left as it was.
   claim result.born == @born
@@ -364,7 +402,8 @@ fn cut_at(spells: [Spell], day: Day) -> List<Spell> {
 
 // The first day after `day` on which a spell starts or ends.
 fn Career.next_change(self, day: Day) -> Day {
-  min(next_boundary(@registrations, day), next_boundary(@loans, day))
+  next = min(next_boundary(@registrations, day), next_boundary(@loans, day))
+  min(next, next_boundary(@academy, day))
 }
 
 fn next_boundary(spells: [Spell], day: Day) -> Day {
@@ -388,11 +427,12 @@ pub proof fn no_day_is_credited_twice(
   career: Career,
   span: Span,
   credit: LoanCredit,
+  academy_counts: Bool,
   some_clubs: [Text],
   other_clubs: [Text],
 ) {
   require every club in some_clubs { not other_clubs.has(club) }
-  claim career.days_credited(span, some_clubs, credit)
-      + career.days_credited(span, other_clubs, credit)
+  claim career.days_credited(span, some_clubs, credit, academy_counts)
+      + career.days_credited(span, other_clubs, credit, academy_counts)
     <= span.size()
 }

@@ -1,7 +1,11 @@
-import ./samples { date, day, loaned, registered, span }
+import ./samples { date, day, loaned, registered, schooled, span }
 
-fn career_of(registrations: [Registration], loans: [Loan] = []) -> Career {
-  Career.new(date("2004-05-10"), registrations, loans)
+fn career_of(
+  registrations: [Registration],
+  loans: [Loan] = [],
+  academy: [AcademySpell] = [],
+) -> Career {
+  Career.new(date("2004-05-10"), registrations, loans, academy)
 }
 
 test "a day on loan goes to the parent or to the borrower, and not to both" {
@@ -103,4 +107,55 @@ test "leaving ends a loan to the club, and cancels a later transfer to it" {
   year = span("2021-01-01", "2021-12-31")
   expect gone.days_credited(year, ["Town"], :borrower) == 31
   expect gone.days_credited(year, ["City"], :parent) == 181
+}
+
+// His days of 2021 at Town, at City and at both together, where academies count.
+fn shares(career: Career, credit: LoanCredit = :borrower) -> List<Int> {
+  groups: List<List<Text>> = [["Town"], ["City"], ["Town", "City"]]
+  year = span("2021-01-01", "2021-12-31")
+  groups.map(clubs => career.days_credited(year, clubs, credit, academy_counts: true))
+}
+
+test "a day at one club counts once, however many spells cover it" {
+  academy = [
+    schooled("Town", "2021-01-01", "2021-01-20"),
+    schooled("Town", "2021-01-11", "2021-02-10"),
+  ]
+  expect shares(career_of([registered("Town", "2021-02-01", "2021-02-28")], [], academy))
+    == [59, 0, 59]
+}
+
+test "a registration or a loan keeps its day from another club's academy" {
+  january = [schooled("Town", "2021-01-01", "2021-01-31")]
+  expect shares(career_of([registered("City", "2021-01-11", "2021-01-20")], [], january))
+    == [21, 10, 31]
+  expect shares(career_of([registered("Porto", "2021-01-11", "2021-01-20")], [], january))
+    == [21, 0, 21]
+
+  lent = career_of(
+    [registered("Town", "2021-01-01", "2021-01-31")],
+    [loaned("City", "2021-01-11", "2021-01-20")],
+    [schooled(each("Town", "City"), "2021-01-01", "2021-01-31")],
+  )
+  expect shares(lent, :borrower) == [21, 10, 31]
+  expect shares(lent, :parent) == [31, 0, 31]
+}
+
+test "of two academies, the earlier spell gets a day, and then the earlier name" {
+  (city_from, expected) = each(("2021-01-02", [31, 10, 41]), ("2021-01-01", [0, 41, 41]))
+  academy = [
+    schooled("Town", "2021-01-01", "2021-01-31"),
+    schooled("City", city_from, "2021-02-10"),
+  ]
+  expect shares(career_of([], [], academy)) == expected
+  expect shares(career_of([], [], academy.reversed())) == expected
+}
+
+test "an academy makes him nobody's player, and adds nothing to a run" {
+  career = career_of([registered("Town", "2021-02-01")], academy: [
+    schooled("Town", "2021-01-01", "2021-01-31"),
+  ])
+  expect not career.belongs_to("Town", day("2021-01-31"))
+  expect not career.is_registered_throughout("Town", span("2021-01-31", "2021-02-01"))
+  expect career.longest_run(span("2021-01-01", "2021-02-10"), "Town") == 10
 }

@@ -35,6 +35,7 @@ pub data Definition {
   days: Positive,
   entire_seasons: EntireSeasons?,
   loans_count_for: LoanCredit,
+  academy_counts: Bool = false,
 } where from_age <= to_age, "from_age is above to_age"
 
 // Whether the entire season of every year, leap or common, lasts at least 180 days.
@@ -89,12 +90,12 @@ spec fn Definition.is_in_window(self, born: Date, date: Date) -> Bool {
 internal fn Definition.credit(self, player: Career, clubs: [Text], on: Day) -> Credit {
   spec window = @age_window(player.born)
   claim result.days == range_list(window.start, min(window.end, on))
-    .count(day => player.is_credited(day, clubs, @loans_count_for))
+    .count(day => player.is_credited(day, clubs, @loans_count_for, @academy_counts))
   claim result.seasons == @entire_seasons_in(window.before(on), player, clubs)
 
   served = @age_window(player.born).before(on)
   Credit {
-    days: player.days_credited(served, clubs, @loans_count_for),
+    days: player.days_credited(served, clubs, @loans_count_for, @academy_counts),
     seasons: @seasons_credited(player, clubs, served),
   }
 }
@@ -128,7 +129,9 @@ spec fn Definition.is_entire(
 ) -> Bool {
   served.start <= season.start
     and season.end <= served.end
-    and every day in season.start..season.end { player.is_credited(day, clubs, @loans_count_for) }
+    and every day in season.start..season.end {
+      player.is_credited(day, clubs, @loans_count_for, @academy_counts)
+    }
 }
 
 fn Definition.seasons_credited(self, player: Career, clubs: [Text], served: Span) -> Int {
@@ -142,7 +145,8 @@ fn Definition.seasons_credited(self, player: Career, clubs: [Text], served: Span
 fn Definition.has_served(self, season: Span, served: Span, player: Career, clubs: [Text]) -> Bool {
   claim result == @is_entire(season, served, player, clubs)
 
-  served.contains(season) and player.days_credited(season, clubs, @loans_count_for) == season.size()
+  served.contains(season)
+    and player.days_credited(season, clubs, @loans_count_for, @academy_counts) == season.size()
 }
 
 // A window of seasons can reach into the year before one birthday and the year after the other.

@@ -1,9 +1,13 @@
-import ./career { Loan, Registration }
-import ./samples { date, day, loaned, month_day, registered, span, three_years, town }
+import ./career { AcademySpell, Loan, Registration }
+import ./samples { date, day, loaned, month_day, registered, schooled, span, three_years, town }
 
 // He turns 15 on 2015-03-10, and 21 on 2021-03-10.
-fn career_of(registrations: [Registration], loans: [Loan] = []) -> Career {
-  Career.new(date("2000-03-10"), registrations, loans)
+fn career_of(
+  registrations: [Registration],
+  loans: [Loan] = [],
+  academy: [AcademySpell] = [],
+) -> Career {
+  Career.new(date("2000-03-10"), registrations, loans, academy)
 }
 
 fn label_of(rules: Definition, player: Career, on: Str = "2030-01-01") -> Label {
@@ -118,4 +122,32 @@ test "a forecast credits no day before his birth" {
 test "a forecast stops at the end of the calendar" {
   player = Career.new(date("9980-01-01"), [registered("Town", "9998-01-01", "9999-12-31")], [])
   expect forecast_of(by_seasons(), player, each("9999-01-01", "9999-12-31")) == []
+}
+
+test "academy days add to his days and fill out a season, only where they count" {
+  player = career_of([registered("Town", "2019-01-01", "2019-05-25")], academy: [
+    schooled("Town", "2018-08-15", "2018-12-31"),
+  ])
+  on = day("2030-01-01")
+  expect by_seasons().credit(player, ["Town"], on) == Credit { days: 145, seasons: 0 }
+  expect Definition { ..by_seasons(), academy_counts: true }.credit(player, ["Town"], on)
+    == Credit { days: 284, seasons: 1 }
+}
+
+test "a forecast ignores academy days from the date of the check on" {
+  rules = Definition { ..three_years(), academy_counts: true }
+  ours = career_of([], academy: [schooled("Town", "2016-07-01", "2020-06-30")])
+  expect forecast_of(rules, ours, "2017-09-01") == ["club_trained 2019-07-01"]
+
+  theirs = career_of([], academy: [schooled("City", "2016-07-01", "2020-06-30")])
+  expect forecast_of(rules, theirs, "2017-09-01")
+    == ["association_trained 2019-07-01", "club_trained 2020-08-31"]
+
+  // His January abroad isn't made up for by a spell that was meant to run through it.
+  lent = career_of(
+    [registered("Town", "2016-07-01")],
+    [loaned("Porto", "2018-01-01", "2018-01-31")],
+    [schooled("Town", "2016-07-01", "2020-06-30")],
+  )
+  expect forecast_of(rules, lent, "2018-01-01") == ["club_trained 2019-08-01"]
 }

@@ -38,14 +38,17 @@ proof fn more_days_more_credit(
   more: Career,
   more_at: [Text],
 ) {
-  loans = rules.loans_count_for
+  (loans, academy) = (rules.loans_count_for, rules.academy_counts)
 
   require every day in served.start..served.end {
-    not less.is_credited(day, less_at, loans) or more.is_credited(day, more_at, loans)
+    not less.is_credited(day, less_at, loans, academy)
+      or more.is_credited(day, more_at, loans, academy)
   }
 
-  claim range_list(served.start, served.end).count(day => less.is_credited(day, less_at, loans))
-    <= range_list(served.start, served.end).count(day => more.is_credited(day, more_at, loans))
+  claim range_list(served.start, served.end)
+      .count(day => less.is_credited(day, less_at, loans, academy))
+    <= range_list(served.start, served.end)
+      .count(day => more.is_credited(day, more_at, loans, academy))
   claim rules.entire_seasons_in(served, less, less_at)
     <= rules.entire_seasons_in(served, more, more_at)
 
@@ -73,7 +76,7 @@ proof fn same_days_same_credit(
 ) {
   loans = rules.loans_count_for
 
-  require other.born == player.born
+  require other.born == player.born and other.academy == player.academy
   require every day: Day {
     day >= on or other.club_on(day, loans) == player.club_on(day, loans)
   }
