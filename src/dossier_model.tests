@@ -5,7 +5,7 @@ import time { Date }
 import ./career { Loan, LoanCredit, Registration }
 import ./departures { Departures }
 import ./lists { Breach, Verdict }
-import ./model { Allowance, Birth, CarriedOn, Club, Fixtures, History, Rules, Stretch }
+import ./model { Allowance, Birth, CarriedOn, Club, Fixtures, History, Rules, Schooling, Stretch }
 import ./places { Limits, Place }
 import ./plans { Borrow, Lend, LendingCost, Move, Plan, Release, Sign }
 import ./samples { can_all_be_seated, date }
@@ -23,14 +23,20 @@ data Cup { name: Text, rules: Rules, club: Int, local: Int, open: Int, list: Lis
 // are drawn evenly, and most players end up at our club.
 fn drawn_history() -> History {
   var stretches = List.filled_by(Sim.below(4), _ => Stretch {
-    parent: sim.one_of(Club.all),
+    parent: Club.all.get(Sim.below(4)),
     borrower: Club.all.get(Sim.below(6)),
     days: 1 + Sim.below(500),
     carries_on: sim.one_of(CarriedOn.all),
   })
 
   stretches.push(Stretch { parent: :ours, borrower: none, days: 1, carries_on: :nothing })
-  History { birth: sim.one_of(Birth.all), stretches, has_no_end: Sim.below(10) > 0 }
+  academy = List.filled_by(Sim.below(4), _ => Schooling {
+    club: sim.one_of(Club.all),
+    start: sim.one_of([0, Sim.below(1000)]),
+    days: 1 + Sim.below(500),
+  })
+
+  History { birth: sim.one_of(Birth.all), stretches, has_no_end: Sim.below(10) > 0, academy }
 }
 
 fn drawn_rules() -> Rules {
@@ -42,6 +48,7 @@ fn drawn_rules() -> Rules {
     days: 300 + Sim.below(200),
     seasons: Sim.below(3),
     loans: sim.one_of(LoanCredit.all),
+    counts_academy: Sim.below(2) == 0,
     allowances: List.filled_by(Sim.below(2), _ => Allowance {
       birth: sim.one_of(Birth.all),
       shift: Sim.below(2),
@@ -206,6 +213,29 @@ test "a dossier's reviews and signings are the model's" (_run: Int) {
       expect impact.is_clear()
         == (once_joined.is_passed() and outcome is not :forces_off(_) | :no_place)
     }
+  }
+}
+
+test "academy time changes nothing but training, and only where it counts" (_run: Int) {
+  as_of = model.after(date("2004-03-01"), Sim.below(900))
+  histories = names.map(_ => drawn_history())
+  cup = drawn_cup("Cup")
+  cups = [false, true].map(counts_academy => Cup {
+    ..cup,
+    name: "Cup {counts_academy}",
+    rules: Rules { ..cup.rules, counts_academy },
+  })
+
+  unschooled = histories.map(history => History { ..history, academy: [] })
+  without = Squad.new(dossier_of(unschooled, cups, as_of)).reviews()
+  reviews = Squad.new(dossier_of(histories, cups, as_of)).reviews()
+  expect without[1] == Review { ..without[0], competition: "Cup true" }
+  expect reviews[0] == without[0]
+  for name, counted in reviews[1].standings {
+    plain = without[1].standings[name]
+    expect counted.presence == plain.presence and counted.is_exempt == plain.is_exempt
+    expect counted.club_credit.days >= plain.club_credit.days
+    expect counted.local_credit.days >= plain.local_credit.days
   }
 }
 

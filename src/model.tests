@@ -2,7 +2,7 @@
 // calls none of the library's functions. Ages are small, to keep the diary short.
 import time { Date }
 import ./calendar { MonthDay }
-import ./career { Career, Loan, LoanCredit, Registration }
+import ./career { AcademySpell, Career, Loan, LoanCredit, Registration }
 import ./samples { date, month_day }
 import ../squad { Player }
 import ./standing { Assessor, Exemption, Presence, Standing }
@@ -11,18 +11,26 @@ import ./training { Credit, Definition, EntireSeasons, Home, Label, Milestone, W
 pub type Club = ours | local | foreign
 pub type Length = Int where 1 <= it <= 500
 pub type Years = Int where 0 <= it <= 2
-type Offset = Int where 0 <= it <= 1500
+pub type Offset = Int where 0 <= it <= 1500
 
 // Part of a career. With no parent he has no club, and with another borrower he's on loan. It may
 // carry on the registration or the loan of the stretch before, in place of its own.
 pub data Stretch { parent: Club?, borrower: Club?, days: Length, carries_on: CarriedOn }
 pub type CarriedOn = nothing | registration | loan
 
+// A spell in an academy, which starts so many days after his birth, whatever else he's doing.
+pub data Schooling { club: Club, start: Offset, days: Length }
+
 // With `has_no_end`, the registration of the last stretch goes on for good.
-pub data History { birth: Birth, stretches: List<Stretch>, has_no_end: Bool }
+pub data History {
+  birth: Birth,
+  stretches: List<Stretch>,
+  has_no_end: Bool,
+  academy: List<Schooling>,
+}
 
 // The days of one loan share a `loan_from`.
-data Page { date: Date, parent: Club?, playing: Club?, loan_from: Date? }
+data Page { date: Date, parent: Club?, playing: Club?, loan_from: Date?, academy: Club? = none }
 
 const diary_days = 2200
 
@@ -47,6 +55,7 @@ pub data Rules {
   days: Length,
   seasons: Years,
   loans: LoanCredit,
+  counts_academy: Bool,
   allowances: List<Allowance>,
   counts_foreign: Bool,
 } where allowances.size <= 2
@@ -101,6 +110,12 @@ fn diary_of(history: History) -> List<Page> {
   }
 
   pages.truncate(diary_days)
+
+  // The spell with the best claim is written last, over the others.
+  for spell in history.academy.sorted_by(each => (each.start, each.club.name)).reversed() {
+    for at in spell.start..spell.start + spell.days { pages[at].academy = spell.club }
+  }
+
   pages
 }
 
@@ -132,7 +147,8 @@ fn credits(pages: [Page], rules: Rules, clubs: [Club]) -> List<Credit> {
       :seasons => first_season <= season_on(page.date, starts) <= last_season
     }
 
-    club = if rules.loans is :parent { page.parent } else { page.playing }
+    signed_for = if rules.loans is :parent { page.parent } else { page.playing }
+    club = if rules.counts_academy and signed_for is none { page.academy } else { signed_for }
     counts = is_in_window and club is some(known) and clubs.has(known)
     today = (page.date.month, page.date.day)
     is_unbroken = counts and (is_unbroken or today == (first.month, first.day))
@@ -165,6 +181,7 @@ fn forecast(pages: [Page], rules: Rules, on: Int) -> List<Milestone> {
     is_still_lent = is_our_loan and page.loan_from == today.loan_from
     page.parent = if is_still_lent { today.parent } else { :ours }
     page.playing = if is_still_lent { today.playing } else { :ours }
+    page.academy = none
   }
 
   by_day = labels(future, rules)
@@ -247,7 +264,13 @@ pub fn player_of(name: Str, history: History) -> Player {
     start = after(to, 1)
   }
 
-  Player { name, born, registrations, loans }
+  academy = history.academy.map(spell => AcademySpell {
+    club: spell.club.name,
+    from: after(born, spell.start),
+    to: after(born, spell.start + spell.days - 1),
+  })
+
+  Player { name, born, registrations, loans, academy }
 }
 
 pub fn definition_of(rules: Rules) -> Definition {
@@ -270,6 +293,7 @@ pub fn definition_of(rules: Rules) -> Definition {
     days: rules.days,
     entire_seasons,
     loans_count_for: rules.loans,
+    academy_counts: rules.counts_academy,
   }
 }
 
@@ -292,7 +316,7 @@ fn assessor_of(rules: Rules, today: Date) -> Assessor {
 
 test "a standing is what a day-by-day diary shows" (history: History, rules: Rules, day: Offset) {
   sam = player_of("Sam", history)
-  player = Career.new(sam.born, sam.registrations, sam.loans)
+  player = Career.new(sam.born, sam.registrations, sam.loans, sam.academy)
 
   // A drawn day seldom falls in a short loan, so both ends of the first few stretches are tried
   // too.
@@ -302,6 +326,7 @@ test "a standing is what a day-by-day diary shows" (history: History, rules: Rul
     start += stretch.days
   }
 
+  for spell in history.academy.first_items(2) { days.push(spell.start + spell.days - 1) }
   for on in days {
     today = after(sam.born, on)
     expect assessor_of(rules, today).assess("Sam", player) == modeled("Sam", history, rules, today)
