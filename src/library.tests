@@ -1,9 +1,9 @@
 // Imports the library by its name, and so sees only what another project would.
 import json
 import squad {
-  Competition, Definition, Departures, Dossier, EntireSeasons, Exemption, Lend, LendingCost, Limits,
-  Loan, Milestone, MonthDay, NoSuchPlayer, Plan, PlanProblem, Player, Problem, Registration, Seat,
-  Sign, Squad,
+  AcademySpell, Competition, Definition, Departures, Dossier, EntireSeasons, Exemption, Lend,
+  LendingCost, Limits, Loan, Milestone, MonthDay, NoSuchPlayer, Plan, PlanProblem, Player, Problem,
+  Registration, Seat, Sign, Squad,
 }
 import time { Date }
 
@@ -95,4 +95,19 @@ test "a caller can build or read a plan, and try it" {
   expect club.try_plan(Plan { ..plan, keep: ["Sam Birch"] }) fails PlanProblem.must_be_kept(
     "Sam Birch"
   )
+}
+
+test "a caller can give academy spells, and say where they count" {
+  var dossier = json.decode_strict<Dossier>(example)
+  dossier.players.push(Player {
+    name: "Al",
+    born: july(2000),
+    registrations: [],
+    academy: [AcademySpell { club: "Northbridge", from: july(2016), to: july(2019) }],
+  })
+
+  dossier.competitions[1].training.academy_counts = true
+  expect json.decode_strict<Dossier>(json.encode(dossier)) == dossier
+  expect Squad.new(dossier).try_signing("Al").map(impact => impact.signing.label)
+    == [:not_local, :club_trained]
 }

@@ -395,3 +395,54 @@ test "a repeated or absent name is a breach that nobody is asked to leave for" w
   outcome = run_plan(without_luc().replace(`"list": [`, names), plan_of(""))
   expect outcome.exit_code == 1 and outcome.stdout.ends_with("\nPlan: in breach\n")
 }
+
+// Each case has a dossier and, unless it's refused, what's printed.
+const academy_files = embed "../test/academy/"
+
+fn academy_file(name: Str) -> Text {
+  (_, bytes) = academy_files.first_where(file => file.0 == name) else panic("that file exists")
+  bytes.utf8_lossy()
+}
+
+test "check counts academy time toward training, and toward nothing else" with scenarios {
+  (name, exit_code) = each(
+    ("only_where_counted", 1),
+    ("local_clubs", 0),
+    ("entire_seasons", 0),
+    ("not_our_player", 1),
+  )
+  expect run_on(academy_file("{name}.json"), "check in")
+    == CommandResult { exit_code, stdout: academy_file("{name}.out") }
+}
+
+test "a signing's forecast counts his academy days up to as_of" with scenarios {
+  expect run_on(academy_file("signing.json"), "signing in 'Ben Carver'")
+    == CommandResult { stdout: academy_file("signing.out") }
+}
+
+test "what a loan costs takes academy time into account" with scenarios {
+  move = `{"player": "Theo Marchal", "move": "lend", "club": "Valmont", "to": "2026-12-31"}`
+  expect run_plan(academy_file("lend.json"), plan_of(move))
+    == CommandResult { stdout: academy_file("lend.out") }
+}
+
+test "a boy who's only in our academy can't be released or lent" with scenarios {
+  (move, message) = each(
+    (`"release"`, "neither the club's own nor on loan to it on as_of"),
+    (
+      `"lend", "club": "Valmont", "to": "2026-12-31"`,
+      "not registered with the club on every day from as_of through 2026-12-31",
+    ),
+  )
+  expect run_plan(
+    academy_file("release.json"),
+    plan_of(`{"player": "Ben Carver", "move": ` + move + "}"),
+  ) == CommandResult { exit_code: 2, stderr: "squad: Ben Carver: {message}\n" }
+}
+
+test "an academy at an unknown club is refused with both names" with scenarios {
+  expect_refusal(
+    academy_file("unknown_club.json"),
+    "Kai Mensah: Westham isn't in any of the associations",
+  )
+}
