@@ -77,3 +77,22 @@ assert planned.stdout.endswith(
     "Plan: in breach\n  Fewest to leave: 1, such as Player 4999.\n"
     f"  Could be among them: {foreign}.\n"
 )
+
+# The same days are credited if his years at each club were in its academy, and he was registered
+# with Lille each August.
+with open("large.json") as file:
+    dossier = json.load(file)
+
+for each in dossier["players"][:PLAYERS]:
+    *each["academy"], current = each["registrations"]
+    each["registrations"] = each.pop("loans") + [current]
+
+for each in dossier["competitions"]:
+    each["training"]["academy_counts"] = True
+
+with open("academy.json", "w") as file:
+    json.dump(dossier, file)
+
+assert run("check", "academy.json").stdout == checked.stdout
+assert run("signing", "academy.json", "Signing").stdout == signed.stdout
+assert run("plan", "academy.json", "plan.json").stdout == planned.stdout
