@@ -472,6 +472,7 @@ spec fn Squad.has_careers_after(self, careers: Map<Text, Career>, moves: [Move])
   every name, after in careers {
     @careers.get(name) is some(before)
       and after.born == before.born
+      and after.academy == before.academy
       and (after == before or moves.any(move => move.player() == name))
       and moves.all(
         move => move.player() != name or plans.is_recorded(move, before, after, @club, @as_of)

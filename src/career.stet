@@ -188,14 +188,38 @@ pub fn Career.club_on(self, day: Int, credit: LoanCredit) -> Str? {
 
 // The one academy that has the best claim to this day, if he was in any.
 fn Career.academy_on(self, day: Int) -> Str? {
+  claim never panics
+  claim terminates
+  claim (result is not none) == @academy.any(spell => spell.span.has(day))
+  claim every spell in @academy { not @is_first_on(day, spell) or result == spell.club }
+  claim result is none or any spell in @academy { @is_first_on(day, spell) }
+
   var first: read Spell? = none
-  for spell in @academy {
+  for at, spell in @academy {
+    invariant if first is some(found) {
+      found.span.has(day)
+        and @academy[..at].has(found)
+        and @academy[..at].all(each => not (each.span.has(day) and each.comes_before(found)))
+    } else {
+      not @academy[..at].any(each => each.span.has(day))
+    }
+
     if not spell.span.has(day) { continue }
     if first is some(other) and not spell.comes_before(other) { continue }
     first = spell
   }
 
   (try first).club
+}
+
+// Whether this spell has the day, and no other that has it began sooner, or as soon at a club whose
+// name sorts first.
+spec fn Career.is_first_on(self, day: Int, spell: Spell) -> Bool {
+  spell.span.has(day) and every other in @academy {
+    not other.span.has(day)
+      or spell.span.start < other.span.start
+      or (spell.span.start == other.span.start and spell.club <= other.club)
+  }
 }
 
 // The names settle a tie, so that it doesn't matter in which order the spells were given.
@@ -214,7 +238,7 @@ pub fn Career.is_credited(
   spec is_lent = credit is :borrower and @loans.any(loan => loan.span.has(day))
   spec spells = if is_lent { @loans } else { @registrations }
   claim if academy_counts and not spells.any(spell => spell.span.has(day)) {
-    result == (@academy_on(day) is some(club) and clubs.has(club))
+    result == any spell in @academy { @is_first_on(day, spell) and clubs.has(spell.club) }
   } else {
     result == spells.any(spell => spell.span.has(day) and clubs.has(spell.club))
   }
@@ -301,7 +325,7 @@ pub fn Career.belongs_to(self, club: Str, day: Day) -> Bool {
 // He has a club on every one of those days, so none of them goes to an academy.
 pub fn Career.staying_at(self, club: Str, day: Day) -> Career {
   // The past is left as it was.
-  claim result.born == @born
+  claim result.born == @born and result.academy == @academy
   claim every earlier: Day {
     every credit: LoanCredit {
       if earlier < day { result.club_on(earlier, credit) == @club_on(earlier, credit) }
@@ -333,7 +357,7 @@ pub fn Career.staying_at(self, club: Str, day: Day) -> Career {
 
 // The career that he'd have as `club`'s own player from `day` on. Any loan ends the day before.
 pub fn Career.joining(self, club: Str, day: Day) -> Career {
-  claim result.born == @born
+  claim result.born == @born and result.academy == @academy
   claim every earlier: Day {
     every credit: LoanCredit {
       if earlier < day { result.club_on(earlier, credit) == @club_on(earlier, credit) }
@@ -357,7 +381,7 @@ pub fn Career.with_loan(self, loan: Spell) -> Career? {
   }
 
   claim if result is some(lent) {
-    lent.born == @born and every day: Day {
+    lent.born == @born and lent.academy == @academy and every day: Day {
       lent.club_on(day, :parent) == @club_on(day, :parent)
         and if loan.span.has(day) {
           lent.club_on(day, :borrower) == loan.club
@@ -374,7 +398,7 @@ pub fn Career.with_loan(self, loan: Spell) -> Career? {
 
 // The career that he'd have if he left `club` for good on `day`. Any loan ends the day before.
 pub fn Career.leaving(self, club: Str, day: Day) -> Career {
-  claim result.born == @born
+  claim result.born == @born and result.academy == @academy
   claim every earlier: Day {
     every credit: LoanCredit {
       if earlier < day { result.club_on(earlier, credit) == @club_on(earlier, credit) }

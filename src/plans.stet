@@ -148,7 +148,9 @@ spec fn Move.is_declared(
 pub fn career_after(move: Move, before: Career, club: Str, as_of: Date) -> Career {
   claim succeeds == is_possible(move, before, club, as_of)
   claim if succeeds {
-    result.born == before.born and is_recorded(move, before, result, club, as_of)
+    result.born == before.born
+      and result.academy == before.academy
+      and is_recorded(move, before, result, club, as_of)
   }
 
   today = as_of.day_number()
