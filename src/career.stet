@@ -322,7 +322,6 @@ pub fn Career.belongs_to(self, club: Str, day: Day) -> Bool {
 
 // The career that he'd have if he were at `club` from `day` on, whatever else has been agreed. Only
 // a loan that's under way, to or from that club, runs its course first, with the same parent club.
-// He has a club on every one of those days, so none of them goes to an academy.
 pub fn Career.staying_at(self, club: Str, day: Day) -> Career {
   // The past is left as it was.
   claim result.born == @born and result.academy == @academy
@@ -340,6 +339,16 @@ pub fn Career.staying_at(self, club: Str, day: Day) -> Career {
         result.club_on(later, credit) == @club_on(day, credit)
       } else {
         result.club_on(later, credit) == club
+      }
+    }
+  }
+
+  // He has a club on every day from `day` on, so none of those goes to an academy.
+  claim every later in day..forever {
+    every credit: LoanCredit {
+      every clubs: List<Text> {
+        result.is_credited(later, clubs, credit, true)
+          == result.is_credited(later, clubs, credit, false)
       }
     }
   }
@@ -459,4 +468,18 @@ pub proof fn no_day_is_credited_twice(
   claim career.days_credited(span, some_clubs, credit, academy_counts)
       + career.days_credited(span, other_clubs, credit, academy_counts)
     <= span.size()
+}
+
+// Counting academies takes no day from any club, and only adds one that he spent in its academy.
+pub proof fn academies_only_add_their_own_days(
+  career: Career,
+  day: Day,
+  clubs: [Text],
+  credit: LoanCredit,
+) {
+  without = career.is_credited(day, clubs, credit, false)
+  counted = career.is_credited(day, clubs, credit, true)
+  claim counted or not without
+  claim counted == without
+    or career.academy.any(spell => spell.span.has(day) and clubs.has(spell.club))
 }

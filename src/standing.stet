@@ -53,6 +53,11 @@ pub fn Assessor.assess(self, name: Str, player: Career) -> Standing {
   claim @has_earned(player, result.label)
   claim @is_true_of(result, player)
 
+  // Academy time alone never puts him in the table, or lets him be listed.
+  claim result.presence is :elsewhere
+    or player.registrations.any(spell => spell.club == @home.club and spell.span.has(@on))
+    or player.loans.any(spell => spell.club == @home.club and spell.span.has(@on))
+
   Standing {
     player: name,
     presence: presence(player, @home.club, @on),

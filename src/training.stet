@@ -309,3 +309,22 @@ pub proof fn staying_keeps_the_past(
 
   same_days_same_credit(rules, player, player.staying_at(club, on), clubs, on)
 }
+
+// Unless the competition says so, it makes no difference which academies he has been in.
+pub proof fn academies_only_count_by_the_rules(
+  rules: Definition,
+  player: Career,
+  other: Career,
+  clubs: [Text],
+  on: Day,
+) {
+  require not rules.academy_counts
+  require other.born == player.born
+    and other.registrations == player.registrations
+    and other.loans == player.loans
+  claim rules.credit(other, clubs, on) == rules.credit(player, clubs, on)
+
+  served = rules.age_window(player.born).before(on)
+  more_days_more_credit(rules, served, player, clubs, other, clubs)
+  more_days_more_credit(rules, served, other, clubs, player, clubs)
+}
