@@ -286,8 +286,8 @@ pub fn Career.longest_run(self, span: Span, club: Str) -> Int {
     invariant from - run == span.start or @club_on(from - run - 1, :borrower) != club
 
     // There has been a run of `longest` days, and none longer.
-    invariant span.start <= longest_start and longest_start + longest <= from
     invariant @plays_throughout(club, longest_start, longest_start + longest)
+    invariant span.start <= longest_start and longest_start + longest <= from
     invariant every start in span.start..from - longest {
       not @plays_throughout(club, start, start + longest + 1)
     }

@@ -61,7 +61,6 @@ pub fn find(listings: [Listing], may_leave: [Text]) -> Departures {
 
   excesses = excesses_of_all(listings)
   if excesses.is_empty() { return :not_needed }
-  prove not excesses[0].is_removed_by([])
 
   pool = may_leave.map(player => candidate(player, excesses))
   excess = excesses.map(each => each.over)

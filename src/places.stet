@@ -134,6 +134,8 @@ pub proof fn no_arrangement_has_more_room(sheet: Sheet, label: Label, arrangemen
 
   // Each quota's players can only be in the places that make up its limit.
   prove arrangement.count(seat => counts(:not_local, seat.label)) <= filled(arrangement, :open)
+
+  // Those who aren't club-trained may also hold the local places.
   prove arrangement.count(seat => counts(:not_club_trained, seat.label))
     <= filled(arrangement, :open) + filled(arrangement, :local)
   prove arrangement.count(seat => counts(:everyone, seat.label))

@@ -108,8 +108,12 @@ proof fn only_one_date_qualifies(
   claim rules.qualifies_on(date, player, clubs, on) == (found == date)
 
   day = date.day_number()
+
+  // If he isn't trained on the day before this date, he wasn't on the day `on`.
   if on < day { training_is_never_lost(rules, player, clubs, on, day - 1) }
   training_is_never_lost(rules, player, clubs, day, last_date.day_number())
+
+  // Of two dates, he'd already be trained on the day before the later one.
   if found is some(first) {
     if first.day_number() < day {
       training_is_never_lost(rules, player, clubs, first.day_number(), day - 1)
