@@ -37,6 +37,7 @@
   overlap, and no spell can start before birth.
 - An academy spell may overlap any other spell, and may start after `as_of`. A day that he spends
   at one club under several spells counts once.
+- Academy clubs that tie are sorted by their names' code points, so "Z" comes before "a".
 - A field that isn't known is refused.
 - Case follows Unicode's default rules, even in Turkish names (rule 9). So "Yıldız" and "YILDIZ" are
   two players, and so are "İlkay" and "ilkay".

@@ -49,7 +49,7 @@ with made-up competitions. No real competition's rules are built in. A field wit
 |-|-|
 | `club`, `as_of` | Whose squad it is, and the date of the check. Only earlier days are credited. |
 | `associations` | The clubs in each association. Every club in the file has to be here. |
-| `players` | `name`, `born`, `registrations` and `loans`?, for the squad and any possible signings. There may be none. A birth after `as_of` is refused. A spell has `club`, `from` and `to`, and includes both dates. A registration may leave out `to`. |
+| `players` | `name`, `born`, `registrations`, `loans`? and `academy`?, for the squad and any possible signings. There may be none. A birth after `as_of` is refused. A spell has `club`, `from` and `to`, and includes both dates. A registration may leave out `to`. |
 | `competitions` | `name`, `limits`, `training`, `exemptions`? and `list`, which is the proposed names and may be empty. A dossier with no competitions is refused. |
 
 A name has to be used exactly as it's declared. Two players, clubs, associations or competitions are
@@ -78,6 +78,17 @@ A player is *club-trained* if he has enough training at the club itself. Failing
 | `days` | How many days in the window are enough. They needn't be in a row. |
 | `entire_seasons`? | Another way to qualify: `count` seasons in the window with every day credited, `from` one date `to` another, such as `08-15` and `05-25`. A season shorter than 180 days is refused, counting both dates and never 29 February. It may run across `season_starts`. |
 | `loans_count_for` | Whether a day on loan goes to the `parent` or the `borrower`. |
+| `academy_counts`? | Whether a day in a club's academy is a day of training at that club. The default is `false`. |
+
+A player's `academy` has his spells in clubs' academies, in any order. Like any spell, one is refused
+if its club is unknown, or if it ends before it starts or starts before his birth, even if no
+competition counts it. Its days from `as_of` on are ignored, even in a forecast. Being in the club's
+academy doesn't make him its player. It doesn't put him in the table, let him be listed, lent or
+released, or add to an exemption's unbroken stay.
+
+No day goes to two clubs, so **an academy only gets the days on which he's registered with no club**.
+Of two academies, the one whose spell began first gets the day, and if they began together, the one
+whose club's name sorts first.
 
 A player who meets any one of the `exemptions` needs no place.
 
@@ -141,7 +152,13 @@ of the standard library's sort. These are proved too. The numbers are those of t
   review is of that competition's own list, limits, training, exemptions and local clubs, on the
   dossier's date, and each player is assessed on his own records.
 - **Days (1).** No day is credited to two clubs in the same competition. A day goes to the club
-  whose registration covers it, or to the borrower where the competition says so.
+  whose registration covers it, or to the borrower where the competition says so. If he has no club
+  and the competition counts academies, it goes to the academy that comes first, as described above.
+- **Academies (13, 14, 15).** Where academies don't count, his academy spells make no difference to
+  his days or his seasons. Where they do, that takes no day from any club, and only gives a club days
+  that he spent in its academy. "Staying" gives no academy a day from the date of the check on, and
+  no signing or move changes his academy spells. He's only the club's player, or out on loan from it,
+  if a registration or a loan says so, and only those make up an unbroken stay.
 - **Training (2).** The age window has exactly the dates on which he's of the stated ages, or that
   are in the seasons from the one birthday to the other, and none before his birth. His credited
   days, and his entire seasons, are exactly those that he has served in that window before the date
@@ -202,8 +219,8 @@ Standings are compared with a model that goes one day at a time, on drawn career
 reviews and signings of whole drawn dossiers are compared with that model and a search of every
 arrangement of places. Each signing is also compared with a check of the dossier in which his
 transfer is recorded. So is each drawn plan, and its departures with a check of every set of
-releases. The largest test has 5,000 players on four lists, and each command takes about a second on
-it.
+releases. Drawn dossiers are also compared with and without their academy spells. The largest test has
+5,000 players on four lists, and each command takes about a second on it.
 
 How long it takes to find who must leave is only measured. With sixty players on four lists and ten
 to leave, it usually takes a few hundredths of a second, and took a quarter of a second on the worst
