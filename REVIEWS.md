@@ -1,0 +1,72 @@
+# Reviews
+
+## 2027-01-08, after academy time was added
+No wrong answer was found. There's one bug, which is of speed, and five cases for the owner.
+
+### What was tried
+- 3,000 drawn dossiers through `check`, `signing` and `plan` in the built program, against a
+  separate day-by-day model and a trial of every set of leavers. They had loans, overlapping academy
+  spells, 29 February, and spells that end at `as_of` or at a season's edge. All agreed.
+- About 100 odd dossiers and plans: cut short, doubled, in other encodings, and with repeated, null
+  or unknown fields, extreme numbers and dates, and control characters in names. Also a link, a
+  folder and a closed output. None panicked, and each was answered or refused in one line.
+- Sixty players on 4 to 20 lists, with up to ten to leave. None took over a tenth of a second.
+- A separate project that adds the library and builds a dossier with academy spells.
+
+### Bug: many academy spells take minutes, even where academies don't count
+The input is an academy's attendance register, with a spell for each day attended: 100 boys who came
+three days a week for nine years, which is 1,173 spells each, and four competitions. That's a heavy
+dossier (7 MB), but no limit rules it out, and it's the only way to enter just the days attended.
+
+```python
+import json
+from datetime import date, timedelta
+days = [date(2017, 9, 1) + timedelta(n) for n in range(9 * 365)]
+days = [str(d) for d in days if d.weekday() in (1, 3, 5) and d.month not in (6, 7)]
+boy = {"born": "2008-09-01", "registrations": [{"club": "Town", "from": "2026-09-01"}],
+       "academy": [{"club": "Town", "from": d, "to": d} for d in days]}
+training = {"associations": ["England"], "to_age": 21, "window": "seasons", "days": 1095,
+            "entire_seasons": {"count": 3, "from": "08-15", "to": "05-25"},
+            "loans_count_for": "parent"}
+print(json.dumps({"club": "Town", "as_of": "2026-09-01", "associations": {"England": ["Town"]},
+  "players": [{"name": f"P{n}", **boy} for n in range(100)],
+  "competitions": [{"name": f"Cup {n}", "limits": {"places": 25}, "training": training, "list": []}
+                   for n in range(4)]}))
+```
+
+`check` should take a few seconds at most. No competition here counts academies, so the spells earn
+nothing, and without them it prints the same report in 0.02 seconds. It took **161 seconds**. With
+`academy_counts` true in all four it took 42, and with only each boy's last 390 spells it took 17.
+Doubling each boy's spells makes it four times as slow.
+
+### For the owner to decide
+Each of these follows README.md or NOTES.md, but could mislead an analyst, and the report gives no
+hint of it. In all of them `as_of` is 2026-09-01, we're Town, Porto isn't local, and it takes 1,095
+days between the 15th and 21st birthdays.
+
+1. **A registration elsewhere wipes out time in our academy.** This is the open question in
+   NOTES.md. Al, born 2005-01-01, is in our academy from 2021-07-01 to 2024-06-30, and then
+   registered with us. Where academies count, he's club-trained on 1,645 days. Add a registration
+   with Porto for those three years, and he has 549 days and loses his reserved place. The ticket
+   speaks of a boy who isn't registered *there*, so this may be just the boy that it means.
+2. **The same academy days give two verdicts, by how they're typed.** Instead of that registration,
+   put Al in Porto's academy too, from 2021-08-01 to 2024-06-30. He keeps his 1,645 days, and the
+   list passes. Now enter his time with us as two spells, one to 2022-06-30 and one from 2022-07-01.
+   He has 914 days, and the list is in breach. Should spells that touch count as one? It's best
+   settled along with the first.
+3. **A forecast ignores a loan that's already in the dossier, even an extension.** Al, born
+   2007-01-01 and ours since 2024-07-01, is lent to Porto from 2026-07-01 to 2027-06-30, and loans
+   count for the borrower. He rightly has no forecast. Enter it as a loan to 2026-12-31 and another
+   from 2027-01-01, and the report says "By staying, Al is club-trained from 2028-01-01", which he
+   won't be. Likewise, with only a loan that starts the day after `as_of`, it says 2027-07-01.
+   Should the line mention a loan that it ignores?
+4. **A plan doesn't warn of a loan that costs a player his only local label.** Al, born 2006-06-01,
+   was at a local club from 2024-01-01 and is ours from 2026-07-01. By staying, he's
+   association-trained from 2026-12-31. Lend him to Porto to 2027-06-30, where loans count for the
+   borrower, and he never will be. It ends with "Plan: clear" and no cost, since the ticket only
+   asked about club-trained forecasts.
+5. **An empty age window is accepted.** With `birthdays`, and both `from_age` and `to_age` 21,
+   everyone has 0 days and nobody is local. Should it be refused, like a season that's too short?
+
+The gap in finding duplicate names is as README.md says, and the owner has settled it: "N'Golo" and
+"N’Golo", with a curly apostrophe, fill two reserved places.
