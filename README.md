@@ -142,85 +142,89 @@ fn costly_competitions(dossier_json: Str, player: Str) -> List<Text> {
 ## What's proved, and what's only tested
 `Squad.new`, `reviews` and `try_signing` are proved to end, and never to panic, given enough memory.
 So is `try_plan`, given enough stack for a search that's ten players deep, and trusting the claims
-of the standard library's sort. These are proved too. The numbers are those of the rules in
-[NOTES.md](NOTES.md).
+of the standard library's sort. The rules below are proved too, and what's only tested follows them.
+The numbers point to the rules in [NOTES.md](NOTES.md).
 
 - **Dossiers (8, 9).** `Squad.new` accepts a dossier exactly when it has a competition, every name
   in it is declared once and isn't blank, each competition counts the club itself as local and has
   no entire season shorter than 180 days in any year, nobody is born after `as_of`, and no career
-  contradicts itself. Which spellings count as the same name, or as blank, is only tested. Each
-  review is of that competition's own list, limits, training, exemptions and local clubs, on the
-  dossier's date, and each player is assessed on his own records.
+  contradicts itself. Each competition is judged on its own list and rules, on `as_of`, and each
+  player on his own records.
 - **Days (1).** No day is credited to two clubs in the same competition. A day goes to the club
-  whose registration covers it, or to the borrower where the competition says so. If he has no club
-  and the competition counts academies, it goes to the academy that comes first, as described above.
-- **Academies (13, 14, 15).** Where academies don't count, his academy spells make no difference to
-  his days or his seasons. Where they do, that takes no day from any club, and only gives a club days
-  that he spent in its academy. "Staying" gives no academy a day from the date of the check on, and
-  no signing or move changes his academy spells. He's only the club's player, or out on loan from it,
-  if a registration or a loan says so, and only those make up an unbroken stay.
-- **Training (2).** The age window has exactly the dates on which he's of the stated ages, or that
-  are in the seasons from the one birthday to the other, and none before his birth. His credited
-  days, and his entire seasons, are exactly those that he has served in that window before the date
-  of the check.
-- **Labels (4).** He has a label exactly when he has enough days or enough entire seasons for it.
-  He's exempt exactly when he's young enough for an exemption, and has had the unbroken stay that it
-  asks.
+  whose registration covers it, or to the borrower where the competition says so. If the player is
+  registered nowhere and the competition counts academies, it goes to the academy whose spell began
+  first, or in a tie, whose name sorts first.
+- **Academies (13, 14, 15).** Where academies don't count, a player's academy spells make no
+  difference to his days or his seasons. Where they do, no club loses a day that a registration or a
+  loan gave it, and a club only gains days that he spent in its academy. No academy gets a day from
+  `as_of` on, even in a forecast, and no signing or move changes his academy spells. Only a
+  registration or a loan makes him the club's player, or adds to an unbroken stay.
+- **Training (2).** The age window has exactly the dates that `window` describes, and none before
+  the player's birth. His credited days, and his entire seasons, are exactly those that he has served
+  in that window before `as_of`.
+- **Labels (4).** A player has a label exactly when he has enough days or enough entire seasons for
+  it. He's exempt exactly when he's young enough for an exemption, and has had the unbroken stay that
+  it asks.
 - **Places (3, 4).** A player fills at most one place on a list, and a reserved place is only filled
-  by a player whose own career earns the label for it. The number of places that must stay empty is
-  the shortfall in trained players who hold a place.
+  by a player whose own career earns the label for it. The places that must stay empty are the
+  reserved ones that those who hold a place can't fill.
 - **Lists (5).** A list passes exactly when its players are all at the club, are each named once and
   keep within the limits. Whether or not it passes, each player who needs a place gets one, in the
   list's order, unless no arrangement has room for him beside those who hold places. The rest are
   named as left without one. The breaches are exactly the repeated names, the absent players and the
   broken limits, except that a limit on a kind of player is only cited if some places are reserved
   against that kind. No breach is given twice.
-- **Signings (6).** A signing is assessed on his own past, and as the club's own player from the
-  date of the check on. A new player is said to have room exactly when the list would pass with him
-  on it. Otherwise, dropping any one of those who are named to make way is enough, and dropping any
-  other one isn't. For a list that's already in breach, both are about what remains of it without
-  its repeats, its absent players and those who have no place. The place that he's offered is the
-  narrowest free one that he may fill.
-- **Forecasts (7).** "Staying" leaves every earlier day as it was, and puts him at the club on every
-  later one, once a loan to or from the club that's under way has ended. A forecast has exactly the
-  dates on which that career changes his label, soonest first, up to the end of the year 9999.
+- **Signings (6).** A signing is assessed on his own past, and as the club's own player from `as_of`
+  on. A new player is said to have room exactly when the list would pass with him on it, and he's
+  offered the most restricted free place that he may fill. If he has no room, dropping any one of
+  those who are named to make way is enough, and dropping any other one isn't. On a list that's
+  already in breach, this supposes that its repeats, its absent players and those who have no place
+  are struck off first.
+- **Forecasts (7).** A forecast has exactly the dates on which a player's label would change if he
+  stayed, soonest first, up to the end of the year 9999. "Staying" leaves his past as it was, and
+  puts him at the club from `as_of` on, once a loan to or from the club that's under way has ended.
+  So the dates don't allow for a later loan or transfer, even one that's in the dossier.
 - **Plans (10).** `try_plan` accepts a plan exactly when its names are declared, nobody has two
   moves, nobody in `keep` is lent or released, no loan ends before `as_of`, and each move meets its
-  condition. Its reviews are those of the squad with just these changes: each moved player's days
-  from `as_of` on are as his move says, and the lists lose and gain names as described above. That
-  a dossier which is edited to match gets the same reviews is only tested.
-- **Departures (11, 12).** Departures are only reported if a list is over a limit, and always then.
+  condition. It judges the squad with just these changes: each moved player's days from `as_of` on
+  are as his move says, and the lists lose and gain names as described under "The plan".
+- **Who must leave (11, 12).** A plan says who must leave exactly when a list is over a limit.
   Taking the suggested players off every list brings all within their limits, and no fewer of those
-  who may leave would. Neither line names anyone who's in `keep` or has a move. "No departures would
-  be enough" is said exactly when all who may leave wouldn't be, and "More than 10" exactly when
-  they would and no ten would.
-- **Exit codes.** The answer of `check` or `plan` is clear exactly when no list has a breach.
-  `signing`'s is clear exactly when each list has room for him, and no breach but his own absence. A
-  command exits with 0 for a clear answer and 1 for any other. If writing the answer or the help
-  fails, it exits with 3.
+  who may leave would. Nobody who's in `keep` or has a move is suggested, or named in "Could be among
+  them". "No departures would be enough" is said exactly when it wouldn't be enough for everyone to
+  leave who may, and "More than 10" exactly when that would be enough but no ten would.
+- **Exit codes.** The answer of `check` or `plan` is clear exactly when no list has a breach. That
+  of `signing` is clear exactly when each list has room for the player, and no breach but his own
+  absence. A command exits with 0 for a clear answer and 1 for any other. If writing the answer or
+  the help fails, it exits with 3.
 
 The proofs start at a `Dossier` and a `Plan`, and end at the data that the library returns and the
 exit code. These are only tested, by example unless a model covers them:
 - Reading the arguments, the files and their JSON, with the defaults of optional fields, and `run`,
   which passes them to the command and hands back its answer.
-- That names are compared without their case, spacing and invisible characters (9). The test of
-  what's ignored tries every character, and whole names are drawn.
+- Which spellings count as the same name, or as blank (9). The test of what's ignored tries every
+  character, and whole names are drawn.
+- That a plan gets the same answers as a dossier that's edited to match it (10).
+- That a dossier with no academy spells gets the same whole report whether or not academies count
+  (13). It's proved that each day goes to the same club.
 - Which reason a refused dossier or plan is given.
 - What a plan's loans cost in training.
 - Which of several smallest sets of leavers is shown, that "Could be among them" has exactly those
   who are in one, and the order of the names in both.
 - The printed report, and the help's text.
-- The order of the standings and of the breaches.
+- The order of the players in the table, and of the breaches.
 
 The ranges of the numbers in a dossier, such as that no more places are reserved than there are, are
-checked at run time, as each value is read or built.
+checked at run time. A file that breaks one is refused, but a library user's code that builds such a
+value panics.
 
-Standings are compared with a model that goes one day at a time, on drawn careers and rules. The
-reviews and signings of whole drawn dossiers are compared with that model and a search of every
-arrangement of places. Each signing is also compared with a check of the dossier in which his
-transfer is recorded. So is each drawn plan, and its departures with a check of every set of
-releases. Drawn dossiers are also compared with and without their academy spells. The largest test has
-5,000 players on four lists, and each command takes about a second on it.
+Each player's results are compared with a model that goes one day at a time, on randomly drawn
+careers and rules. The reviews and signings of whole drawn dossiers are compared with that model and
+a search of every arrangement of places. Each signing is also compared with a check of the dossier
+in which his transfer is recorded. So is each drawn plan, and its departures with a check of every
+set of releases. Drawn dossiers are also compared with and without their academy spells. The largest
+test has 5,000 players on four lists, and each command takes about a second on it. Hundreds of
+spells for each player are much slower, and can take minutes ([REVIEWS.md](REVIEWS.md)).
 
 How long it takes to find who must leave is only measured. With sixty players on four lists and ten
 to leave, it usually takes a few hundredths of a second, and took a quarter of a second on the worst
