@@ -70,3 +70,56 @@ days between the 15th and 21st birthdays.
 
 The gap in finding duplicate names is as README.md says, and the owner has settled it: "N'Golo" and
 "N’Golo", with a curly apostrophe, fill two reserved places.
+
+## 2027-01-08, a second look at the same code
+No new bug was found. The bug and the five cases above are still open, and there are five more cases
+for the owner.
+
+### What was tried
+This review looked where the first one didn't.
+- **Who must leave, at full size.** On 60 squads of sixty players, on four to eight lists, "such as"
+  and "Could be among them" matched what releasing players one at a time gives.
+- **Slow plans.** A search for slow squads of sixty reached 0.08 seconds on four lists and 0.5 on
+  eight. Drawn squads on up to 20 lists took at most 0.5. Adding 100,000 possible signings, who are
+  on no list, took `plan` to 7 seconds at worst, and `check` and `signing` to 0.4.
+- **The reason for a refusal.** Of 4,000 drawn careers, 2,681 were refused, and each message was true
+  of the career, with the right clubs and date.
+- **The same career, typed differently.** In 1,000 drawn dossiers, splitting registrations into
+  renewals and shuffling them changed no answer of any command, even with a split at `as_of`.
+- **Duplicate names.** Each character of Unicode 14 was tried against its other cases and its
+  decomposed form, with only a sample of the Korean syllables. All 5,698 pairs were refused as
+  declared twice, except the Turkish `ı` and `I`, which the owner has settled.
+- **Input that's nearly right.** Dates and numbers in other notations, keys repeated by an escape,
+  moves with another move's fields, swapped files and a pipe. Also names that look like an option or
+  a line of the report, and accented or Korean names in refusals.
+- **The library, from another project.** A dossier and a plan survive being written as JSON and read
+  back. Signings, plans and a refused plan leave the `Squad` as it was.
+
+### For the owner to decide
+Each follows README.md or NOTES.md, but could mislead an analyst. The dates, clubs and rules are
+those of the first five, except where a case says otherwise. Loans count for the borrower, and City
+is local.
+
+6. **A plan doesn't warn that a loan puts off an exemption.** The exemption asks for 730 unbroken
+   days, and here loans count for the parent. Al, born 2008-01-01 and ours since 2024-09-02, would be
+   exempt from 2026-09-02, which is tomorrow. Lend him to City to 2026-09-30, and he isn't exempt
+   until 2028-09-30. The report ends with "Plan: clear" and no cost. Should it say so?
+7. **A plan can call a gain a cost.** This follows from case 3. Al, born 2007-01-01 and ours since
+   2024-07-01, has a loan to Porto booked from 2026-09-02 to 2027-06-30, after which he can never be
+   club-trained. A plan that lends him to City to 2026-12-31 cancels that loan, and so saves the
+   label. It says "Al is club-trained from 2027-10-31 instead of 2027-07-01", as if it cost four
+   months. Should the cost be measured against the loans that are booked?
+8. **"By staying" is said of players who are due to leave.** Al, born 2009-01-01, is Porto's, and on
+   loan to us from 2026-07-01 to 2026-09-30. The report says "By staying, Al is club-trained from
+   2029-06-30", and nothing in it shows that he's borrowed, or that we'd have to buy him. One of our
+   own gets such a line too, even if the dossier has his transfer to Porto next month. Should the
+   line say when his time with us ends?
+9. **A season that runs across `season_starts` is lost at the window's edge.** The window is
+   `seasons`, and three entire seasons from `06-15` to `05-25` are enough. Al, born 2004-01-01, was
+   ours from 2018-06-01 to 2021-05-31, and at Porto until he came back on 2026-07-01. He served all
+   of the season in which he turned 15, and the next two, but has "2 seasons" and isn't local. That's
+   because `season_starts` is `07-01` by default, so his window opens 16 days into the first. With
+   `06-01` he's club-trained. Such a season is allowed on purpose, but should it count in this case?
+10. **An exemption's `from_age` does nothing without `unbroken_days_at_club`.** With just `born_from`
+    2005-01-01 and `from_age` 16, `signing` calls a boy of 12 exempt. An analyst could take the field
+    for a minimum age, or have forgotten the days. Should it be refused on its own?
