@@ -96,10 +96,12 @@ test "a mistake in the dossier is explained, and nothing is judged" with scenari
     == CommandResult { exit_code: 2, stderr: "squad: {mistake.message}\n" }
 }
 
-// Both commands have to refuse this dossier, with just this message.
+// Every command has to refuse this dossier, with just this message.
 fn expect_refusal(dossier: Str, message: Str) {
-  expect run_on(dossier, each("check in", "signing in 'Nuno Faria'"))
-    == CommandResult { exit_code: 2, stderr: "squad: {message}\n" }
+  refusal = CommandResult { exit_code: 2, stderr: "squad: {message}\n" }
+  command = each("check in", "signing in 'Nuno Faria'", "plan")
+  expect refusal
+    == if command == "plan" { run_plan(dossier, plan_of("")) } else { run_on(dossier, command) }
 }
 
 // The example with other dates for the European Cup's entire seasons.
@@ -410,6 +412,7 @@ test "check counts academy time toward training, and toward nothing else" with s
     ("local_clubs", 0),
     ("entire_seasons", 0),
     ("not_our_player", 1),
+    ("one_at_a_time", 0),
   )
   expect run_on(academy_file("{name}.json"), "check in")
     == CommandResult { exit_code, stdout: academy_file("{name}.out") }
@@ -445,4 +448,12 @@ test "an academy at an unknown club is refused with both names" with scenarios {
     academy_file("unknown_club.json"),
     "Kai Mensah: Westham isn't in any of the associations",
   )
+}
+
+test "a day in two clubs' academies is refused, whether or not it would count" with scenarios {
+  (name, message) = each(
+    ("two_at_once", "Al: in the academies of both Town and Porto on 2021-08-01"),
+    ("one_day_shared", "Ivo: in the academies of both Town and City on 2022-06-30"),
+  )
+  expect_refusal(academy_file("{name}.json"), message)
 }

@@ -1,0 +1,23 @@
+{
+  "club": "Town",
+  "as_of": "2026-09-01",
+  "associations": {"England": ["Town", "City"], "Portugal": ["Porto"]},
+  "players": [
+    {"name": "Al", "born": "2005-01-01",
+     "registrations": [{"club": "Town", "from": "2024-07-01"}],
+     "academy": [
+       {"club": "City", "from": "2022-07-01", "to": "2024-06-30"},
+       {"club": "Town", "from": "2021-07-01", "to": "2022-06-30"},
+       {"club": "Town", "from": "2021-09-01", "to": "2021-12-31"}]},
+    {"name": "Ivo", "born": "2005-01-01",
+     "registrations": [
+       {"club": "Porto", "from": "2021-07-01", "to": "2024-06-30"},
+       {"club": "Town", "from": "2024-07-01"}],
+     "academy": [{"club": "Town", "from": "2021-07-01", "to": "2024-06-30"}]}
+  ],
+  "competitions": [
+    {"name": "Cup", "limits": {"places": 3, "reserved": 2, "reserved_for_club_trained": 1},
+     "training": {"associations": ["England"], "from_age": 15, "to_age": 21, "window": "birthdays", "days": 1095, "loans_count_for": "borrower", "academy_counts": true},
+     "list": ["Al", "Ivo"]}
+  ]
+}
