@@ -243,6 +243,11 @@ pub fn Career.is_credited(
     result == spells.any(spell => spell.span.has(day) and clubs.has(spell.club))
   }
 
+  // If he has no club, an academy gets each day that he spent in it, whatever other spells he has.
+  claim if academy_counts and not spells.any(spell => spell.span.has(day)) {
+    result == @academy.any(spell => spell.span.has(day) and clubs.has(spell.club))
+  }
+
   if @club_on(day, credit) is some(club) { return clubs.has(club) }
   academy_counts and @academy_on(day) is some(club) and clubs.has(club)
 }

@@ -2,7 +2,7 @@
 // and places from a search of every arrangement.
 import sim
 import time { Date }
-import ./career { Loan, LoanCredit, Registration }
+import ./career { AcademySpell, Loan, LoanCredit, Registration }
 import ./departures { Departures }
 import ./lists { Breach, Verdict }
 import ./model { Allowance, Birth, CarriedOn, Club, Fixtures, History, Rules, Schooling, Stretch }
@@ -10,7 +10,7 @@ import ./places { Limits, Place }
 import ./plans { Borrow, Lend, LendingCost, Move, Plan, Release, Sign }
 import ./samples { can_all_be_seated, date }
 import ./signings { Outcome }
-import ../squad { Competition, Dossier, Player, Review, Squad }
+import ../squad { Appraisal, Competition, Dossier, Impact, Player, Review, Squad }
 import ./standing { Standing }
 import ./training { Label, Window }
 
@@ -419,4 +419,48 @@ test "a plan's appraisal is what checks show once its moves are recorded" (_run:
   spoken_for = plan.keep + plan.moves.map(move => "{move.player()}")
   expect appraisal.departures
     == departures_from(recorded, names.filter(name => not spoken_for.has(name)))
+}
+
+// The first and last dates of back-to-back spells that make up this one. Some end near `as_of`.
+fn drawn_pieces(from: Date, to: Date, as_of: Date) -> List<(Date, Date)> {
+  last = sim.one_of([
+    to,
+    model.after(as_of, Sim.below(3) - 1),
+    model.after(from, Sim.below(time.days_between(from, to) + 1)),
+  ])
+
+  if not (from <= last < to) { return [(from, to)] }
+  drawn_pieces(model.after(last, 1), to, as_of) + drawn_pieces(from, last, as_of)
+}
+
+fn in_pieces(take dossier: Dossier) -> Dossier {
+  as_of = dossier.as_of
+  for edit player in dossier.players {
+    player.academy = player.academy.flat_map(spell => {
+      drawn_pieces(spell.from, spell.to, as_of)
+        .map(((from, to)) => AcademySpell { ..spell, from, to })
+    })
+  }
+
+  dossier
+}
+
+// All that's said of a dossier. A plan that's refused has no appraisal.
+data Answers { reviews: List<Review>, impacts: List<Impact>, appraisals: List<Appraisal?> }
+
+fn answers_to(dossier: Dossier, plans: [Plan]) -> Answers? {
+  club = Squad.new(dossier) catch _ { return none }
+  Answers {
+    reviews: club.reviews(),
+    impacts: names.flat_map(name => club.try_signing(name)),
+    appraisals: plans.map(plan => some(club.try_plan(plan)) catch _ { none }),
+  }
+}
+
+test "entering a stay as several back-to-back spells changes no answer" (_run: Int) {
+  as_of = model.after(date("2004-03-01"), Sim.below(900))
+  cups = [drawn_cup("League"), drawn_cup("Cup")]
+  dossier = dossier_of(names.map(_ => drawn_history()), cups, as_of)
+  plans = names.map(name => Plan { moves: [drawn_move(name, as_of)] })
+  expect answers_to(in_pieces(dossier), plans) == answers_to(dossier, plans)
 }
