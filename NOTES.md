@@ -1,13 +1,5 @@
 # Notes
 
-## Open questions
-- **Who gets a day in one club's academy when another club has a claim to it too?** The academy
-  ticket gives the day to the academy's club, and doesn't refuse overlaps, but rule 1 allows only one
-  club. For now a registration or a loan keeps its day, even at a club that isn't local, so counting
-  academies never costs a player any training. Between two academies, the spell that began first
-  gets it, and if they began together, the club whose name sorts first. The report doesn't say that
-  this has happened. Should the academy win instead, or should such a dossier be refused?
-
 ## Rules that must always hold
 1. No day of a player's career is credited to two clubs in the same competition.
 2. A player is only credited with days that he has served, inside the competition's age window.
@@ -27,6 +19,8 @@
 13. A dossier with no academy spells gets the same answers whether or not academies count.
 14. Academy time only counts in a competition that says so, and never from `as_of` on.
 15. Academy time alone never lets a player be listed.
+16. Entering one academy stay as several back-to-back spells never changes whether a dossier is
+    accepted, or any report.
 
 ## Other rules that a user would notice
 - Someone born on 29 February has his birthday on 1 March in a common year.
@@ -35,9 +29,8 @@
 - Two registrations that share a day are refused, even if it's the day of a transfer.
 - A loan needs an end date, and a registration with another club on each of its days. Loans can't
   overlap, and no spell can start before birth.
-- An academy spell may overlap any other spell, and may start after `as_of`. A day that he spends
-  at one club under several spells counts once.
-- Academy clubs that tie are sorted by their names' code points, so "Z" comes before "a".
+- An academy spell may overlap any registration or loan, and may start after `as_of`. A day that he
+  spends at one club under several spells counts once.
 - A field that isn't known is refused.
 - Case follows Unicode's default rules, even in Turkish names (rule 9). So "Yıldız" and "YILDIZ" are
   two players, and so are "İlkay" and "ilkay".

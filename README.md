@@ -87,8 +87,9 @@ academy doesn't make him its player. It doesn't put him in the table, let him be
 released, or add to an exemption's unbroken stay.
 
 No day goes to two clubs, so **an academy only gets the days on which he's registered with no club**.
-Of two academies, the one whose spell began first gets the day, and if they began together, the one
-whose club's name sorts first.
+A registration or a loan keeps its day, even at a club that isn't local. And **a player can't be in
+two clubs' academies on the same day**. Such a dossier is refused, with his name, both clubs and a
+day that they share, even if no competition would count that day. One club's spells may overlap.
 
 A player who meets any one of the `exemptions` needs no place.
 
@@ -148,12 +149,11 @@ The numbers point to the rules in [NOTES.md](NOTES.md).
 - **Dossiers (8, 9).** `Squad.new` accepts a dossier exactly when it has a competition, every name
   in it is declared once and isn't blank, each competition counts the club itself as local and has
   no entire season shorter than 180 days in any year, nobody is born after `as_of`, and no career
-  contradicts itself. Each competition is judged on its own list and rules, on `as_of`, and each
+  contradicts itself, as by a day in two clubs' academies. Each competition is judged on its own list and rules, on `as_of`, and each
   player on his own records.
 - **Days (1).** No day is credited to two clubs in the same competition. A day goes to the club
   whose registration covers it, or to the borrower where the competition says so. If the player is
-  registered nowhere and the competition counts academies, it goes to the academy whose spell began
-  first, or in a tie, whose name sorts first.
+  registered nowhere and the competition counts academies, it goes to the academy that he was in.
 - **Academies (13, 14, 15).** Where academies don't count, a player's academy spells make no
   difference to his days or his seasons. Where they do, no club loses a day that a registration or a
   loan gave it, and a club only gains days that he spent in its academy. No academy gets a day from

@@ -25,6 +25,7 @@ pub type Flaw =
   | registered_twice(first: Text, second: Text, on: Date)
   | loaned_twice(first: Text, second: Text, on: Date)
   | loan_without_parent(club: Text, from: Date)
+  | in_two_academies(first: Text, second: Text, on: Date)
 
 pub Flaw is Shown {
   fn text(self) -> Text {
@@ -35,6 +36,8 @@ pub Flaw is Shown {
       :loaned_twice(first, second, on) => "on loan to both {first} and {second} on {on}"
       :loan_without_parent(club, from) =>
         "not registered with another club for all of the loan to {club} from {from}"
+      :in_two_academies(first, second, on) =>
+        "in the academies of both {first} and {second} on {on}"
     }
   }
 }
@@ -43,14 +46,41 @@ pub type Career {
   pub readonly born: Date,
   pub readonly registrations: List<Spell>,
   pub readonly loans: List<Spell>,
-  pub readonly academy: List<Spell>,  // These may overlap each other, and any other spell.
+  pub readonly academy: List<Spell>,  // These may overlap registrations and loans.
 }
-  claim are_apart(@registrations) and are_apart(@loans)
+  claim are_apart(@registrations) and are_apart(@loans) and are_in_order(@academy)
   claim every loan in @loans { has_parent(loan, @registrations) }
 
 spec fn are_apart(spells: [Spell]) -> Bool {
   every i in 0..spells.size {
     every j in 0..i { spells[j].span.overlap(spells[i].span).size() == 0 }
+  }
+}
+
+// None is empty, and each ends before the next starts.
+spec fn are_in_order(spells: [Spell]) -> Bool {
+  every i in 0..spells.size {
+    spells[i].span.start < spells[i].span.end
+      and every j in 0..i { spells[j].span.end <= spells[i].span.start }
+  }
+}
+
+// Spells that share a day are at the same club.
+spec fn agree(spells: [Spell]) -> Bool {
+  every one in spells {
+    every other in spells {
+      one.club == other.club or one.span.overlap(other.span).size() == 0
+    }
+  }
+}
+
+spec fn is_at(spells: [Spell], club: Str, day: Int) -> Bool {
+  spells.any(spell => spell.club == club and spell.span.has(day))
+}
+
+spec fn have_same_days(spells: [Spell], others: [Spell]) -> Bool {
+  every club: Text {
+    every day: Int { is_at(spells, club, day) == is_at(others, club, day) }
   }
 }
 
@@ -88,7 +118,7 @@ pub spec fn Career.is_made_from(
   @born == born
     and @registrations == registered_spells(registrations)
     and @loans == loaned_spells(loans)
-    and @academy == academy_spells(academy)
+    and have_same_days(@academy, academy_spells(academy))
 }
 
 pub spec fn is_consistent(
@@ -104,6 +134,7 @@ pub spec fn is_consistent(
     and academy.all(each => born <= each.from <= each.to)
     and are_apart(registered_spells(registrations))
     and are_apart(loaned_spells(loans))
+    and agree(academy_spells(academy))
     and loaned_spells(loans).all(loan => has_parent(loan, registered_spells(registrations)))
 }
 
@@ -131,7 +162,7 @@ pub fn Career.new(
   }
 
   trained = academy.map(each => checked_spell(born, each.club, each.from, each.to))
-  Career { born, registrations: registered, loans: loaned, academy: trained }
+  Career { born, registrations: registered, loans: loaned, academy: academy_stays(trained) }
 }
 
 fn checked_spell(born: Date, club: Str, from: Date, to: Date?) -> Spell {
@@ -154,6 +185,36 @@ fn first_clash(spells: [Spell]) -> (Text, Text, Date)? {
   }
 
   none
+}
+
+// Puts academy spells in order, and joins those that overlap. Fails if two clubs share a day.
+fn academy_stays(take spells: List<Spell>) -> List<Spell> {
+  proved require spells.all(spell => spell.span.start < spell.span.end)
+  claim succeeds == agree(old spells)
+  claim if succeeds { are_in_order(result) and have_same_days(result, old spells) }
+
+  spells.sort_by_int(spell => spell.span.start)
+  var stays = List<Spell>()
+  for at, spell in spells {
+    invariant are_in_order(stays) and have_same_days(stays, spells[..at])
+    invariant stays.all(stay => spells[at..].all(later => stay.span.start <= later.span.start))
+
+    if edit stays.last() is some(last) and spell.span.start < last.span.end {
+      if last.club != spell.club {
+        prove is_at(stays, last.club, spell.span.start)
+        prove is_at(spells, last.club, spell.span.start)
+        prove not agree(spells)
+        fail Flaw.in_two_academies(last.club, spell.club, Date.from_day_number(spell.span.start))
+      }
+
+      last.span.end = max(last.span.end, spell.span.end)
+    } else {
+      stays.push(spell)
+    }
+  }
+
+  proof same_days_agree(stays, old spells)
+  stays
 }
 
 // A loan may run across a renewal or a transfer.
@@ -186,47 +247,6 @@ pub fn Career.club_on(self, day: Int, credit: LoanCredit) -> Str? {
   (try spell_on(@registrations, day)).club
 }
 
-// The one academy that has the best claim to this day, if he was in any.
-fn Career.academy_on(self, day: Int) -> Str? {
-  claim never panics
-  claim terminates
-  claim (result is not none) == @academy.any(spell => spell.span.has(day))
-  claim every spell in @academy { not @is_first_on(day, spell) or result == spell.club }
-  claim result is none or any spell in @academy { @is_first_on(day, spell) }
-
-  var first: read Spell? = none
-  for at, spell in @academy {
-    invariant if first is some(found) {
-      found.span.has(day)
-        and @academy[..at].has(found)
-        and @academy[..at].all(each => not (each.span.has(day) and each.comes_before(found)))
-    } else {
-      not @academy[..at].any(each => each.span.has(day))
-    }
-
-    if not spell.span.has(day) { continue }
-    if first is some(other) and not spell.comes_before(other) { continue }
-    first = spell
-  }
-
-  (try first).club
-}
-
-// Whether this spell has the day, and no other that has it began sooner, or as soon at a club whose
-// name sorts first.
-spec fn Career.is_first_on(self, day: Int, spell: Spell) -> Bool {
-  spell.span.has(day) and every other in @academy {
-    not other.span.has(day)
-      or spell.span.start < other.span.start
-      or (spell.span.start == other.span.start and spell.club <= other.club)
-  }
-}
-
-// The names settle a tie, so that it doesn't matter in which order the spells were given.
-fn Spell.comes_before(self, other: Spell) -> Bool {
-  @span.start < other.span.start or (@span.start == other.span.start and @club < other.club)
-}
-
 // A day can only go to one club, so an academy only gets one on which he had no club.
 pub fn Career.is_credited(
   self,
@@ -237,19 +257,16 @@ pub fn Career.is_credited(
 ) -> Bool {
   spec is_lent = credit is :borrower and @loans.any(loan => loan.span.has(day))
   spec spells = if is_lent { @loans } else { @registrations }
-  claim if academy_counts and not spells.any(spell => spell.span.has(day)) {
-    result == any spell in @academy { @is_first_on(day, spell) and clubs.has(spell.club) }
-  } else {
-    result == spells.any(spell => spell.span.has(day) and clubs.has(spell.club))
-  }
 
   // If he has no club, an academy gets each day that he spent in it, whatever other spells he has.
   claim if academy_counts and not spells.any(spell => spell.span.has(day)) {
     result == @academy.any(spell => spell.span.has(day) and clubs.has(spell.club))
+  } else {
+    result == spells.any(spell => spell.span.has(day) and clubs.has(spell.club))
   }
 
   if @club_on(day, credit) is some(club) { return clubs.has(club) }
-  academy_counts and @academy_on(day) is some(club) and clubs.has(club)
+  academy_counts and spell_on(@academy, day) is some(spell) and clubs.has(spell.club)
 }
 
 // How many of the days in `span` are credited to one of `clubs`.

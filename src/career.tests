@@ -141,14 +141,22 @@ test "a registration or a loan keeps its day from another club's academy" {
   expect shares(lent, :parent) == [31, 0, 31]
 }
 
-test "of two academies, the earlier spell gets a day, and then the earlier name" {
-  (city_from, expected) = each(("2021-01-02", [31, 10, 41]), ("2021-01-01", [0, 41, 41]))
-  academy = [
+test "two academies may follow each other, but can't share a day" {
+  town: List<AcademySpell> = [
     schooled("Town", "2021-01-01", "2021-01-31"),
-    schooled("City", city_from, "2021-02-10"),
+    schooled("Town", "2021-01-05", "2021-01-10"),
   ]
-  expect shares(career_of([], [], academy)) == expected
-  expect shares(career_of([], [], academy.reversed())) == expected
+  expect shares(career_of([], [], [schooled("City", "2021-02-01", "2021-02-10")] + town))
+    == [31, 10, 41]
+
+  // It makes no difference that a registration has the day.
+  from = each("2021-01-02", "2021-01-20", "2021-01-31")
+  academy = [schooled("City", from, "2021-02-10")] + town
+  expect career_of([registered("Porto", "2020-01-01")], [], academy) fails Flaw.in_two_academies(
+    "Town",
+    "City",
+    date(from),
+  )
 }
 
 test "an academy makes him nobody's player, and adds nothing to a run" {

@@ -30,13 +30,20 @@ fn drawn_history() -> History {
   })
 
   stretches.push(Stretch { parent: :ours, borrower: none, days: 1, carries_on: :nothing })
-  academy = List.filled_by(Sim.below(4), _ => Schooling {
+  model.without_clashes(History {
+    birth: sim.one_of(Birth.all),
+    stretches,
+    has_no_end: Sim.below(10) > 0,
+    academy: List.filled_by(Sim.below(4), _ => drawn_schooling()),
+  })
+}
+
+fn drawn_schooling() -> Schooling {
+  Schooling {
     club: sim.one_of(Club.all),
     start: sim.one_of([0, Sim.below(1000)]),
     days: 1 + Sim.below(500),
-  })
-
-  History { birth: sim.one_of(Birth.all), stretches, has_no_end: Sim.below(10) > 0, academy }
+  }
 }
 
 fn drawn_rules() -> Rules {
@@ -460,7 +467,9 @@ fn answers_to(dossier: Dossier, plans: [Plan]) -> Answers? {
 test "entering a stay as several back-to-back spells changes no answer" (_run: Int) {
   as_of = model.after(date("2004-03-01"), Sim.below(900))
   cups = [drawn_cup("League"), drawn_cup("Cup")]
-  dossier = dossier_of(names.map(_ => drawn_history()), cups, as_of)
+  var histories = names.map(_ => drawn_history())
+  histories[0].academy.push(drawn_schooling())  // This one may clash.
+  dossier = dossier_of(histories, cups, as_of)
   plans = names.map(name => Plan { moves: [drawn_move(name, as_of)] })
   expect answers_to(in_pieces(dossier), plans) == answers_to(dossier, plans)
 }

@@ -178,11 +178,21 @@ test "a mistake in an academy spell is refused, though no competition counts it"
   expect_refusal(with_academy(mistake.spell), mistake.message)
 }
 
-test "academy spells may overlap, and change nothing where they don't count" with scenarios {
+test "one academy's spells may overlap, and change nothing where they don't count" with scenarios {
   spells = `{"club": "Northbridge", "from": "2001-10-09", "to": "9999-12-31"}, `
-    + `{"club": "Eastham", "from": "2012-07-01", "to": "2012-07-01"}`
+    + `{"club": "Northbridge", "from": "2012-07-01", "to": "2012-07-01"}`
   command = each("check in", "signing in 'Nuno Faria'")
   expect run_on(with_academy(spells), command) == run_on(example, command)
+}
+
+test "two academies can't share a day, even one that's yet to come" with scenarios {
+  day = each("2012-07-01", "2040-07-01")
+  spells = `{"club": "Northbridge", "from": "2001-10-09", "to": "9999-12-31"}, `
+    + `{"club": "Eastham", "from": "DAY", "to": "DAY"}`.replace("DAY", day)
+  expect_refusal(
+    with_academy(spells),
+    "Nuno Faria: in the academies of both Northbridge and Eastham on {day}",
+  )
 }
 
 test "a dossier with no competitions is refused" with scenarios {

@@ -90,6 +90,19 @@ fn settled(stretches: [Stretch]) -> List<Stretch> {
   all
 }
 
+// Leaves out each academy spell that has a day of an earlier one at another club.
+pub fn without_clashes(history: History) -> History {
+  var academy = List<Schooling>(), clubs = Map<Int, Club>()
+  for spell in history.academy {
+    days = List.filled_by(spell.days, at => spell.start + at)
+    if days.any(day => clubs.get(day) is some(club) and club != spell.club) { continue }
+    for day in days { clubs[day] = spell.club }
+    academy.push(spell)
+  }
+
+  History { ..history, academy }
+}
+
 fn diary_of(history: History) -> List<Page> {
   var pages = List<Page>()
   var page = Page { date: date(history.birth.text), parent: none, playing: none, loan_from: none }
@@ -110,9 +123,7 @@ fn diary_of(history: History) -> List<Page> {
   }
 
   pages.truncate(diary_days)
-
-  // The spell with the best claim is written last, over the others.
-  for spell in history.academy.sorted_by(each => (each.start, each.club.name)).reversed() {
+  for spell in history.academy {
     for at in spell.start..spell.start + spell.days { pages[at].academy = spell.club }
   }
 
@@ -314,9 +325,29 @@ fn assessor_of(rules: Rules, today: Date) -> Assessor {
   }
 }
 
-test "a standing is what a day-by-day diary shows" (history: History, rules: Rules, day: Offset) {
+fn career_of(history: History) -> Career {
   sam = player_of("Sam", history)
-  player = Career.new(sam.born, sam.registrations, sam.loans, sam.academy)
+  Career.new(sam.born, sam.registrations, sam.loans, sam.academy)
+}
+
+// The refusal has to name two clubs whose academies he's in on the day that it gives.
+fn expect_clash(history: History) {
+  _ = career_of(history) catch flaw {
+    :in_two_academies(first, second, on) = flaw else panic("he has no other flaw")
+    spells = player_of("Sam", history).academy.filter(spell => spell.from <= on <= spell.to)
+    clubs = spells.map(spell => spell.club)
+    expect first != second and clubs.has(first) and clubs.has(second)
+    return
+  }
+
+  panic("two academies share a day, and it wasn't refused")
+}
+
+test "a standing is what a day-by-day diary shows" (drawn: History, rules: Rules, day: Offset) {
+  // A drawn clash is refused, and then mended so that the rest is still assessed.
+  history = without_clashes(drawn)
+  if history != drawn { expect_clash(drawn) }
+  player = career_of(history)
 
   // A drawn day seldom falls in a short loan, so both ends of the first few stretches are tried
   // too.
@@ -328,7 +359,7 @@ test "a standing is what a day-by-day diary shows" (history: History, rules: Rul
 
   for spell in history.academy.first_items(2) { days.push(spell.start + spell.days - 1) }
   for on in days {
-    today = after(sam.born, on)
+    today = after(player.born, on)
     expect assessor_of(rules, today).assess("Sam", player) == modeled("Sam", history, rules, today)
   }
 }

@@ -51,3 +51,17 @@ proof fn a_full_count_misses_no_day(loan: Spell, registrations: [Spell]) {
     }
   }
 }
+
+// A day that two spells share is in just one of the stays, which has the club of both.
+proof fn same_days_agree(stays: [Spell], spells: [Spell]) {
+  require are_in_order(stays) and have_same_days(stays, spells)
+  claim agree(spells)
+
+  prove every one in spells {
+    every other in spells {
+      day = max(one.span.start, other.span.start)
+      not (one.span.has(day) and other.span.has(day))
+        or (is_at(stays, one.club, day) and is_at(stays, other.club, day))
+    }
+  }
+}
