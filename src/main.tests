@@ -365,6 +365,16 @@ test "a plan that passes exits with 0, and says what its loans cost" with scenar
   expect run_case(name) == CommandResult { stdout: plan_file("{name}.out") }
 }
 
+test "a forecast allows for the loans that we've booked, and for extensions" with scenarios {
+  expect run_on(plan_file("booked_loans.json"), "check in")
+    == CommandResult { stdout: plan_file("booked_loans.out") }
+}
+
+test "a loan that replaces a booked one only costs what it adds" with scenarios {
+  expect run_case("replace_booked_loans")
+    == CommandResult { stdout: plan_file("replace_booked_loans.out") }
+}
+
 test "a loan can't outlast his contract, or follow his signing" with scenarios {
   (name, message) = each(
     (

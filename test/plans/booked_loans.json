@@ -1,0 +1,33 @@
+{
+  "club": "Town",
+  "as_of": "2026-09-01",
+  "associations": {"England": ["Town", "City"], "Portugal": ["Porto"]},
+  "players": [
+    {"name": "Bo", "born": "2007-01-01",
+     "registrations": [{"club": "Town", "from": "2024-07-01"}],
+     "loans": [
+       {"club": "Porto", "from": "2026-07-01", "to": "2026-12-31"},
+       {"club": "Porto", "from": "2027-01-01", "to": "2027-06-30"}]},
+    {"name": "Cy", "born": "2007-01-01",
+     "registrations": [{"club": "Town", "from": "2024-07-01"}],
+     "loans": [{"club": "City", "from": "2027-01-01", "to": "2027-03-31"}]},
+    {"name": "Dan", "born": "2010-01-01",
+     "registrations": [{"club": "Porto", "from": "2020-07-01"}],
+     "loans": [
+       {"club": "Town", "from": "2027-01-01", "to": "2027-06-30"},
+       {"club": "Town", "from": "2026-07-01", "to": "2026-12-31"}]},
+    {"name": "Eli", "born": "2007-01-01",
+     "registrations": [
+       {"club": "Town", "from": "2024-07-01", "to": "2026-12-31"},
+       {"club": "Porto", "from": "2027-01-01"}],
+     "loans": [{"club": "City", "from": "2027-02-01", "to": "2027-06-30"}]}
+  ],
+  "competitions": [
+    {"name": "Cup", "limits": {"places": 3, "reserved": 2, "reserved_for_club_trained": 1},
+     "training": {"associations": ["England"], "from_age": 15, "to_age": 21, "window": "birthdays", "days": 1095, "loans_count_for": "borrower"},
+     "list": ["Cy"]},
+    {"name": "League", "limits": {"places": 3, "reserved": 2, "reserved_for_club_trained": 1},
+     "training": {"associations": ["England"], "from_age": 15, "to_age": 21, "window": "birthdays", "days": 1095, "loans_count_for": "parent"},
+     "list": ["Cy"]}
+  ]
+}
