@@ -365,6 +365,15 @@ pub fn Career.staying_at(self, club: Str, day: Day) -> Career {
     }
   }
 
+  // On any day when he's due to be the club's own, he's just where the dossier has him.
+  claim every later in day..forever {
+    every credit: LoanCredit {
+      if @club_on(later, :parent) == club {
+        result.club_on(later, credit) == @club_on(later, credit)
+      }
+    }
+  }
+
   // He has a club on every day from `day` on, so none of those goes to an academy.
   claim every later in day..forever {
     every credit: LoanCredit {

@@ -443,6 +443,10 @@ fn drawn_pieces(from: Date, to: Date, as_of: Date) -> List<(Date, Date)> {
 fn in_pieces(take dossier: Dossier) -> Dossier {
   as_of = dossier.as_of
   for edit player in dossier.players {
+    player.loans = player.loans.flat_map(loan => {
+      drawn_pieces(loan.from, loan.to, as_of).map(((from, to)) => Loan { ..loan, from, to })
+    })
+
     player.academy = player.academy.flat_map(spell => {
       drawn_pieces(spell.from, spell.to, as_of)
         .map(((from, to)) => AcademySpell { ..spell, from, to })
@@ -464,7 +468,7 @@ fn answers_to(dossier: Dossier, plans: [Plan]) -> Answers? {
   }
 }
 
-test "entering a stay as several back-to-back spells changes no answer" (_run: Int) {
+test "entering a stay or a loan as several back-to-back spells changes no answer" (_run: Int) {
   as_of = model.after(date("2004-03-01"), Sim.below(900))
   cups = [drawn_cup("League"), drawn_cup("Cup")]
   var histories = names.map(_ => drawn_history())
@@ -472,4 +476,32 @@ test "entering a stay as several back-to-back spells changes no answer" (_run: I
   dossier = dossier_of(histories, cups, as_of)
   plans = names.map(name => Plan { moves: [drawn_move(name, as_of)] })
   expect answers_to(in_pieces(dossier), plans) == answers_to(dossier, plans)
+}
+
+// He's ours for good, and may be lent out at any time.
+fn drawn_stayer() -> History {
+  history = drawn_history()
+  stretches = history.stretches.map(stretch => Stretch { ..stretch, parent: :ours })
+  History { ..history, stretches, has_no_end: true }
+}
+
+test "a player who stays and serves his loans qualifies on the date given, and not before" (
+  _run: Int,
+) {
+  as_of = model.after(date("2004-03-01"), Sim.below(500))
+  dossier = dossier_of(names.map(_ => drawn_stayer()), [drawn_cup("Cup")], as_of)
+  for name, standing in Squad.new(dossier).reviews()[0].standings {
+    var label = standing.label
+    for milestone in standing.forecast {
+      expect label_on(model.after(milestone.on, -1), dossier, name) == label
+      expect label_on(milestone.on, dossier, name) == milestone.label
+      label = milestone.label
+    }
+
+    expect label_on(date("2020-01-01"), dossier, name) == label
+  }
+}
+
+fn label_on(as_of: Date, dossier: Dossier, player: Str) -> Label {
+  Squad.new(Dossier { ..dossier, as_of }).reviews()[0].standings[player].label
 }
