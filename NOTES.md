@@ -9,7 +9,8 @@
    moving others around would make room.
 6. When we're told that a signing fits, he does. When we're told who could make way, dropping any
    one of them is enough, along with any names that were already wrong or without a place.
-7. A young player who stays does qualify on the date that we were given, and not before.
+7. A young player who stays, and serves the loans that we've booked, qualifies on the date that we
+   were given, and not before.
 8. Nobody is credited with an entire season that's shorter than 180 days.
 9. No two accepted players have names that differ only in case, spacing or invisible characters.
 10. A plan gets exactly the verdicts that `check` gives once its moves are recorded.
@@ -19,8 +20,8 @@
 13. A dossier with no academy spells gets the same answers whether or not academies count.
 14. Academy time only counts in a competition that says so, and never from `as_of` on.
 15. Academy time alone never lets a player be listed.
-16. Entering one academy stay as several back-to-back spells never changes whether a dossier is
-    accepted, or any report.
+16. Entering one academy stay or one loan as several back-to-back spells never changes whether a
+    dossier is accepted, or any report.
 
 ## Other rules that a user would notice
 - Someone born on 29 February has his birthday on 1 March in a common year.
@@ -41,14 +42,16 @@
   who hold one.
 - A list that's too short isn't a breach. Its unfilled reserved places just stay empty.
 - "Staying" supposes that the player is at the club from the date of the check on, whatever his
-  contract says. A loan that's under way, to or from the club, runs its course first. Later loans
-  and transfers are ignored, even a transfer that's due during that loan. Forecasts are of labels,
-  and not of exemptions.
+  contract says. A loan that's under way, to or from the club, runs its course first, along with any
+  back-to-back loans to the same club. Transfers are ignored, even one that's due during that loan.
+  Any other loan counts for just the days on which the dossier has him registered with us, so one
+  that runs past his transfer is cut short there. Forecasts are of labels, and not of exemptions.
 - Any loan to another club breaks an exemption's unbroken stay, whoever gets the training credit. A
   stay that was long enough still counts after it has ended.
-- A signing is a permanent move on `as_of`, and never a loan or a later move. It ends any loan, so a
-  borrowed player is bought and a lent one is brought back, and his forecast starts from there. He
-  may already be named on a list, which is a breach for `check` but not for his `signing`.
+- A signing is a permanent move on `as_of`, and never a loan or a later move. It ends any loan, and
+  cancels any that's booked. So a borrowed player is bought and a lent one is brought back, and his
+  forecast starts from there. He may already be named on a list, which is a breach for `check` but
+  not for his `signing`.
 - If a list is already over its limits, a signing is measured against the players who have places,
   and the breach is reported too. Those already without a place are named on a separate line, and
   have to go as well.

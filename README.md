@@ -181,9 +181,10 @@ The numbers point to the rules in [NOTES.md](NOTES.md).
   already in breach, this supposes that its repeats, its absent players and those who have no place
   are struck off first.
 - **Forecasts (7).** A forecast has exactly the dates on which a player's label would change if he
-  stayed, soonest first, up to the end of the year 9999. "Staying" leaves his past as it was, and
-  puts him at the club from `as_of` on, once a loan to or from the club that's under way has ended.
-  So the dates don't allow for a later loan or transfer, even one that's in the dossier.
+  stayed, soonest first, up to the end of the year 9999. "Staying" leaves his past as it was. A loan
+  to or from the club that's under way goes on for as long as he's lent to that borrower without a
+  break. On any day when the dossier has him registered with the club and lent out, he's on that
+  loan. On every other day from `as_of` on he's at the club, so later transfers are ignored.
 - **Plans (10).** `try_plan` accepts a plan exactly when its names are declared, nobody has two
   moves, nobody in `keep` is lent or released, no loan ends before `as_of`, and each move meets its
   condition. It judges the squad with just these changes: each moved player's days from `as_of` on
@@ -207,6 +208,7 @@ exit code. These are only tested, by example unless a model covers them:
 - That a plan gets the same answers as a dossier that's edited to match it (10).
 - That a dossier with no academy spells gets the same whole report whether or not academies count
   (13). It's proved that each day goes to the same club.
+- That entering an academy stay or a loan as back-to-back spells changes no answer (16).
 - Which reason a refused dossier or plan is given.
 - What a plan's loans cost in training.
 - Which of several smallest sets of leavers is shown, that "Could be among them" has exactly those
@@ -222,8 +224,9 @@ Each player's results are compared with a model that goes one day at a time, on 
 careers and rules. The reviews and signings of whole drawn dossiers are compared with that model and
 a search of every arrangement of places. Each signing is also compared with a check of the dossier
 in which his transfer is recorded. So is each drawn plan, and its departures with a check of every
-set of releases. Drawn dossiers are also compared with and without their academy spells. The largest
-test has 5,000 players on four lists, and each command takes about a second on it. Hundreds of
+set of releases. Drawn dossiers are also compared with and without their academy spells, and with
+their stays and loans in pieces. Forecasts are compared with checks on the dates that they give.
+The largest test has 5,000 players on four lists, and each command takes about a second on it. Hundreds of
 spells for each player are much slower, and can take minutes ([REVIEWS.md](REVIEWS.md)).
 
 How long it takes to find who must leave is only measured. With sixty players on four lists and ten

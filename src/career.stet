@@ -342,8 +342,10 @@ pub fn Career.belongs_to(self, club: Str, day: Day) -> Bool {
   @club_on(day, :parent) == club or @club_on(day, :borrower) == club
 }
 
-// The career that he'd have if he were at `club` from `day` on, whatever else has been agreed. Only
-// a loan that's under way, to or from that club, runs its course first, with the same parent club.
+// The career that he'd have if he stayed with `club` from `day` on, whatever transfers have been
+// agreed. A loan that's under way, to or from that club, runs its course first, with the same
+// parent club. After that, he's only away on the days for which the club has lent him out as its
+// own.
 pub fn Career.staying_at(self, club: Str, day: Day) -> Career {
   // The past is left as it was.
   claim result.born == @born and result.academy == @academy
@@ -355,12 +357,13 @@ pub fn Career.staying_at(self, club: Str, day: Day) -> Career {
 
   spec is_ours = @club_on(day, :parent) == club or @club_on(day, :borrower) == club
   claim every later in day..forever {
-    is_still_lent = is_ours and @loans.any(loan => loan.span.has(day) and loan.span.has(later))
+    is_still_lent = is_ours and @is_on_one_loan(day, later)
+    is_our_own = @club_on(later, :parent) == club
     every credit: LoanCredit {
       if is_still_lent {
         result.club_on(later, credit) == @club_on(day, credit)
       } else {
-        result.club_on(later, credit) == club
+        is_our_own or result.club_on(later, credit) == club
       }
     }
   }
@@ -386,13 +389,80 @@ pub fn Career.staying_at(self, club: Str, day: Day) -> Career {
 
   var registrations = cut_at(@registrations, day), from = day
   if @belongs_to(club, day) and spell_on(@loans, day) is some(loan) {
-    from = loan.span.end
+    from = @end_of_loan(loan.club, day)
     parent = @club_on(day, :parent) else panic("every day of a loan has a parent club")
     registrations.push(Spell { club: parent, span: Span { start: day, end: from } })
   }
 
   registrations.push(Spell { club, span: Span { start: from, end: forever } })
-  Career { ..self, registrations, loans: cut_at(@loans, from) }
+  loans = @loans_kept(club, from)
+  proof kept_loans_have_parents(self, loans, registrations, club, from)
+  stayed = Career { ..self, registrations, loans }
+  proof kept_loans_keep_their_days(self, stayed, club, from)
+  prove every other: Day {
+    stayed.club_on(other, :parent)
+      == if other < from {
+        @club_on(min(other, day), :parent)
+      } else if other < forever {
+        some(club)
+      } else {
+        none
+      }
+  }
+
+  prove every lent in day..from {
+    @loans.any(loan => loan.span.has(lent))
+      and @club_on(lent, :borrower) == @club_on(day, :borrower)
+  }
+
+  prove every later in day..forever { (is_ours and @is_on_one_loan(day, later)) == (later < from) }
+  stayed
+}
+
+// Whether he's on loan to the same club on every day from `first` through `last`.
+spec fn Career.is_on_one_loan(self, first: Int, last: Int) -> Bool {
+  any loan in @loans {
+    loan.span.has(first) and every day in first..last + 1 { is_at(@loans, loan.club, day) }
+  }
+}
+
+// The first day from `day` on when he isn't on loan to `club`. Back-to-back loans are one loan.
+fn Career.end_of_loan(self, club: Str, day: Day) -> Day {
+  claim result >= day and not is_at(@loans, club, result)
+  claim every lent in day..result { is_at(@loans, club, lent) }
+
+  var end = day
+  while spell_on(@loans, end) is some(loan) and loan.club == club { end = loan.span.end }
+  end
+}
+
+// His loans before `day`, and the parts of later ones during which he's registered with `club`.
+fn Career.loans_kept(self, club: Str, day: Day) -> List<Spell> {
+  claim @are_kept(result, club, day, forever)
+
+  var kept = cut_at(@loans, day), from = day
+  while from < forever {
+    invariant from >= day and kept.all(loan => loan.span.end <= from)
+    invariant @are_kept(kept, club, day, from)
+
+    until = @next_change(from)
+    if @club_on(from, :parent) == club and spell_on(@loans, from) is some(loan) {
+      kept.push(Spell { club: loan.club, span: Span { start: from, end: until } })
+    }
+
+    from = until
+  }
+
+  kept
+}
+
+spec fn Career.are_kept(self, kept: [Spell], club: Str, day: Int, end: Int) -> Bool {
+  are_apart(kept) and every borrower: Text {
+    every lent: Int {
+      is_kept = lent < day or (lent < end and is_at(@registrations, club, lent))
+      is_at(kept, borrower, lent) == (is_kept and is_at(@loans, borrower, lent))
+    }
+  }
 }
 
 // The career that he'd have as `club`'s own player from `day` on. Any loan ends the day before.

@@ -29,8 +29,7 @@ pub data History {
   academy: List<Schooling>,
 }
 
-// The days of one loan share a `loan_from`.
-data Page { date: Date, parent: Club?, playing: Club?, loan_from: Date?, academy: Club? = none }
+data Page { date: Date, parent: Club?, playing: Club?, academy: Club? = none }
 
 const diary_days = 2200
 
@@ -105,12 +104,10 @@ pub fn without_clashes(history: History) -> History {
 
 fn diary_of(history: History) -> List<Page> {
   var pages = List<Page>()
-  var page = Page { date: date(history.birth.text), parent: none, playing: none, loan_from: none }
+  var page = Page { date: date(history.birth.text), parent: none, playing: none }
   for stretch in settled(history.stretches) {
     page.parent = stretch.parent
     page.playing = stretch.borrower else stretch.parent
-    if stretch.carries_on is not :loan { page.loan_from = page.date }
-    if stretch.borrower is none { page.loan_from = none }
     for _ in 0..stretch.days {
       pages.push(page)
       page.date = after(page.date, 1)
@@ -119,7 +116,7 @@ fn diary_of(history: History) -> List<Page> {
 
   parent = if history.has_no_end { page.parent } else { none }
   for days in 0..diary_days - pages.size {
-    pages.push(Page { date: after(page.date, days), parent, playing: parent, loan_from: none })
+    pages.push(Page { date: after(page.date, days), parent, playing: parent })
   }
 
   pages.truncate(diary_days)
@@ -186,12 +183,16 @@ fn labels(pages: [Page], rules: Rules) -> List<Label> {
 
 fn forecast(pages: [Page], rules: Rules, on: Int) -> List<Milestone> {
   today = pages[on]
-  is_our_loan = today.parent != today.playing and (today.parent == :ours or today.playing == :ours)
-  var future = copy pages
+  var future = copy pages, is_still_lent = today.parent == :ours or today.playing == :ours
   for edit page in future[on..] {
-    is_still_lent = is_our_loan and page.loan_from == today.loan_from
-    page.parent = if is_still_lent { today.parent } else { :ours }
-    page.playing = if is_still_lent { today.playing } else { :ours }
+    is_still_lent = is_still_lent and page.playing != page.parent and page.playing == today.playing
+    if is_still_lent {
+      page.parent = today.parent
+    } else if page.parent != :ours {
+      page.parent = :ours
+      page.playing = :ours
+    }
+
     page.academy = none
   }
 
@@ -226,11 +227,7 @@ pub fn modeled(name: Str, history: History, rules: Rules, today: Date) -> Standi
 
 pub fn modeled_signing(name: Str, history: History, rules: Rules, today: Date) -> Standing {
   pages = diary_of(history).map(page => {
-    if page.date < today {
-      page
-    } else {
-      Page { date: page.date, parent: :ours, playing: :ours, loan_from: none }
-    }
+    if page.date < today { page } else { Page { date: page.date, parent: :ours, playing: :ours } }
   })
 
   standing_in(pages, name, rules, today)

@@ -92,11 +92,27 @@ test "there's no forecast if the window closes a day too soon" {
     == []
 }
 
-test "a loan that's under way runs its course, and a later one is called off" {
+test "a loan that's under way runs its course, and so does one that we've booked" {
   player =
     career_of([registered("Town", "2016-07-01")], [loaned("Porto", "2018-01-01", "2018-01-31")])
-  expect forecast_of(three_years(), player, "2018-01-01") == ["club_trained 2019-08-01"]
-  expect forecast_of(three_years(), player, "2017-12-31") == ["club_trained 2019-07-01"]
+  expect forecast_of(three_years(), player, each("2018-01-01", "2017-12-31"))
+    == ["club_trained 2019-08-01"]
+}
+
+test "a booked loan only counts for the days on which he's due to be ours" {
+  spells = [registered("Town", "2016-07-01", "2018-01-10"), registered("City", "2018-01-11")]
+  player = career_of(spells, [loaned("Porto", "2018-01-01", "2018-01-31")])
+  expect forecast_of(three_years(), player, "2017-12-31") == ["club_trained 2019-07-11"]
+}
+
+test "a borrowed player's extension runs its course, but not a loan after a gap" {
+  rules = Definition { ..three_years(), loans_count_for: :parent }
+  (from, expected) = each(("2017-01-01", "2020-06-30"), ("2017-01-02", "2020-01-01"))
+  player = career_of(
+    [registered("Porto", "2015-07-01")],
+    [loaned("Town", from, "2017-06-30"), loaned("Town", "2016-07-01", "2016-12-31")],
+  )
+  expect forecast_of(rules, player, "2016-09-01") == ["club_trained {expected}"]
 }
 
 test "a transfer is ignored even if it's due during a loan that's under way" {

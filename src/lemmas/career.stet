@@ -65,3 +65,48 @@ proof fn same_days_agree(stays: [Spell], spells: [Spell]) {
     }
   }
 }
+
+// From `day` on, a loan is only kept where `club` was its parent, so it isn't a loan to `club`.
+proof fn kept_loans_have_parents(
+  career: Career,
+  kept: [Spell],
+  registrations: [Spell],
+  club: Str,
+  day: Day,
+) {
+  require career.are_kept(kept, club, day, forever)
+  require every loan in cut_at(career.loans, day) { has_parent(loan, registrations) }
+  require any own in registrations {
+    own.club == club and own.span.start == day and own.span.end == forever
+  }
+
+  claim every loan in kept { has_parent(loan, registrations) }
+
+  prove every loan in kept {
+    every lent in loan.span.start..loan.span.end { has_parent_on(lent, loan, registrations) }
+  } by {
+    prove is_at(kept, loan.club, lent)
+    prove lent >= day or is_at(cut_at(career.loans, day), loan.club, lent)
+    prove lent < day or loan.club != club
+  }
+}
+
+proof fn kept_loans_keep_their_days(career: Career, stayed: Career, club: Str, day: Day) {
+  require career.are_kept(stayed.loans, club, day, forever)
+  claim every lent: Day {
+    is_kept = career.loans.any(loan => loan.span.has(lent))
+      and (lent < day or career.club_on(lent, :parent) == club)
+    stayed.club_on(lent, :borrower)
+      == if is_kept { career.club_on(lent, :borrower) } else { stayed.club_on(lent, :parent) }
+  } by {
+    prove every loan in career.loans {
+      not loan.span.has(lent) or is_at(career.loans, loan.club, lent)
+    }
+
+    prove every loan in stayed.loans {
+      not loan.span.has(lent) or is_at(stayed.loans, loan.club, lent)
+    }
+
+    prove is_at(career.registrations, club, lent) == (career.club_on(lent, :parent) == club)
+  }
+}
