@@ -375,6 +375,10 @@ test "a loan that replaces a booked one only costs what it adds" with scenarios 
     == CommandResult { stdout: plan_file("replace_booked_loans.out") }
 }
 
+test "a plan says when a loan puts off his first local label, or costs him it" with scenarios {
+  expect run_case("local_labels") == CommandResult { stdout: plan_file("local_labels.out") }
+}
+
 test "a loan can't outlast his contract, or follow his signing" with scenarios {
   (name, message) = each(
     (
