@@ -505,3 +505,35 @@ test "a player who stays and serves his loans qualifies on the date given, and n
 fn label_on(as_of: Date, dossier: Dossier, player: Str) -> Label {
   Squad.new(Dossier { ..dossier, as_of }).reviews()[0].standings[player].label
 }
+
+// How many kinds of reserved place he could fill on this date, by staying.
+fn worth_on(day: Date, standing: Standing) -> Int {
+  match standing.forecast.last_where(milestone => milestone.on <= day)?.label else standing.label {
+    :club_trained => 2
+    :association_trained => 1
+    :not_local => 0
+  }
+}
+
+test "a loan has a cost on exactly the dates when it leaves him with a worse label" (_run: Int) {
+  // He may have trained anywhere before he joined us.
+  as_of = model.after(date("2004-03-01"), Sim.below(500))
+  var dossier = dossier_of(names.map(_ => drawn_history()), [drawn_cup("Cup")], as_of)
+  for position in 0..names.size { dossier = with_signing_recorded(dossier, position) }
+
+  club = Squad.new(dossier)
+  to = model.after(as_of, Sim.below(400))
+  borrower = sim.one_of(["local", "foreign"])
+  moves = names.map(player => Move.lend(Lend { player, club: borrower, to }))
+  appraisal = club.try_plan(Plan { moves })
+  for name, before in club.reviews()[0].standings {
+    after = appraisal.reviews[0].standings[name]
+    costs = appraisal.lending_costs.filter(cost => cost.player == name)
+    for milestone in before.forecast + after.forecast {
+      for day in [model.after(milestone.on, -1), milestone.on] {
+        expect (worth_on(day, after) < worth_on(day, before))
+          == costs.any(cost => cost.instead_of <= day and not (cost.from is some(on) and on <= day))
+      }
+    }
+  }
+}
