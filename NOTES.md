@@ -61,6 +61,6 @@
 - A release also cancels any later registration with us.
 - A move's `lists` never takes a player off a list that already names him, and an empty one adds him
   to none. A name may be repeated in `lists` or in `keep`, and `keep` may name any of the players.
-- What lending costs is measured against the forecast that `check` gives without the plan, even for
-  a player who's on no list or already on loan. A loan that brings his date forward gets no line.
+- What lending costs is given even for a player who's on no list, or already on loan. A loan that
+  brings his date forward gets no line, as when it replaces a longer one that was booked.
 - A player on loan to us may be suggested to leave, like one of our own.

@@ -115,6 +115,13 @@ that doesn't name him, in the plan's order, or just of those in his `lists`. A p
 an unknown name, two moves for one player, lending or releasing someone in `keep`, a loan that ends
 before `as_of`, a move that fails its condition, or a field that's missing or doesn't belong.
 
+A loan's cost is measured against the forecast that `check` gives without the plan. In each
+competition, a lent player gets up to two lines, in this order, each with the later date or saying
+that he no longer gets there:
+- If he was due to be association-trained, one for the first date on which he'd have either label,
+  such as `Cup: Gus is locally trained from 2027-10-31 instead of 2027-07-01.`
+- If he was due to be club-trained, one for that, such as `Cup: Al no longer becomes club-trained.`
+
 If a list is over a limit, `plan` finds the smallest sets of players whose release would bring every
 list within its limits at once, using nobody who's in `keep` or has a move. Of equal sets, it shows
 the one whose last player comes latest in `players`, then whose next-to-last does, and so on. "Could
@@ -126,7 +133,8 @@ affect this.
 Add this folder to your project with `stet add DIR club/squad`. [squad.stet](squad.stet) has all the
 names that you can import. Build a `Dossier`, or read one from JSON, and `Squad.new` checks it.
 `reviews()`, `try_signing(name)` and `try_plan(plan)` return plain data. Build a `Plan`, or read one
-with `Plan.from_json`. None of it reads a file or the clock.
+with `Plan.from_json`. Each `LendingCost` has a `goal`, which is `locally_trained` or `club_trained`.
+None of it reads a file or the clock.
 
 ```stet
 import json

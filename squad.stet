@@ -51,6 +51,7 @@ pub type Seat = places.Seat
 pub type Place = places.Place
 pub type Outcome = signings.Outcome
 pub type LendingCost = plans.LendingCost
+pub type Goal = plans.Goal
 pub type Departures = departures.Departures
 pub type PlanProblem = plans.PlanProblem
 
@@ -413,7 +414,7 @@ pub fn Impact.is_clear(self) -> Bool {
 // What would come of a plan. `reviews` are those of the dossier with its moves recorded.
 pub data Appraisal {
   reviews: List<Review>,
-  lending_costs: List<LendingCost>,  // By competition, and then by move.
+  lending_costs: List<LendingCost>,  // By competition, then by move, and then by goal.
   departures: Departures,            // Who else must leave.
 }
 
@@ -511,11 +512,11 @@ fn Squad.lending_costs(self, plan: Plan, changed: Squad) -> List<LendingCost> {
   )
 
   lent = plan.moves.filter(move => move is :lend(_))
-  @entries.flat_map(entry => lent.filter_map(move => {
+  @entries.flat_map(entry => lent.flat_map(move => {
     name = move.player()
     before = entry.assessor.assess(name, @careers[name])
     after = entry.assessor.assess(name, changed.careers[name])
-    plans.lending_cost(entry.competition, name, before.forecast, after.forecast)
+    plans.lending_costs(entry.competition, name, before.forecast, after.forecast)
   }))
 }
 

@@ -7,7 +7,7 @@ import ./departures { Departures }
 import ./lists { Breach, Verdict }
 import ./model { Allowance, Birth, CarriedOn, Club, Fixtures, History, Rules, Schooling, Stretch }
 import ./places { Limits, Place }
-import ./plans { Borrow, Lend, LendingCost, Move, Plan, Release, Sign }
+import ./plans { Borrow, Goal, Lend, LendingCost, Move, Plan, Release, Sign }
 import ./samples { can_all_be_seated, date }
 import ./signings { Outcome }
 import ../squad { Appraisal, Competition, Dossier, Impact, Player, Review, Squad }
@@ -347,25 +347,33 @@ fn with_move_recorded(take dossier: Dossier, move: Move) -> Dossier {
   dossier
 }
 
-fn club_trained_dates(review: Review, player: Str) -> List<Date> {
-  review.standings[player].forecast.filter(each => each.label is :club_trained).map(each => each.on)
+fn dates_of(review: Review, player: Str, labels: [Label]) -> List<Date> {
+  review.standings[player].forecast.filter(each => labels.has(each.label)).map(each => each.on)
 }
+
+// Each goal, with the label that he has to be due without the plan, and those that meet it after.
+const goals: List<(Goal, Label, List<Label>)> = [
+  (:locally_trained, :association_trained, [:association_trained, :club_trained]),
+  (:club_trained, :club_trained, [:club_trained]),
+]
 
 fn lending_costs(plan: Plan, before: [Review], after: [Review]) -> List<LendingCost> {
   var costs = List<LendingCost>()
   for at, review in before {
     for move in plan.moves {
       :lend(lend) = move else continue
-      [instead_of] = club_trained_dates(review, lend.player) else continue
-      dates = club_trained_dates(after[at], lend.player)
-      if dates.all(day => day > instead_of) {
-        from: Date? = dates.first()
-        costs.push(LendingCost {
-          competition: review.competition,
-          player: lend.player,
-          from,
-          instead_of,
-        })
+      for (goal, due, enough) in goals {
+        [instead_of] = dates_of(review, lend.player, [due]) else continue
+        dates = dates_of(after[at], lend.player, enough)
+        if dates.all(day => day > instead_of) {
+          costs.push(LendingCost {
+            competition: review.competition,
+            player: lend.player,
+            goal,
+            from: dates.min(),
+            instead_of,
+          })
+        }
       }
     }
   }
@@ -526,6 +534,7 @@ test "a loan has a cost on exactly the dates when it leaves him with a worse lab
   borrower = sim.one_of(["local", "foreign"])
   moves = names.map(player => Move.lend(Lend { player, club: borrower, to }))
   appraisal = club.try_plan(Plan { moves })
+  expect appraisal.lending_costs == lending_costs(Plan { moves }, club.reviews(), appraisal.reviews)
   for name, before in club.reviews()[0].standings {
     after = appraisal.reviews[0].standings[name]
     costs = appraisal.lending_costs.filter(cost => cost.player == name)

@@ -1,7 +1,7 @@
 // Imports the library by its name, and so sees only what another project would.
 import json
 import squad {
-  AcademySpell, Competition, Definition, Departures, Dossier, EntireSeasons, Exemption, Lend,
+  AcademySpell, Competition, Definition, Departures, Dossier, EntireSeasons, Exemption, Goal, Lend,
   LendingCost, Limits, Loan, Milestone, MonthDay, NoSuchPlayer, Plan, PlanProblem, Player, Problem,
   Registration, Seat, Sign, Squad,
 }
@@ -84,6 +84,14 @@ test "a caller can build or read a plan, and try it" {
     LendingCost {
       competition: "European Cup",
       player: "Sam Birch",
+      goal: Goal.locally_trained,
+      from: none,
+      instead_of: Date { year: 2027, month: 5, day: 26 },
+    },
+    LendingCost {
+      competition: "European Cup",
+      player: "Sam Birch",
+      goal: Goal.club_trained,
       from: none,
       instead_of: Date { year: 2028, month: 4, day: 30 },
     },

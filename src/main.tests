@@ -398,9 +398,20 @@ fn cost_of_lending_sam(to: Str) -> Text {
 }
 
 test "a new loan only costs what it adds to the one that it replaces" with scenarios {
-  expect cost_of_lending_sam(each("2026-09-01", "2027-05-31")) == ""
-  expect cost_of_lending_sam("2027-06-01")
-    == "  European Cup: Sam Birch is club-trained from 2028-05-01 instead of 2028-04-30.\n"
+  (to, local_from, club_cost) = each(
+    ("2026-09-01", "2027-07-02", ""),
+    ("2027-05-31", "2028-03-30", ""),
+    (
+      "2027-06-01",
+      "2028-03-31",
+      "  European Cup: Sam Birch is club-trained from 2028-05-01 instead of 2028-04-30.\n",
+    ),
+  )
+
+  // His loan is to a local club, so any day abroad spoils his third local season.
+  expect cost_of_lending_sam(to)
+    == "  European Cup: Sam Birch is locally trained from {local_from} instead of 2027-05-26.\n"
+      + club_cost
 }
 
 test "a plan that's over a limit exits with 1, and says who else must leave" with scenarios {

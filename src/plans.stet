@@ -267,22 +267,33 @@ pub fn may_leave(plan: Plan, player: Str) -> Bool {
   not plan.keep.has(player) and plan.moves.all(move => move.player() != player)
 }
 
-// A loan puts off the date on which he'd be club-trained. With no `from`, he no longer would be.
-pub data LendingCost { competition: Text, player: Text, from: Date?, instead_of: Date }
+// What a loan may keep a player from becoming. Either label makes him locally trained.
+pub table Goal    | title: Str {
+  locally_trained | "locally trained"
+  club_trained    | "club-trained"
+}
 
-// Compares his forecasts without the loan and with it.
-pub fn lending_cost(
+// A loan puts off the date on which he'd reach a goal. With no `from`, he no longer would.
+pub data LendingCost {
+  competition: Text,
+  player: Text,
+  goal: Goal = :club_trained,
+  from: Date?,
+  instead_of: Date,
+}
+
+// Compares his forecasts without the loan and with it. Each label that he was due has its own cost,
+// so one who was going straight to club-trained has just that.
+pub fn lending_costs(
   competition: Str,
   player: Str,
   before: [Milestone],
   after: [Milestone],
-) -> LendingCost? {
-  instead_of = try club_trained_from(before)
-  from = club_trained_from(after)
-  if from is some(date) and date <= instead_of { return none }
-  LendingCost { competition, player, from, instead_of }
-}
-
-fn club_trained_from(forecast: [Milestone]) -> Date? {
-  (try forecast.first_where(milestone => milestone.label is :club_trained)).on
+) -> List<LendingCost> {
+  before.filter_map(due => {
+    goal: Goal = if due.label is :club_trained { :club_trained } else { :locally_trained }
+    from = after.first_where(each => goal is :locally_trained or each.label is :club_trained)?.on
+    if from is some(date) and date <= due.on { return none }
+    LendingCost { competition, player, goal, from, instead_of: due.on }
+  })
 }

@@ -63,8 +63,9 @@ pub fn of_appraisal(appraisal: Appraisal) -> Text {
 }
 
 fn cost_line(cost: LendingCost) -> Text {
-  from = cost.from else return "{cost.competition}: {cost.player} no longer becomes club-trained."
-  "{cost.competition}: {cost.player} is club-trained from {from} instead of {cost.instead_of}."
+  goal = cost.goal.title
+  from = cost.from else return "{cost.competition}: {cost.player} no longer becomes {goal}."
+  "{cost.competition}: {cost.player} is {goal} from {from} instead of {cost.instead_of}."
 }
 
 fn departure_lines(answer: Departures) -> List<Text> {
