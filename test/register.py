@@ -1,0 +1,75 @@
+#!/usr/bin/env python3
+# Runs each command of the built program, $PROGRAM, on academy attendance registers, which have a
+# spell for each day attended.
+import json
+import os
+import subprocess
+from datetime import date, timedelta
+
+# A command should take a few seconds at most. This leaves room for a slow and busy machine.
+SECONDS = 15
+
+
+def spell(club, first, last):
+    return {"club": club, "from": str(first), "to": str(last)}
+
+
+# Returns what `check` prints. The plan lends every boy.
+def run_all(boys, academy_counts):
+    training = {
+        "associations": ["England"],
+        "to_age": 21,
+        "window": "seasons",
+        "days": 1095,
+        "entire_seasons": {"count": 3, "from": "08-15", "to": "05-25"},
+        "loans_count_for": "borrower",
+        "academy_counts": academy_counts,
+    }
+    cup = {"limits": {"places": 25}, "training": training, "list": []}
+    names = [f"P{number}" for number in range(len(boys))]
+    with open("register.json", "w") as file:
+        json.dump({
+            "club": "Town",
+            "as_of": "2026-09-01",
+            "associations": {"England": ["Town", "City"], "Portugal": ["Porto"]},
+            "players": [{"name": name, **boy} for name, boy in zip(names, boys)],
+            "competitions": [{"name": f"Cup {number}", **cup} for number in range(4)],
+        }, file)
+
+    with open("plan.json", "w") as file:
+        lend = {"move": "lend", "club": "Porto", "to": "2026-12-31"}
+        json.dump({"moves": [{"player": name, **lend} for name in names]}, file)
+
+    run("signing", "register.json", "P0")
+    run("plan", "register.json", "plan.json")
+    return run("check", "register.json")
+
+
+def run(*arguments):
+    command = [os.environ["PROGRAM"], *arguments]
+    return subprocess.check_output(command, text=True, timeout=SECONDS)
+
+
+# Each row's days at the club, and at local clubs.
+def days_in(report):
+    rows = [line.replace(",", "").split() for line in report.splitlines() if " days" in line]
+    return [[int(row[at - 1]) for at, word in enumerate(row) if word == "days"] for row in rows]
+
+
+# A hundred boys came three days a week for nine years, to one academy or to two in turn.
+days = [date(2017, 9, 1) + timedelta(number) for number in range(9 * 365)]
+days = [day for day in days if day.weekday() in (1, 3, 5) and day.month not in (6, 7)]
+assert len(days) == 1173
+
+for clubs, counted in [
+    (["Town"], [1173, 1173]),
+    (["Town", "City"], [587, 1173]),
+    (["Town", "Porto"], [587, 587]),
+]:
+    boy = {
+        "born": "2008-09-01",
+        "registrations": [{"club": "Town", "from": "2026-09-01"}],
+        "academy": [spell(clubs[at % len(clubs)], day, day) for at, day in enumerate(days)],
+    }
+    assert days_in(run_all([boy] * 100, academy_counts=False)) == [[0, 0]] * 400
+    assert days_in(run_all([boy] * 100, academy_counts=True)) == [counted] * 400
