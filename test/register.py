@@ -3,6 +3,7 @@
 # spell for each day attended.
 import json
 import os
+import random
 import subprocess
 from datetime import date, timedelta
 
@@ -25,7 +26,8 @@ def run_all(boys, academy_counts):
         "loans_count_for": "borrower",
         "academy_counts": academy_counts,
     }
-    cup = {"limits": {"places": 25}, "training": training, "list": []}
+    exemption = {"born_from": "2005-01-01", "unbroken_days_at_club": 730}
+    cup = {"limits": {"places": 25}, "training": training, "exemptions": [exemption], "list": []}
     names = [f"P{number}" for number in range(len(boys))]
     with open("register.json", "w") as file:
         json.dump({
@@ -73,3 +75,32 @@ for clubs, counted in [
     }
     assert days_in(run_all([boy] * 100, academy_counts=False)) == [[0, 0]] * 400
     assert days_in(run_all([boy] * 100, academy_counts=True)) == [counted] * 400
+
+
+# A boy who's somewhere on nearly every day of his first 22 years, and his days at the club and at
+# local clubs. His spells are in no order, and some are repeated. Now and then he's registered.
+def drawn_boy(rng):
+    born, as_of = date(2008, 9, 1), date(2026, 9, 1)
+    boy = {"born": str(born), "registrations": [], "loans": [], "academy": []}
+    credited = []
+    for day in (born + timedelta(number) for number in range(22 * 365)):
+        school, parent = rng.choices(["Town", "City", "Porto"], [1, 1, 20], k=2)
+        boy["academy"] += [spell(school, day, day)] * rng.choice([1, 1, 2])
+        if day < as_of:
+            is_registered = rng.random() < 0.002
+            boy["registrations"] += [spell(parent, day, day)] * is_registered
+            credited.append(parent if is_registered else school)
+
+    boy["registrations"].append({"club": "Town", "from": str(as_of)})
+    for spells in boy["registrations"], boy["loans"], boy["academy"]:
+        rng.shuffle(spells)
+
+    return boy, [credited.count("Town"), len(credited) - credited.count("Porto")]
+
+
+# Ten such boys have no more spells than that hundred, so they should take no longer. If any work
+# grew with the square of a boy's spells, they'd take far longer.
+rng = random.Random(1)
+boys, counted = zip(*(drawn_boy(rng) for _ in range(10)))
+run_all(boys, academy_counts=False)
+assert days_in(run_all(boys, academy_counts=True)) == list(counted) * 4
