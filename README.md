@@ -234,8 +234,10 @@ a search of every arrangement of places. Each signing is also compared with a ch
 in which his transfer is recorded. So is each drawn plan, and its departures with a check of every
 set of releases. Drawn dossiers are also compared with and without their academy spells, and with
 their stays and loans in pieces. Forecasts are compared with checks on the dates that they give.
-The largest test has 5,000 players on four lists, and each command takes about a second on it. Hundreds of
-spells for each player are much slower, and can take minutes ([REVIEWS.md](REVIEWS.md)).
+
+Speed is only tested. The largest test has 5,000 players on four lists, and each command takes about
+a second on it. Another has an attendance register, with 1,173 academy spells for each of 100 boys,
+which takes less. Hundreds of registrations or loans for each player can take minutes.
 
 How long it takes to find who must leave is only measured. With sixty players on four lists and ten
 to leave, it usually takes a few hundredths of a second, and took a quarter of a second on the worst

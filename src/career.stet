@@ -222,10 +222,13 @@ fn has_parent_throughout(loan: Spell, registrations: [Spell]) -> Bool {
   proved require are_apart(registrations)
   claim result == has_parent(loan, registrations)
 
-  proof overlaps_count_the_days(loan, registrations)
+  proof overlaps_count_the_days(registrations, loan.span, club => club != loan.club)
   proof a_full_count_misses_no_day(loan, registrations)
-  parents = registrations.filter(parent => parent.club != loan.club)
-  parents.sum(parent => parent.span.overlap(loan.span).size()) == loan.span.size()
+  registrations.sum(spell => if spell.club != loan.club {
+    spell.span.overlap(loan.span).size()
+  } else {
+    0
+  }) == loan.span.size()
 }
 
 fn spell_on(spells: [Spell], day: Int) -> read Spell? {
@@ -248,7 +251,7 @@ pub fn Career.club_on(self, day: Int, credit: LoanCredit) -> Str? {
 }
 
 // A day can only go to one club, so an academy only gets one on which he had no club.
-pub fn Career.is_credited(
+pub spec fn Career.is_credited(
   self,
   day: Int,
   clubs: [Text],
@@ -286,12 +289,49 @@ pub fn Career.days_credited(
       == range_list(span.start, from).count(day => @is_credited(day, clubs, credit, academy_counts))
 
     until = min(@next_change(from), span.end)
-    if @is_credited(from, clubs, credit, academy_counts) { total += until - from }
+    if @club_on(from, credit) is some(club) {
+      if clubs.has(club) { total += until - from }
+    } else if academy_counts {
+      total += days_at(@academy, Span { start: from, end: until }, clubs)
+    }
+
     proof range_list_join(span.start, from, until)
     from = until
   }
 
   total
+}
+
+// How many of the days in `span` are in a spell at one of `clubs`. There may be a spell for each
+// day of his life, so this only looks at those that reach into `span`.
+fn days_at(spells: [Spell], span: Span, clubs: [Text]) -> Int {
+  proved require are_in_order(spells)
+  claim result == range_list(span.start, span.end)
+    .count(day => is_counted(spells, day, club => clubs.has(club)))
+
+  later = spells[spells.partition_point(spell => spell.span.end <= span.start)..]
+  during = later[..later.partition_point(spell => spell.span.start < span.end)]
+  var total = 0
+  for at, spell in during {
+    invariant total == days_overlapping(during[..at], span, club => clubs.has(club))
+
+    // So the total can't overflow.
+    invariant 0 <= total <= if at == 0 { 0 } else { during[at - 1].span.end + forever }
+
+    if clubs.has(spell.club) { total += spell.span.overlap(span).size() }
+  }
+
+  prove every day in span.start..span.end {
+    is_counted(during, day, club => clubs.has(club))
+      == is_counted(spells, day, club => clubs.has(club))
+  }
+
+  proof overlaps_count_the_days(during, span, club => clubs.has(club))
+  total
+}
+
+spec fn is_counted(spells: [Spell], day: Int, counts: fn(Str) -> Bool) -> Bool {
+  spells.any(spell => spell.span.has(day) and counts(spell.club))
 }
 
 // The most days in a row within `span` on which he was playing for `club`. A renewal doesn't break
@@ -534,10 +574,9 @@ fn cut_at(spells: [Spell], day: Day) -> List<Spell> {
   spells.map(spell => Spell { ..spell, span: spell.span.before(day) })
 }
 
-// The first day after `day` on which a spell starts or ends.
+// The first day after `day` on which a registration or a loan starts or ends.
 fn Career.next_change(self, day: Day) -> Day {
-  next = min(next_boundary(@registrations, day), next_boundary(@loans, day))
-  min(next, next_boundary(@academy, day))
+  min(next_boundary(@registrations, day), next_boundary(@loans, day))
 }
 
 fn next_boundary(spells: [Spell], day: Day) -> Day {

@@ -145,6 +145,10 @@ fn Definition.seasons_credited(self, player: Career, clubs: [Text], served: Span
 fn Definition.has_served(self, season: Span, served: Span, player: Career, clubs: [Text]) -> Bool {
   claim result == @is_entire(season, served, player, clubs)
 
+  prove every day in season.start..season.end {
+    range_list(season.start, season.end)[day - season.start] == day
+  }
+
   served.contains(season)
     and player.days_credited(season, clubs, @loans_count_for, @academy_counts) == season.size()
 }

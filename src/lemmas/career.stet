@@ -1,33 +1,35 @@
 // Steps in the proofs about careers.
 part of career
 
-// Registrations don't overlap, so adding up their overlaps with a loan counts no day twice.
-proof fn overlaps_count_the_days(loan: Spell, registrations: [Spell]) {
-  require are_apart(registrations)
-  claim registrations
-      .filter(parent => parent.club != loan.club)
-      .sum(parent => parent.span.overlap(loan.span).size())
-    == days_with_parent(loan, registrations)
+spec fn days_overlapping(spells: [Spell], span: Span, counts: fn(Str) -> Bool) -> Int {
+  spells.sum(spell => if counts(spell.club) { spell.span.overlap(span).size() } else { 0 })
+}
 
-  if registrations.last() is some(last) {
-    earlier = registrations[..registrations.size - 1]
-    days = range_list(loan.span.start, loan.span.end)
-    overlaps_count_the_days(loan, earlier)
-    days_in_both(last.span, loan.span.start, loan.span.end)
+// The spells are apart, so adding up their overlaps with a span counts no day twice.
+proof fn overlaps_count_the_days(spells: [Spell], span: Span, counts: fn(Str) -> Bool) {
+  require are_apart(spells)
+
+  days = range_list(span.start, span.end)
+  claim days_overlapping(spells, span, counts) == days.count(day => is_counted(spells, day, counts))
+
+  if spells.last() is some(last) {
+    earlier = spells[..spells.size - 1]
+    overlaps_count_the_days(earlier, span, counts)
+    days_in_both(last.span, span.start, span.end)
     prove every day in days {
-      Int(has_parent_on(day, loan, registrations))
-        == Int(has_parent_on(day, loan, earlier))
-          + Int(last.club != loan.club and last.span.has(day))
+      Int(is_counted(spells, day, counts))
+        == Int(is_counted(earlier, day, counts)) + Int(counts(last.club) and last.span.has(day))
     }
 
-    prove days_with_parent(loan, registrations)
-      == days_with_parent(loan, earlier)
-        + days.count(day => last.club != loan.club and last.span.has(day))
+    prove days.count(day => is_counted(spells, day, counts))
+      == days.count(day => is_counted(earlier, day, counts))
+        + days.count(day => counts(last.club) and last.span.has(day))
   }
 }
 
 spec fn days_with_parent(loan: Spell, registrations: [Spell]) -> Int {
-  range_list(loan.span.start, loan.span.end).count(day => has_parent_on(day, loan, registrations))
+  range_list(loan.span.start, loan.span.end)
+    .count(day => is_counted(registrations, day, club => club != loan.club))
 }
 
 proof fn days_in_both(span: Span, start: Int, end: Int) {
@@ -43,6 +45,11 @@ proof fn a_full_count_misses_no_day(loan: Spell, registrations: [Spell]) {
     == has_parent(loan, registrations)
 
   days = range_list(loan.span.start, loan.span.end)
+  prove every day in days {
+    is_counted(registrations, day, club => club != loan.club)
+      == has_parent_on(day, loan, registrations)
+  }
+
   if days_with_parent(loan, registrations) == days.size {
     prove every day in loan.span.start..loan.span.end {
       has_parent_on(day, loan, registrations)
