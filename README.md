@@ -237,7 +237,7 @@ their stays and loans in pieces. Forecasts are compared with checks on the dates
 
 Speed is only tested. The largest test has 5,000 players on four lists, and each command takes about
 a second on it. Another has an attendance register, with 1,173 academy spells for each of 100 boys,
-which takes less. Hundreds of registrations or loans for each player can take minutes.
+which takes less. Ten drawn boys with thousands of spells of every kind take two seconds at most.
 
 How long it takes to find who must leave is only measured. With sixty players on four lists and ten
 to leave, it usually takes a few hundredths of a second, and took a quarter of a second on the worst

@@ -48,7 +48,7 @@ pub type Career {
   pub readonly loans: List<Spell>,
   pub readonly academy: List<Spell>,  // These may overlap registrations and loans.
 }
-  claim are_apart(@registrations) and are_apart(@loans) and are_in_order(@academy)
+  claim are_in_order(@registrations) and are_in_order(@loans) and are_in_order(@academy)
   claim every loan in @loans { has_parent(loan, @registrations) }
 
 spec fn are_apart(spells: [Spell]) -> Bool {
@@ -57,10 +57,10 @@ spec fn are_apart(spells: [Spell]) -> Bool {
   }
 }
 
-// None is empty, and each ends before the next starts.
+// Each is over before the next starts, so a day can be found by binary search.
 spec fn are_in_order(spells: [Spell]) -> Bool {
   every i in 0..spells.size {
-    spells[i].span.start < spells[i].span.end
+    spells[i].span.start <= spells[i].span.end
       and every j in 0..i { spells[j].span.end <= spells[i].span.start }
   }
 }
@@ -116,8 +116,8 @@ pub spec fn Career.is_made_from(
   opaque
 
   @born == born
-    and @registrations == registered_spells(registrations)
-    and @loans == loaned_spells(loans)
+    and is_permutation(@registrations, registered_spells(registrations))
+    and is_permutation(@loans, loaned_spells(loans))
     and have_same_days(@academy, academy_spells(academy))
 }
 
@@ -162,7 +162,13 @@ pub fn Career.new(
   }
 
   trained = academy.map(each => checked_spell(born, each.club, each.from, each.to))
-  Career { born, registrations: registered, loans: loaned, academy: academy_stays(trained) }
+  prove registered == registered_spells(registrations) and loaned == loaned_spells(loans)
+  Career {
+    born,
+    registrations: in_order(registered),
+    loans: in_order(loaned),
+    academy: academy_stays(trained),
+  }
 }
 
 fn checked_spell(born: Date, club: Str, from: Date, to: Date?) -> Spell {
@@ -185,6 +191,14 @@ fn first_clash(spells: [Spell]) -> (Text, Text, Date)? {
   }
 
   none
+}
+
+fn in_order(take spells: List<Spell>) -> List<Spell> {
+  proved require are_apart(spells) and spells.all(spell => spell.span.start < spell.span.end)
+  claim are_in_order(result) and is_permutation(result, old spells)
+
+  spells.sort_by_int(spell => spell.span.start)
+  spells
 }
 
 // Puts academy spells in order, and joins those that overlap. Fails if two clubs share a day.
@@ -231,8 +245,20 @@ fn has_parent_throughout(loan: Spell, registrations: [Spell]) -> Bool {
   }) == loan.span.size()
 }
 
+// The position of the first spell that isn't over by `day`.
+fn first_not_over(spells: [Spell], day: Int) -> Int {
+  proved require are_in_order(spells)
+  claim 0 <= result <= spells.size
+  claim every at, spell in spells { (spell.span.end <= day) == (at < result) }
+
+  spells.partition_point(spell => spell.span.end <= day)
+}
+
 fn spell_on(spells: [Spell], day: Int) -> read Spell? {
-  spells.first_where(spell => spell.span.has(day))
+  proved require are_in_order(spells)
+
+  spell = try spells.get(first_not_over(spells, day))
+  if spell.span.has(day) { spell } else { none }
 }
 
 // The one club that gets this day, if he had a club. With `:borrower`, it's the club that he was
@@ -309,7 +335,7 @@ fn days_at(spells: [Spell], span: Span, clubs: [Text]) -> Int {
   claim result == range_list(span.start, span.end)
     .count(day => is_counted(spells, day, club => clubs.has(club)))
 
-  later = spells[spells.partition_point(spell => spell.span.end <= span.start)..]
+  later = spells[first_not_over(spells, span.start)..]
   during = later[..later.partition_point(spell => spell.span.start < span.end)]
   var total = 0
   for at, spell in during {
@@ -497,7 +523,7 @@ fn Career.loans_kept(self, club: Str, day: Day) -> List<Spell> {
 }
 
 spec fn Career.are_kept(self, kept: [Spell], club: Str, day: Int, end: Int) -> Bool {
-  are_apart(kept) and every borrower: Text {
+  are_in_order(kept) and every borrower: Text {
     every lent: Int {
       is_kept = lent < day or (lent < end and is_at(@registrations, club, lent))
       is_at(kept, borrower, lent) == (is_kept and is_at(@loans, borrower, lent))
@@ -543,7 +569,9 @@ pub fn Career.with_loan(self, loan: Spell) -> Career? {
   }
 
   if not has_parent_throughout(loan, @registrations) { return none }
-  Career { ..self, loans: cut_at(@loans, loan.span.start) + [loan] }
+  var loans = cut_at(@loans, loan.span.start)
+  if loan.span.size() > 0 { loans.push(loan) }
+  Career { ..self, loans }
 }
 
 // The career that he'd have if he left `club` for good on `day`. Any loan ends the day before.
@@ -557,7 +585,8 @@ pub fn Career.leaving(self, club: Str, day: Day) -> Career {
 
   claim every later in day..forever { not result.belongs_to(club, later) }
 
-  registrations = @registrations.map(spell => {
+  kept = @registrations.filter(spell => spell.club != club or spell.span.start < day)
+  registrations = kept.map(spell => {
     Spell { ..spell, span: if spell.club == club { spell.span.before(day) } else { spell.span } }
   })
 
@@ -571,7 +600,9 @@ pub fn Career.is_registered_throughout(self, club: Str, span: Span) -> Bool {
 }
 
 fn cut_at(spells: [Spell], day: Day) -> List<Spell> {
-  spells.map(spell => Spell { ..spell, span: spell.span.before(day) })
+  spells
+    .filter(spell => spell.span.start < day)
+    .map(spell => Spell { ..spell, span: spell.span.before(day) })
 }
 
 // The first day after `day` on which a registration or a loan starts or ends.
@@ -581,18 +612,14 @@ fn Career.next_change(self, day: Day) -> Day {
 
 fn next_boundary(spells: [Spell], day: Day) -> Day {
   require day < forever
+  proved require are_in_order(spells)
   claim result > day
   claim every spell in spells {
     not (day < spell.span.start < result) and not (day < spell.span.end < result)
   }
 
-  var next = forever
-  for spell in spells {
-    if spell.span.start > day { next = min(next, spell.span.start) }
-    if spell.span.end > day { next = min(next, spell.span.end) }
-  }
-
-  next
+  spell = spells.get(first_not_over(spells, day)) else return forever
+  if spell.span.start > day { spell.span.start } else { spell.span.end }
 }
 
 // No day is credited to two clubs. The span can be a single day.

@@ -78,18 +78,24 @@ for clubs, counted in [
 
 
 # A boy who's somewhere on nearly every day of his first 22 years, and his days at the club and at
-# local clubs. His spells are in no order, and some are repeated. Now and then he's registered.
-def drawn_boy(rng):
+# local clubs. His spells are in no order, and some are repeated. On each day, there's this chance
+# that he's registered, and then he may be on loan.
+def drawn_boy(rng, chance):
     born, as_of = date(2008, 9, 1), date(2026, 9, 1)
     boy = {"born": str(born), "registrations": [], "loans": [], "academy": []}
     credited = []
     for day in (born + timedelta(number) for number in range(22 * 365)):
-        school, parent = rng.choices(["Town", "City", "Porto"], [1, 1, 20], k=2)
-        boy["academy"] += [spell(school, day, day)] * rng.choice([1, 1, 2])
-        if day < as_of:
-            is_registered = rng.random() < 0.002
-            boy["registrations"] += [spell(parent, day, day)] * is_registered
-            credited.append(parent if is_registered else school)
+        [club] = rng.choices(["Town", "City", "Porto"], [1, 1, 20])
+        boy["academy"] += [spell(club, day, day)] * rng.choice([1, 1, 2])
+        if day >= as_of:
+            continue
+
+        if rng.random() < chance:
+            parent, club = rng.choices(["Town", "City", "Porto"], [1, 1, 20], k=2)
+            boy["registrations"].append(spell(parent, day, day))
+            boy["loans"] += [spell(club, day, day)] * (club != parent)
+
+        credited.append(club)
 
     boy["registrations"].append({"club": "Town", "from": str(as_of)})
     for spells in boy["registrations"], boy["loans"], boy["academy"]:
@@ -98,9 +104,9 @@ def drawn_boy(rng):
     return boy, [credited.count("Town"), len(credited) - credited.count("Porto")]
 
 
-# Ten such boys have no more spells than that hundred, so they should take no longer. If any work
+# Ten such boys have about as many spells as that hundred, and get the same time. If counting days
 # grew with the square of a boy's spells, they'd take far longer.
 rng = random.Random(1)
-boys, counted = zip(*(drawn_boy(rng) for _ in range(10)))
+boys, counted = zip(*(drawn_boy(rng, chance) for chance in [0.002] * 7 + [0.5] * 3))
 run_all(boys, academy_counts=False)
 assert days_in(run_all(boys, academy_counts=True)) == list(counted) * 4
