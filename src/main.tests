@@ -492,3 +492,19 @@ test "a day in two clubs' academies is refused, whether or not it would count" w
   )
   expect_refusal(academy_file("{name}.json"), message)
 }
+
+const no_days: Str = embed "../test/exemptions/no_days.json"
+const complete: Str = embed "../test/exemptions/complete.json"
+const complete_signed: Str = embed "../test/exemptions/complete.out"
+
+test "an exemption with a from_age and no days is refused" with scenarios {
+  days = each("", `, "unbroken_days_at_club": 0`)
+  expect_refusal(
+    no_days.replace(`"from_age": 16`, `"from_age": 16` + days),
+    "Cup: an exemption with from_age 16 needs unbroken_days_at_club above 0",
+  )
+}
+
+test "one day is enough beside a from_age, and a from_age of 0 needs none" with scenarios {
+  expect run_on(complete, "signing in Jo") == CommandResult { stdout: complete_signed }
+}
