@@ -135,6 +135,9 @@ pub type Squad {
   // Nobody is credited with an entire season that's shorter than 180 days.
   claim every entry in @entries { entry.assessor.training.has_no_short_season() }
 
+  // No exemption covers a boy who's younger than its `from_age`.
+  claim every entry in @entries { entry.assessor.exemptions.all(each => each.waits_for_age()) }
+
   // Nobody is assessed before he's born.
   claim every entry in @entries {
     every _, player in @careers { player.born.day_number() <= entry.assessor.on }

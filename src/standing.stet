@@ -22,6 +22,19 @@ spec fn Exemption.is_met_by(self, player: Career, club: Str, on: Day) -> Bool {
   @unbroken_days_at_club == 0 or player.has_run(since, club, @unbroken_days_at_club)
 }
 
+// Whether it lets nobody in between his birth and the day that he turns `from_age`.
+pub spec fn Exemption.waits_for_age(self) -> Bool {
+  opaque
+
+  every player: Career {
+    every club: Text {
+      every on in player.born.day_number()..calendar.birthday(player.born, @from_age) {
+        not @is_met_by(player, club, on)
+      }
+    }
+  }
+}
+
 // A player who's on loan to the club is `at_club`.
 pub type Presence = at_club | out_on_loan | elsewhere
 
