@@ -22,6 +22,7 @@
 15. Academy time alone never lets a player be listed.
 16. Entering one academy stay or one loan as several back-to-back spells never changes whether a
     dossier is accepted, or any report.
+17. No exemption covers a player who's younger than its `from_age`.
 
 ## Other rules that a user would notice
 - Someone born on 29 February has his birthday on 1 March in a common year.

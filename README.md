@@ -96,7 +96,7 @@ A player who meets any one of the `exemptions` needs no place.
 | In an exemption | Meaning |
 |-|-|
 | `born_from` | He was born on or after this date. |
-| `unbroken_days_at_club`?, `from_age`? | He has also played for the club for this many days in a row, since turning that age. |
+| `unbroken_days_at_club`?, `from_age`? | He has also played for the club for this many days in a row, since turning that age. A `from_age` above 0 is refused if the days are missing or 0. |
 
 ## The plan
 A plan is a JSON file like [examples/summer.json](examples/summer.json). It has `moves`, which may be
@@ -156,7 +156,8 @@ The numbers point to the rules in [NOTES.md](NOTES.md).
 
 - **Dossiers (8, 9).** `Squad.new` accepts a dossier exactly when it has a competition, every name
   in it is declared once and isn't blank, each competition counts the club itself as local and has
-  no entire season shorter than 180 days in any year, nobody is born after `as_of`, and no career
+  no entire season shorter than 180 days in any year, no exemption has a `from_age` without days,
+  nobody is born after `as_of`, and no career
   contradicts itself, as by a day in two clubs' academies. Each competition is judged on its own list and rules, on `as_of`, and each
   player on his own records.
 - **Days (1).** No day is credited to two clubs in the same competition. A day goes to the club
@@ -170,9 +171,9 @@ The numbers point to the rules in [NOTES.md](NOTES.md).
 - **Training (2).** The age window has exactly the dates that `window` describes, and none before
   the player's birth. His credited days, and his entire seasons, are exactly those that he has served
   in that window before `as_of`.
-- **Labels (4).** A player has a label exactly when he has enough days or enough entire seasons for
+- **Labels (4, 17).** A player has a label exactly when he has enough days or enough entire seasons for
   it. He's exempt exactly when he's young enough for an exemption, and has had the unbroken stay that
-  it asks.
+  it asks. No exemption covers him before he reaches its `from_age`.
 - **Places (3, 4).** A player fills at most one place on a list, and a reserved place is only filled
   by a player whose own career earns the label for it. The places that must stay empty are the
   reserved ones that those who hold a place can't fill.

@@ -95,6 +95,7 @@ pub type Problem =
   | unknown_player(player: Text, competition: Text)
   | club_is_not_local(club: Text, competition: Text)
   | short_season(competition: Text, from: MonthDay, to: MonthDay)
+  | age_without_days(competition: Text, from_age: Int)
   | not_born_yet(player: Text, born: Date)
   | bad_career(player: Text, flaw: Flaw)
 
@@ -113,6 +114,8 @@ pub Problem is Shown {
       :short_season(competition, from, to) =>
         "{competition}: entire_seasons from {from} to {to} are shorter than the minimum of "
           + "{training.min_season_days} days"
+      :age_without_days(competition, age) =>
+        "{competition}: an exemption with from_age {age} needs unbroken_days_at_club above 0"
       :not_born_yet(player, born) => "{player}: born on {born}, which is after as_of"
       :bad_career(player, flaw) => "{player}: {flaw}"
     }
@@ -191,8 +194,8 @@ pub fn Squad.new(dossier: Dossier) -> Squad fails Problem {
   Squad { club: dossier.club, as_of: dossier.as_of, known_clubs, careers, entries }
 }
 
-// There's a competition, every name is declared, and only once, no season is too short, every
-// player has been born, and no career contradicts itself.
+// There's a competition, every name is declared, and only once, no season is too short, no
+// exemption has an age without days, every player has been born, and no career contradicts itself.
 spec fn Dossier.is_sound(self) -> Bool {
   clubs = @associations.values().flat_map(members => members)
   players = @players.map(player => player.name)
@@ -214,6 +217,7 @@ spec fn Dossier.is_sound(self) -> Bool {
         and @is_member(@club, competition.training.associations)
         and competition.list.all(name => players.has(name))
         and competition.training.has_no_short_season()
+        and competition.exemptions.all(each => each.from_age == 0 or each.unbroken_days_at_club > 0)
     }
 }
 
@@ -309,10 +313,18 @@ fn entry_in(competition: Competition, dossier: Dossier, careers: Map<Text, Caree
     == (associations.all(name => dossier.associations.has(name))
       and dossier.is_member(dossier.club, associations)
       and competition.list.all(name => careers.has(name))
-      and competition.training.has_no_short_season())
+      and competition.training.has_no_short_season()
+      and competition.exemptions.all(each => each.from_age == 0 or each.unbroken_days_at_club > 0))
+  claim if succeeds { competition.exemptions.all(each => each.waits_for_age()) }
 
   if competition.training.entire_seasons is some(rule) and rule.is_too_short() {
     fail Problem.short_season(competition.name, rule.from, rule.to)
+  }
+
+  for exemption in competition.exemptions {
+    if exemption.has_age_without_days() {
+      fail Problem.age_without_days(competition.name, exemption.from_age)
+    }
   }
 
   var local_clubs = List<Text>()

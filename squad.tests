@@ -189,6 +189,13 @@ test "a season that's too short is refused with the competition's name" {
   ) fails Problem.short_season("Cup", july, july)
 }
 
+test "an exemption with an age and no days is refused with the competition's name" {
+  half_written = Exemption { born_from: date("2005-01-01"), from_age: 1 }
+  expect changed(
+    d => d.competitions[0].exemptions.push(half_written)
+  ) fails Problem.age_without_days("League", 1)
+}
+
 test "a dossier with empty lists and no players is accepted" {
   club = changed(d => {
     d.players.clear()
@@ -281,6 +288,13 @@ test "the widest dates, ages and limits can be reviewed" (
       count: rule.count,
       from: month_day("12-31"),
       to: month_day("12-30"),
+    }
+  }
+
+  for at, exemption in exemptions {
+    if exemption.from_age > 0 and exemption.unbroken_days_at_club == 0 {
+      expect Squad.new(dossier) fails Problem.age_without_days("Cup", exemption.from_age)
+      dossier.competitions[0].exemptions[at].unbroken_days_at_club = 1
     }
   }
 

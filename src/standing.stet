@@ -9,6 +9,13 @@ import ./training { Credit, Definition, Home, Label, Milestone }
 // played for the club for some days in a row, at any time since turning `from_age`.
 pub data Exemption { born_from: Date, unbroken_days_at_club: Count = 0, from_age: Age = 0 }
 
+// The age only says when a stay may begin, so with no days it would keep nobody out.
+pub fn Exemption.has_age_without_days(self) -> Bool {
+  claim result or @waits_for_age()
+
+  @from_age > 0 and @unbroken_days_at_club == 0
+}
+
 internal fn Exemption.covers(self, player: Career, club: Str, on: Day) -> Bool {
   claim result == @is_met_by(player, club, on)
 
