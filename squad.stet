@@ -529,6 +529,7 @@ fn Squad.lending_costs(self, plan: Plan, changed: Squad) -> List<LendingCost> {
   lent = plan.moves.filter(move => move is :lend(_))
   @entries.flat_map(entry => lent.flat_map(move => {
     name = move.player()
+    prove changed.careers.has(name)  // This keeps the proof that a plan never panics quick.
     before = entry.assessor.assess(name, @careers[name])
     after = entry.assessor.assess(name, changed.careers[name])
     plans.lending_costs(entry.competition, name, before.forecast, after.forecast)
