@@ -238,11 +238,11 @@ fn has_parent_throughout(loan: Spell, registrations: [Spell]) -> Bool {
 
   proof overlaps_count_the_days(registrations, loan.span, club => club != loan.club)
   proof a_full_count_misses_no_day(loan, registrations)
-  registrations.sum(spell => if spell.club != loan.club {
-    spell.span.overlap(loan.span).size()
-  } else {
-    0
-  }) == loan.span.size()
+  days = registrations.sum(parent => {
+    if parent.club != loan.club { parent.span.overlap(loan.span).size() } else { 0 }
+  })
+
+  days == loan.span.size()
 }
 
 // The position of the first spell that isn't over by `day`.
@@ -375,7 +375,7 @@ pub fn Career.longest_run(self, span: Span, club: Str) -> Int {
 
     // There has been a run of `longest` days, and none longer.
     invariant @plays_throughout(club, longest_start, longest_start + longest)
-    invariant span.start <= longest_start and longest_start + longest <= from
+    invariant span.start <= longest_start and longest_start + longest <= from  // It's in the span.
     invariant every start in span.start..from - longest {
       not @plays_throughout(club, start, start + longest + 1)
     }
@@ -410,8 +410,7 @@ pub fn Career.belongs_to(self, club: Str, day: Day) -> Bool {
 
 // The career that he'd have if he stayed with `club` from `day` on, whatever transfers have been
 // agreed. A loan that's under way, to or from that club, runs its course first, with the same
-// parent club. After that, he's only away on the days for which the club has lent him out as its
-// own.
+// parent club. After that, he's only away on days when he's due to be its own and lent out.
 pub fn Career.staying_at(self, club: Str, day: Day) -> Career {
   // The past is left as it was.
   claim result.born == @born and result.academy == @academy
@@ -465,6 +464,8 @@ pub fn Career.staying_at(self, club: Str, day: Day) -> Career {
   proof kept_loans_have_parents(self, loans, registrations, club, from)
   stayed = Career { ..self, registrations, loans }
   proof kept_loans_keep_their_days(self, stayed, club, from)
+
+  // Until that loan ends, his parent and his borrower are those of `day`.
   prove every other: Day {
     stayed.club_on(other, :parent)
       == if other < from {
@@ -481,7 +482,6 @@ pub fn Career.staying_at(self, club: Str, day: Day) -> Career {
       and @club_on(lent, :borrower) == @club_on(day, :borrower)
   }
 
-  prove every later in day..forever { (is_ours and @is_on_one_loan(day, later)) == (later < from) }
   stayed
 }
 
@@ -509,7 +509,7 @@ fn Career.loans_kept(self, club: Str, day: Day) -> List<Spell> {
   var kept = cut_at(@loans, day), from = day
   while from < forever {
     invariant from >= day and kept.all(loan => loan.span.end <= from)
-    invariant @are_kept(kept, club, day, from)
+    invariant @are_kept(kept, club, day, from)  // The days before `from` are settled.
 
     until = @next_change(from)
     if @club_on(from, :parent) == club and spell_on(@loans, from) is some(loan) {

@@ -94,10 +94,10 @@ proof fn kept_loans_have_parents(
   } by {
     prove is_at(kept, loan.club, lent)
     prove lent >= day or is_at(cut_at(career.loans, day), loan.club, lent)
-    prove lent < day or loan.club != club
   }
 }
 
+// A day of a loan that's kept still goes to its borrower, and any other day goes to his parent.
 proof fn kept_loans_keep_their_days(career: Career, stayed: Career, club: Str, day: Day) {
   require career.are_kept(stayed.loans, club, day, forever)
   claim every lent: Day {
@@ -113,7 +113,5 @@ proof fn kept_loans_keep_their_days(career: Career, stayed: Career, club: Str, d
     prove every loan in stayed.loans {
       not loan.span.has(lent) or is_at(stayed.loans, loan.club, lent)
     }
-
-    prove is_at(career.registrations, club, lent) == (career.club_on(lent, :parent) == club)
   }
 }
