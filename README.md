@@ -22,6 +22,8 @@ credited time and places. [test/check.out](test/check.out) has all of it.
       Must stay empty: 2 (1 reserved for club-trained, 1 reserved for locally trained).
       By staying, Kai Mensah is club-trained from 2027-05-26.
 
+"By staying" allows for the loans that are booked for our own players, and ignores any transfer.
+
 `signing` tries one more of the file's players on each list:
 
     European Cup: Nuno Faria would force someone off
@@ -133,7 +135,7 @@ affect this.
 Add this folder to your project with `stet add DIR club/squad`. [squad.stet](squad.stet) has all the
 names that you can import. Build a `Dossier`, or read one from JSON, and `Squad.new` checks it.
 `reviews()`, `try_signing(name)` and `try_plan(plan)` return plain data. Build a `Plan`, or read one
-with `Plan.from_json`. Each `LendingCost` has a `goal`, which is `locally_trained` or `club_trained`.
+with `Plan.from_json`. Each `LendingCost` has a `goal`, either `locally_trained` or `club_trained`.
 None of it reads a file or the clock.
 
 ```stet
@@ -150,16 +152,16 @@ fn costly_competitions(dossier_json: Str, player: Str) -> List<Text> {
 
 ## What's proved, and what's only tested
 `Squad.new`, `reviews` and `try_signing` are proved to end, and never to panic, given enough memory.
-So is `try_plan`, given enough stack for a search that's ten players deep, and trusting the claims
-of the standard library's sort. The rules below are proved too, and what's only tested follows them.
-The numbers point to the rules in [NOTES.md](NOTES.md).
+So is `try_plan`, given enough stack for a search that's ten players deep. The rules below are
+proved too, and what's only tested follows them. The proofs trust the claims of the standard
+library's sort. The numbers point to the rules in [NOTES.md](NOTES.md).
 
 - **Dossiers (8, 9).** `Squad.new` accepts a dossier exactly when it has a competition, every name
   in it is declared once and isn't blank, each competition counts the club itself as local and has
   no entire season shorter than 180 days in any year, no exemption has a `from_age` without days,
-  nobody is born after `as_of`, and no career
-  contradicts itself, as by a day in two clubs' academies. Each competition is judged on its own list and rules, on `as_of`, and each
-  player on his own records.
+  nobody is born after `as_of`, and no career contradicts itself, as by a day in two clubs'
+  academies. Each competition is judged on its own list and rules, on `as_of`, and each player on
+  his own records.
 - **Days (1).** No day is credited to two clubs in the same competition. A day goes to the club
   whose registration covers it, or to the borrower where the competition says so. If the player is
   registered nowhere and the competition counts academies, it goes to the academy that he was in.
@@ -171,9 +173,9 @@ The numbers point to the rules in [NOTES.md](NOTES.md).
 - **Training (2).** The age window has exactly the dates that `window` describes, and none before
   the player's birth. His credited days, and his entire seasons, are exactly those that he has served
   in that window before `as_of`.
-- **Labels (4, 17).** A player has a label exactly when he has enough days or enough entire seasons for
-  it. He's exempt exactly when he's young enough for an exemption, and has had the unbroken stay that
-  it asks. No exemption covers him before he reaches its `from_age`.
+- **Labels (4, 17).** A player has a label exactly when he has enough days or enough entire seasons
+  for it. He's exempt exactly when he's young enough for an exemption, and has had the unbroken stay
+  that it asks. No exemption covers him before he reaches its `from_age`.
 - **Places (3, 4).** A player fills at most one place on a list, and a reserved place is only filled
   by a player whose own career earns the label for it. The places that must stay empty are the
   reserved ones that those who hold a place can't fill.
@@ -238,7 +240,7 @@ their stays and loans in pieces. Forecasts are compared with checks on the dates
 
 Speed is only tested. The largest test has 5,000 players on four lists, and each command takes about
 a second on it. Another has an attendance register, with 1,173 academy spells for each of 100 boys,
-which takes less. Ten drawn boys with thousands of spells of every kind take two seconds at most.
+which takes less. Ten drawn boys with thousands of spells of every kind take up to two seconds.
 
 How long it takes to find who must leave is only measured. With sixty players on four lists and ten
 to leave, it usually takes a few hundredths of a second, and took a quarter of a second on the worst

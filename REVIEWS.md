@@ -1,4 +1,6 @@
 # Reviews
+These say what was found at the time. The slow case, and cases 2, 3, 4, 7 and 10, have since been
+fixed. The owner has settled that the others stay as they are.
 
 ## 2027-01-08, after academy time was added
 No wrong answer was found. There's one bug, which is of speed, and five cases for the owner.

@@ -348,7 +348,7 @@ test "a player who's kept can't be lent or released" with scenarios {
   )
 }
 
-// Each case has a dossier, a plan and, unless it's refused, what's printed.
+// Each case has a dossier, any plan and, unless it's refused, what's printed.
 const plan_files = embed "../test/plans/"
 
 fn plan_file(name: Str) -> Text {
