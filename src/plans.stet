@@ -2,7 +2,8 @@
 import json { Json }
 import time { Date }
 import ./calendar { Day, Span, forever }
-import ./career { Career, Spell }
+import ./career { Career }
+import ./spells { Spell }
 import ./training { Milestone }
 
 // `keep` names the players who won't be let go.

@@ -1,43 +1,9 @@
 // Steps in the proofs about careers.
 part of career
 
-spec fn days_overlapping(spells: [Spell], span: Span, counts: fn(Str) -> Bool) -> Int {
-  spells.sum(spell => if counts(spell.club) { spell.span.overlap(span).size() } else { 0 })
-}
-
-// The spells are apart, so adding up their overlaps with a span counts no day twice.
-proof fn overlaps_count_the_days(spells: [Spell], span: Span, counts: fn(Str) -> Bool) {
-  require are_apart(spells)
-
-  days = range_list(span.start, span.end)
-  claim days_overlapping(spells, span, counts) == days.count(day => is_counted(spells, day, counts))
-
-  if spells.last() is some(last) {
-    earlier = spells[..spells.size - 1]
-    overlaps_count_the_days(earlier, span, counts)
-    days_in_both(last.span, span.start, span.end)
-    prove every day in days {
-      Int(is_counted(spells, day, counts))
-        == Int(is_counted(earlier, day, counts)) + Int(counts(last.club) and last.span.has(day))
-    }
-
-    prove days.count(day => is_counted(spells, day, counts))
-      == days.count(day => is_counted(earlier, day, counts))
-        + days.count(day => counts(last.club) and last.span.has(day))
-  }
-}
-
 spec fn days_with_parent(loan: Spell, registrations: [Spell]) -> Int {
   range_list(loan.span.start, loan.span.end)
     .count(day => is_counted(registrations, day, club => club != loan.club))
-}
-
-proof fn days_in_both(span: Span, start: Int, end: Int) {
-  decreases end - start
-  claim range_list(start, end).count(day => span.start <= day < span.end)
-    == max(min(end, span.end) - max(start, span.start), 0)
-
-  if start < end { days_in_both(span, start, end - 1) }
 }
 
 proof fn a_full_count_misses_no_day(loan: Spell, registrations: [Spell]) {

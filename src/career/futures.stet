@@ -1,0 +1,187 @@
+// The careers that a player would have if he stayed, joined, went on loan or left.
+part of career
+
+// The career that he'd have if he stayed with `club` from `day` on, whatever transfers have been
+// agreed. A loan that's under way, to or from that club, runs its course first, with the same
+// parent club. After that, he's only away on days when he's due to be its own and lent out.
+pub fn Career.staying_at(self, club: Str, day: Day) -> Career {
+  // The past is left as it was.
+  claim result.born == @born and result.academy == @academy
+  claim every earlier: Day {
+    every credit: LoanCredit {
+      if earlier < day { result.club_on(earlier, credit) == @club_on(earlier, credit) }
+    }
+  }
+
+  spec is_ours = @club_on(day, :parent) == club or @club_on(day, :borrower) == club
+  claim every later in day..forever {
+    is_still_lent = is_ours and @is_on_one_loan(day, later)
+    is_our_own = @club_on(later, :parent) == club
+    every credit: LoanCredit {
+      if is_still_lent {
+        result.club_on(later, credit) == @club_on(day, credit)
+      } else {
+        is_our_own or result.club_on(later, credit) == club
+      }
+    }
+  }
+
+  // On any day when he's due to be the club's own, he's just where the dossier has him.
+  claim every later in day..forever {
+    every credit: LoanCredit {
+      if @club_on(later, :parent) == club {
+        result.club_on(later, credit) == @club_on(later, credit)
+      }
+    }
+  }
+
+  // He has a club on every day from `day` on, so none of those goes to an academy.
+  claim every later in day..forever {
+    every credit: LoanCredit {
+      every clubs: List<Text> {
+        result.is_credited(later, clubs, credit, true)
+          == result.is_credited(later, clubs, credit, false)
+      }
+    }
+  }
+
+  var registrations = cut_at(@registrations, day), from = day
+  if @belongs_to(club, day) and spell_on(@loans, day) is some(loan) {
+    from = @end_of_loan(loan.club, day)
+    parent = @club_on(day, :parent) else panic("every day of a loan has a parent club")
+    registrations.push(Spell { club: parent, span: Span { start: day, end: from } })
+  }
+
+  registrations.push(Spell { club, span: Span { start: from, end: forever } })
+  loans = @loans_kept(club, from)
+  proof kept_loans_have_parents(self, loans, registrations, club, from)
+  stayed = Career { ..self, registrations, loans }
+  proof kept_loans_keep_their_days(self, stayed, club, from)
+
+  // Until that loan ends, his parent and his borrower are those of `day`.
+  prove every other: Day {
+    stayed.club_on(other, :parent)
+      == if other < from {
+        @club_on(min(other, day), :parent)
+      } else if other < forever {
+        some(club)
+      } else {
+        none
+      }
+  }
+
+  prove every lent in day..from {
+    @loans.any(loan => loan.span.has(lent))
+      and @club_on(lent, :borrower) == @club_on(day, :borrower)
+  }
+
+  stayed
+}
+
+// Whether he's on loan to the same club on every day from `first` through `last`.
+spec fn Career.is_on_one_loan(self, first: Int, last: Int) -> Bool {
+  any loan in @loans {
+    loan.span.has(first) and every day in first..last + 1 { is_at(@loans, loan.club, day) }
+  }
+}
+
+// The first day from `day` on when he isn't on loan to `club`. Back-to-back loans are one loan.
+fn Career.end_of_loan(self, club: Str, day: Day) -> Day {
+  claim result >= day and not is_at(@loans, club, result)
+  claim every lent in day..result { is_at(@loans, club, lent) }
+
+  var end = day
+  while spell_on(@loans, end) is some(loan) and loan.club == club { end = loan.span.end }
+  end
+}
+
+// His loans before `day`, and the parts of later ones during which he's registered with `club`.
+fn Career.loans_kept(self, club: Str, day: Day) -> List<Spell> {
+  claim @are_kept(result, club, day, forever)
+
+  var kept = cut_at(@loans, day), from = day
+  while from < forever {
+    invariant from >= day and kept.all(loan => loan.span.end <= from)
+    invariant @are_kept(kept, club, day, from)  // The days before `from` are settled.
+
+    until = @next_change(from)
+    if @club_on(from, :parent) == club and spell_on(@loans, from) is some(loan) {
+      kept.push(Spell { club: loan.club, span: Span { start: from, end: until } })
+    }
+
+    from = until
+  }
+
+  kept
+}
+
+spec fn Career.are_kept(self, kept: [Spell], club: Str, day: Int, end: Int) -> Bool {
+  are_in_order(kept) and every borrower: Text {
+    every lent: Int {
+      is_kept = lent < day or (lent < end and is_at(@registrations, club, lent))
+      is_at(kept, borrower, lent) == (is_kept and is_at(@loans, borrower, lent))
+    }
+  }
+}
+
+// The career that he'd have as `club`'s own player from `day` on. Any loan ends the day before.
+pub fn Career.joining(self, club: Str, day: Day) -> Career {
+  claim result.born == @born and result.academy == @academy
+  claim every earlier: Day {
+    every credit: LoanCredit {
+      if earlier < day { result.club_on(earlier, credit) == @club_on(earlier, credit) }
+    }
+  }
+
+  claim every later in day..forever {
+    every credit: LoanCredit { result.club_on(later, credit) == club }
+  }
+
+  var registrations = cut_at(@registrations, day)
+  registrations.push(Spell { club, span: Span { start: day, end: forever } })
+  Career { ..self, registrations, loans: cut_at(@loans, day) }
+}
+
+// The career that he'd have with this loan, in place of any others from its first day on. It's none
+// unless he's registered with another club on each of its days.
+pub fn Career.with_loan(self, loan: Spell) -> Career? {
+  claim (result is not none) == every day in loan.span.start..loan.span.end {
+    @club_on(day, :parent) is some(parent) and parent != loan.club
+  }
+
+  claim if result is some(lent) {
+    lent.born == @born and lent.academy == @academy and every day: Day {
+      lent.club_on(day, :parent) == @club_on(day, :parent)
+        and if loan.span.has(day) {
+          lent.club_on(day, :borrower) == loan.club
+        } else {
+          lent.club_on(day, :borrower)
+            == @club_on(day, if day < loan.span.start { :borrower } else { :parent })
+        }
+    }
+  }
+
+  if not has_parent_throughout(loan, @registrations) { return none }
+  var loans = cut_at(@loans, loan.span.start)
+  if loan.span.size() > 0 { loans.push(loan) }
+  Career { ..self, loans }
+}
+
+// The career that he'd have if he left `club` for good on `day`. Any loan ends the day before.
+pub fn Career.leaving(self, club: Str, day: Day) -> Career {
+  claim result.born == @born and result.academy == @academy
+  claim every earlier: Day {
+    every credit: LoanCredit {
+      if earlier < day { result.club_on(earlier, credit) == @club_on(earlier, credit) }
+    }
+  }
+
+  claim every later in day..forever { not result.belongs_to(club, later) }
+
+  kept = @registrations.filter(spell => spell.club != club or spell.span.start < day)
+  registrations = kept.map(spell => {
+    Spell { ..spell, span: if spell.club == club { spell.span.before(day) } else { spell.span } }
+  })
+
+  Career { ..self, registrations, loans: cut_at(@loans, day) }
+}
