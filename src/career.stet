@@ -65,7 +65,7 @@ pub fn Career.belongs_to(self, club: Str, day: Day) -> Bool {
 pub fn Career.is_registered_throughout(self, club: Str, span: Span) -> Bool {
   claim result == every day in span.start..span.end { @club_on(day, :parent) == club }
 
-  @days_credited(span, [club], :parent) == span.size()
+  days_at(@registrations, span, [club]) == span.size()
 }
 
 // The first day after `day` on which a registration or a loan starts or ends.

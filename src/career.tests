@@ -8,21 +8,25 @@ fn career_of(
   Career.new(date("2004-05-10"), registrations, loans, academy)
 }
 
+// Neither of these counts academies.
+const to_parent = Crediting { loans_count_for: :parent, academy_counts: false }
+const to_borrower = Crediting { loans_count_for: :borrower, academy_counts: false }
+
 test "a day on loan goes to the parent or to the borrower, and not to both" {
   career =
     career_of([registered("Town", "2021-01-01")], [loaned("City", "2021-03-01", "2021-03-31")])
   year = span("2021-01-01", "2021-12-31")
-  expect career.days_credited(year, ["Town"], :parent) == 365
-  expect career.days_credited(year, ["City"], :parent) == 0
-  expect career.days_credited(year, ["Town"], :borrower) == 334
-  expect career.days_credited(year, ["City"], :borrower) == 31
-  expect career.days_credited(year, ["City", "Town", "Town"], :borrower) == 365
+  expect career.days_credited(year, ["Town"], to_parent) == 365
+  expect career.days_credited(year, ["City"], to_parent) == 0
+  expect career.days_credited(year, ["Town"], to_borrower) == 334
+  expect career.days_credited(year, ["City"], to_borrower) == 31
+  expect career.days_credited(year, ["City", "Town", "Town"], to_borrower) == 365
 }
 
 test "spells may be in any order, and a gap goes to nobody" {
   career =
     career_of([registered("City", "2021-02-01"), registered("Town", "2021-01-01", "2021-01-10")])
-  expect career.days_credited(span("2020-01-01", "2021-02-05"), ["City", "Town"], :parent) == 15
+  expect career.days_credited(span("2020-01-01", "2021-02-05"), ["City", "Town"], to_parent) == 15
 }
 
 test "a loan breaks a run, and a renewal doesn't" {
@@ -39,7 +43,7 @@ test "a loan may run across a transfer" {
     [registered("Town", "2021-01-01", "2021-01-31"), registered("Rovers", "2021-02-01")],
     [loaned("City", "2021-01-22", "2021-02-10")],
   )
-  expect career.days_credited(span("2021-01-01", "2021-12-31"), ["City"], :borrower) == 20
+  expect career.days_credited(span("2021-01-01", "2021-12-31"), ["City"], to_borrower) == 20
 }
 
 test "a history that contradicts itself is refused" {
@@ -80,9 +84,9 @@ test "a new loan ends the one that's under way, and cancels later ones" {
   lent = career.with_loan(Spell { club: "Rovers", span: span("2021-04-01", "2021-04-10") })
     else panic("he's registered with Town")
   year = span("2021-01-01", "2021-12-31")
-  expect lent.days_credited(year, ["City"], :borrower) == 31
-  expect lent.days_credited(year, ["Rovers"], :borrower) == 10
-  expect lent.days_credited(year, ["Town"], :parent) == 365
+  expect lent.days_credited(year, ["City"], to_borrower) == 31
+  expect lent.days_credited(year, ["Rovers"], to_borrower) == 10
+  expect lent.days_credited(year, ["Town"], to_parent) == 365
 }
 
 test "a new loan needs another parent club on each of its days" {
@@ -105,15 +109,16 @@ test "leaving ends a loan to the club, and cancels a later transfer to it" {
   )
   gone = career.leaving("Town", day("2021-04-01"))
   year = span("2021-01-01", "2021-12-31")
-  expect gone.days_credited(year, ["Town"], :borrower) == 31
-  expect gone.days_credited(year, ["City"], :parent) == 181
+  expect gone.days_credited(year, ["Town"], to_borrower) == 31
+  expect gone.days_credited(year, ["City"], to_parent) == 181
 }
 
 // His days of 2021 at Town, at City and at both together, where academies count.
-fn shares(career: Career, credit: LoanCredit = :borrower) -> List<Int> {
+fn shares(career: Career, loans_count_for: LoanCredit = :borrower) -> List<Int> {
   groups: List<List<Text>> = [["Town"], ["City"], ["Town", "City"]]
   year = span("2021-01-01", "2021-12-31")
-  groups.map(clubs => career.days_credited(year, clubs, credit, academy_counts: true))
+  crediting = Crediting { loans_count_for, academy_counts: true }
+  groups.map(clubs => career.days_credited(year, clubs, crediting))
 }
 
 test "a day at one club counts once, however many spells cover it" {

@@ -3,7 +3,7 @@ part lemmas/training
 
 import time { Date }
 import ./calendar { Age, Day, MonthDay, Span }
-import ./career { Career, LoanCredit }
+import ./career { Career, Crediting, LoanCredit }
 
 // Only a club-trained or an association-trained player is locally trained.
 pub table Label       | title: Str {
@@ -37,6 +37,12 @@ pub data Definition {
   loans_count_for: LoanCredit,
   academy_counts: Bool = false,
 } where from_age <= to_age, "from_age is above to_age"
+
+fn Definition.crediting(self) -> Crediting {
+  claim result.loans_count_for == @loans_count_for and result.academy_counts == @academy_counts
+
+  Crediting { loans_count_for: @loans_count_for, academy_counts: @academy_counts }
+}
 
 // Whether the entire season of every year, leap or common, lasts at least 180 days.
 pub spec fn Definition.has_no_short_season(self) -> Bool {
@@ -90,12 +96,12 @@ spec fn Definition.is_in_window(self, born: Date, date: Date) -> Bool {
 internal fn Definition.credit(self, player: Career, clubs: [Text], on: Day) -> Credit {
   spec window = @age_window(player.born)
   claim result.days == range_list(window.start, min(window.end, on))
-    .count(day => player.is_credited(day, clubs, @loans_count_for, @academy_counts))
+    .count(day => player.is_credited(day, clubs, @crediting()))
   claim result.seasons == @entire_seasons_in(window.before(on), player, clubs)
 
   served = @age_window(player.born).before(on)
   Credit {
-    days: player.days_credited(served, clubs, @loans_count_for, @academy_counts),
+    days: player.days_credited(served, clubs, @crediting()),
     seasons: @seasons_credited(player, clubs, served),
   }
 }
@@ -129,9 +135,7 @@ spec fn Definition.is_entire(
 ) -> Bool {
   served.start <= season.start
     and season.end <= served.end
-    and every day in season.start..season.end {
-      player.is_credited(day, clubs, @loans_count_for, @academy_counts)
-    }
+    and every day in season.start..season.end { player.is_credited(day, clubs, @crediting()) }
 }
 
 fn Definition.seasons_credited(self, player: Career, clubs: [Text], served: Span) -> Int {
@@ -149,8 +153,7 @@ fn Definition.has_served(self, season: Span, served: Span, player: Career, clubs
     range_list(season.start, season.end)[day - season.start] == day
   }
 
-  served.contains(season)
-    and player.days_credited(season, clubs, @loans_count_for, @academy_counts) == season.size()
+  served.contains(season) and player.days_credited(season, clubs, @crediting()) == season.size()
 }
 
 // A window of seasons can reach into the year before one birthday and the year after the other.

@@ -4,48 +4,38 @@ part of career
 // The club that a day on loan is credited to.
 pub type LoanCredit = parent | borrower
 
+// A competition's rule for who gets a day.
+pub data Crediting { loans_count_for: LoanCredit, academy_counts: Bool }
+
 // A day can only go to one club, so an academy only gets one on which he had no club.
-pub spec fn Career.is_credited(
-  self,
-  day: Int,
-  clubs: [Text],
-  credit: LoanCredit,
-  academy_counts: Bool,
-) -> Bool {
-  spec is_lent = credit is :borrower and @loans.any(loan => loan.span.has(day))
+pub spec fn Career.is_credited(self, day: Int, clubs: [Text], crediting: Crediting) -> Bool {
+  spec is_lent = crediting.loans_count_for is :borrower and @loans.any(loan => loan.span.has(day))
   spec spells = if is_lent { @loans } else { @registrations }
 
   // If he has no club, an academy gets each day that he spent in it, whatever other spells he has.
-  claim if academy_counts and not spells.any(spell => spell.span.has(day)) {
+  claim if crediting.academy_counts and not spells.any(spell => spell.span.has(day)) {
     result == @academy.any(spell => spell.span.has(day) and clubs.has(spell.club))
   } else {
     result == spells.any(spell => spell.span.has(day) and clubs.has(spell.club))
   }
 
-  if @club_on(day, credit) is some(club) { return clubs.has(club) }
-  academy_counts and spell_on(@academy, day) is some(spell) and clubs.has(spell.club)
+  if @club_on(day, crediting.loans_count_for) is some(club) { return clubs.has(club) }
+  crediting.academy_counts and spell_on(@academy, day) is some(spell) and clubs.has(spell.club)
 }
 
 // How many of the days in `span` are credited to one of `clubs`.
-pub fn Career.days_credited(
-  self,
-  span: Span,
-  clubs: [Text],
-  credit: LoanCredit,
-  academy_counts: Bool = false,
-) -> Int {
-  claim result == range_list(span.start, span.end)
-    .count(day => @is_credited(day, clubs, credit, academy_counts))
+pub fn Career.days_credited(self, span: Span, clubs: [Text], crediting: Crediting) -> Int {
+  claim result == range_list(span.start, span.end).count(day => @is_credited(day, clubs, crediting))
 
   var total = 0, from: Day = span.start
   while from < span.end {
     invariant total
-      == range_list(span.start, from).count(day => @is_credited(day, clubs, credit, academy_counts))
+      == range_list(span.start, from).count(day => @is_credited(day, clubs, crediting))
 
     until = min(@next_change(from), span.end)
-    if @club_on(from, credit) is some(club) {
+    if @club_on(from, crediting.loans_count_for) is some(club) {
       if clubs.has(club) { total += until - from }
-    } else if academy_counts {
+    } else if crediting.academy_counts {
       total += days_at(@academy, Span { start: from, end: until }, clubs)
     }
 
@@ -60,14 +50,13 @@ pub fn Career.days_credited(
 pub proof fn no_day_is_credited_twice(
   career: Career,
   span: Span,
-  credit: LoanCredit,
-  academy_counts: Bool,
+  crediting: Crediting,
   some_clubs: [Text],
   other_clubs: [Text],
 ) {
   require every club in some_clubs { not other_clubs.has(club) }
-  claim career.days_credited(span, some_clubs, credit, academy_counts)
-      + career.days_credited(span, other_clubs, credit, academy_counts)
+  claim career.days_credited(span, some_clubs, crediting)
+      + career.days_credited(span, other_clubs, crediting)
     <= span.size()
 }
 
@@ -76,10 +65,10 @@ pub proof fn academies_only_add_their_own_days(
   career: Career,
   day: Day,
   clubs: [Text],
-  credit: LoanCredit,
+  loans_count_for: LoanCredit,
 ) {
-  without = career.is_credited(day, clubs, credit, false)
-  counted = career.is_credited(day, clubs, credit, true)
+  without = career.is_credited(day, clubs, Crediting { loans_count_for, academy_counts: false })
+  counted = career.is_credited(day, clubs, Crediting { loans_count_for, academy_counts: true })
   claim counted or not without
   claim counted == without
     or career.academy.any(spell => spell.span.has(day) and clubs.has(spell.club))

@@ -37,10 +37,10 @@ pub fn Career.staying_at(self, club: Str, day: Day) -> Career {
 
   // He has a club on every day from `day` on, so none of those goes to an academy.
   claim every later in day..forever {
-    every credit: LoanCredit {
+    every crediting: Crediting {
       every clubs: List<Text> {
-        result.is_credited(later, clubs, credit, true)
-          == result.is_credited(later, clubs, credit, false)
+        result.is_credited(later, clubs, crediting)
+          == result.is_credited(later, clubs, Crediting { ..crediting, academy_counts: false })
       }
     }
   }

@@ -38,17 +38,14 @@ proof fn more_days_more_credit(
   more: Career,
   more_at: [Text],
 ) {
-  (loans, academy) = (rules.loans_count_for, rules.academy_counts)
+  crediting = rules.crediting()
 
   require every day in served.start..served.end {
-    not less.is_credited(day, less_at, loans, academy)
-      or more.is_credited(day, more_at, loans, academy)
+    not less.is_credited(day, less_at, crediting) or more.is_credited(day, more_at, crediting)
   }
 
-  claim range_list(served.start, served.end)
-      .count(day => less.is_credited(day, less_at, loans, academy))
-    <= range_list(served.start, served.end)
-      .count(day => more.is_credited(day, more_at, loans, academy))
+  claim range_list(served.start, served.end).count(day => less.is_credited(day, less_at, crediting))
+    <= range_list(served.start, served.end).count(day => more.is_credited(day, more_at, crediting))
   claim rules.entire_seasons_in(served, less, less_at)
     <= rules.entire_seasons_in(served, more, more_at)
 
