@@ -42,28 +42,41 @@ fn has_parent_throughout(loan: Spell, registrations: [Spell]) -> Bool {
   days == loan.span.size()
 }
 
-// The one club that gets this day, if he had a club. With `:borrower`, it's the club that he was
-// playing for. Being in an academy isn't having a club.
-pub fn Career.club_on(self, day: Int, credit: LoanCredit) -> Str? {
-  spec is_lent = credit is :borrower and @loans.any(loan => loan.span.has(day))
-  spec spells = if is_lent { @loans } else { @registrations }
-  claim every spell in spells {
-    if spell.span.has(day) { result == spell.club }
-  }
+// The club whose own player he was, even if it had lent him out. An academy isn't such a club.
+pub fn Career.registered_with(self, day: Int) -> Str? {
+  claim names_club_on(day, @registrations, result)
 
-  claim (result is not none) == spells.any(spell => spell.span.has(day))
-
-  if credit is :borrower and spell_on(@loans, day) is some(loan) { return loan.club }
   (try spell_on(@registrations, day)).club
+}
+
+// The club that had borrowed him, or else the one that he was registered with.
+pub fn Career.playing_for(self, day: Int) -> Str? {
+  spec is_lent = @loans.any(loan => loan.span.has(day))
+  claim names_club_on(day, if is_lent { @loans } else { @registrations }, result)
+
+  if spell_on(@loans, day) is some(loan) { return loan.club }
+  @registered_with(day)
+}
+
+// Whether `club` is that of the spell that has this day, and is none just if there's no such spell.
+spec fn names_club_on(day: Int, spells: [Spell], club: Str?) -> Bool {
+  (club is not none) == spells.any(spell => spell.span.has(day))
+    and every spell in spells { not spell.span.has(day) or club == spell.club }
 }
 
 // Whether he's the club's own player or on loan to it.
 pub fn Career.belongs_to(self, club: Str, day: Day) -> Bool {
-  @club_on(day, :parent) == club or @club_on(day, :borrower) == club
+  @registered_with(day) == club or @playing_for(day) == club
 }
 
 pub fn Career.is_registered_throughout(self, club: Str, span: Span) -> Bool {
-  claim result == every day in span.start..span.end { @club_on(day, :parent) == club }
+  claim result == every day in span.start..span.end { @registered_with(day) == club }
+
+  prove every day in span.start..span.end {
+    range_list(span.start, span.end)[day - span.start] == day
+      and is_counted(@registrations, day, each => [club].has(each))
+        == (@registered_with(day) == club)
+  }
 
   days_at(@registrations, span, [club]) == span.size()
 }
@@ -84,7 +97,7 @@ pub fn Career.longest_run(self, span: Span, club: Str) -> Int {
   while from < span.end {
     invariant 0 <= run <= longest and span.start <= from - run and from <= max(span.start, span.end)
     invariant @plays_throughout(club, from - run, from)
-    invariant from - run == span.start or @club_on(from - run - 1, :borrower) != club
+    invariant from - run == span.start or @playing_for(from - run - 1) != club
 
     // There has been a run of `longest` days, and none longer.
     invariant @plays_throughout(club, longest_start, longest_start + longest)
@@ -94,8 +107,8 @@ pub fn Career.longest_run(self, span: Span, club: Str) -> Int {
     }
 
     until = min(@next_change(from), span.end)
-    prove every day in from..until { @club_on(day, :borrower) == @club_on(from, :borrower) }
-    run = if @club_on(from, :borrower) == club { run + until - from } else { 0 }
+    prove every day in from..until { @playing_for(day) == @playing_for(from) }
+    run = if @playing_for(from) == club { run + until - from } else { 0 }
     spec longest_start = if run > longest { until - run } else { longest_start }
     longest = max(longest, run)
 
@@ -113,5 +126,5 @@ pub spec fn Career.has_run(self, span: Span, club: Str, days: Int) -> Bool {
 }
 
 spec fn Career.plays_throughout(self, club: Str, start: Int, end: Int) -> Bool {
-  every day: Day { not (start <= day < end) or @club_on(day, :borrower) == club }
+  every day: Day { not (start <= day < end) or @playing_for(day) == club }
 }

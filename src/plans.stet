@@ -185,13 +185,12 @@ pub spec fn is_possible(move: Move, player: Career, club: Str, as_of: Date) -> B
   match move {
     :sign(_) => true
     :borrow(borrow) => as_of <= borrow.to and every day in today..borrow.to.day_number() + 1 {
-      player.club_on(day, :parent) is some(parent) and parent != club
+      player.registered_with(day) is some(parent) and parent != club
     }
     :lend(lend) => as_of <= lend.to
       and lend.club != club
-      and every day in today..lend.to.day_number() + 1 { player.club_on(day, :parent) == club }
-    :release(_) =>
-      player.club_on(today, :parent) == club or player.club_on(today, :borrower) == club
+      and every day in today..lend.to.day_number() + 1 { player.registered_with(day) == club }
+    :release(_) => player.registered_with(today) == club or player.playing_for(today) == club
   }
 }
 
@@ -200,11 +199,11 @@ pub spec fn is_recorded(move: Move, before: Career, after: Career, club: Str, as
   opaque
 
   every day: Day {
-    parent = after.club_on(day, :parent)
-    playing = after.club_on(day, :borrower)
-    has_same_parent = parent == before.club_on(day, :parent)
+    parent = after.registered_with(day)
+    playing = after.playing_for(day)
+    has_same_parent = parent == before.registered_with(day)
     if day < as_of.day_number() {
-      has_same_parent and playing == before.club_on(day, :borrower)
+      has_same_parent and playing == before.playing_for(day)
     } else {
       day == forever or match move {
         :sign(_) => parent == club and playing == club

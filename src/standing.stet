@@ -46,8 +46,8 @@ pub spec fn Exemption.waits_for_age(self) -> Bool {
 pub type Presence = at_club | out_on_loan | elsewhere
 
 fn presence(player: Career, club: Str, on: Day) -> Presence {
-  if player.club_on(on, :borrower) == club { return :at_club }
-  if player.club_on(on, :parent) == club { :out_on_loan } else { :elsewhere }
+  if player.playing_for(on) == club { return :at_club }
+  if player.registered_with(on) == club { :out_on_loan } else { :elsewhere }
 }
 
 pub data Standing {
@@ -93,8 +93,8 @@ pub fn Assessor.assess(self, name: Str, player: Career) -> Standing {
 pub spec fn Assessor.is_true_of(self, standing: Standing, player: Career) -> Bool {
   opaque
 
-  is_playing = player.club_on(@on, :borrower) == @home.club
-  is_registered = player.club_on(@on, :parent) == @home.club
+  is_playing = player.playing_for(@on) == @home.club
+  is_registered = player.registered_with(@on) == @home.club
   @has_earned(player, standing.label)
     and (standing.presence is :at_club) == is_playing
     and (standing.presence is :out_on_loan) == (is_registered and not is_playing)

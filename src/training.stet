@@ -39,9 +39,13 @@ pub data Definition {
 } where from_age <= to_age, "from_age is above to_age"
 
 fn Definition.crediting(self) -> Crediting {
-  claim result.loans_count_for == @loans_count_for and result.academy_counts == @academy_counts
-
   Crediting { loans_count_for: @loans_count_for, academy_counts: @academy_counts }
+}
+
+// Whether this competition gives that day of his to one of `clubs`.
+spec fn Definition.gives_day(self, player: Career, day: Int, clubs: [Text]) -> Bool {
+  rule = Crediting { loans_count_for: @loans_count_for, academy_counts: @academy_counts }
+  player.is_credited(day, clubs, rule)
 }
 
 // Whether the entire season of every year, leap or common, lasts at least 180 days.
@@ -95,8 +99,8 @@ spec fn Definition.is_in_window(self, born: Date, date: Date) -> Bool {
 // What he has served at `clubs` by the start of the day `on`.
 internal fn Definition.credit(self, player: Career, clubs: [Text], on: Day) -> Credit {
   spec window = @age_window(player.born)
-  claim result.days == range_list(window.start, min(window.end, on))
-    .count(day => player.is_credited(day, clubs, @crediting()))
+  claim result.days
+    == range_list(window.start, min(window.end, on)).count(day => @gives_day(player, day, clubs))
   claim result.seasons == @entire_seasons_in(window.before(on), player, clubs)
 
   served = @age_window(player.born).before(on)
@@ -135,7 +139,7 @@ spec fn Definition.is_entire(
 ) -> Bool {
   served.start <= season.start
     and season.end <= served.end
-    and every day in season.start..season.end { player.is_credited(day, clubs, @crediting()) }
+    and every day in season.start..season.end { @gives_day(player, day, clubs) }
 }
 
 fn Definition.seasons_credited(self, player: Career, clubs: [Text], served: Span) -> Int {
@@ -274,6 +278,8 @@ fn Definition.qualifying_date(self, player: Career, clubs: [Text], on: Day) -> D
   }
 
   var too_soon = on, enough: Day = min(@age_window(player.born).end, last_date.day_number())
+  proof training_is_never_lost(self, player, clubs, min(enough, on), on)
+  proof training_ends_with_the_window(self, player, clubs, last_date.day_number())
   if enough <= on
       or @is_trained_at(player, clubs, on)
       or not @is_trained_at(player, clubs, enough) {

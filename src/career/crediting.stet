@@ -7,6 +7,15 @@ pub type LoanCredit = parent | borrower
 // A competition's rule for who gets a day.
 pub data Crediting { loans_count_for: LoanCredit, academy_counts: Bool }
 
+// The club that gets this day by a registration or a loan, if he had either.
+// It's inline so that the proofs about labels can see that counting days returns.
+inline fn Career.club_credited(self, day: Int, crediting: Crediting) -> Str? {
+  match crediting.loans_count_for {
+    :parent => @registered_with(day)
+    :borrower => @playing_for(day)
+  }
+}
+
 // A day can only go to one club, so an academy only gets one on which he had no club.
 pub spec fn Career.is_credited(self, day: Int, clubs: [Text], crediting: Crediting) -> Bool {
   spec is_lent = crediting.loans_count_for is :borrower and @loans.any(loan => loan.span.has(day))
@@ -19,7 +28,7 @@ pub spec fn Career.is_credited(self, day: Int, clubs: [Text], crediting: Crediti
     result == spells.any(spell => spell.span.has(day) and clubs.has(spell.club))
   }
 
-  if @club_on(day, crediting.loans_count_for) is some(club) { return clubs.has(club) }
+  if @club_credited(day, crediting) is some(club) { return clubs.has(club) }
   crediting.academy_counts and spell_on(@academy, day) is some(spell) and clubs.has(spell.club)
 }
 
@@ -33,7 +42,7 @@ pub fn Career.days_credited(self, span: Span, clubs: [Text], crediting: Creditin
       == range_list(span.start, from).count(day => @is_credited(day, clubs, crediting))
 
     until = min(@next_change(from), span.end)
-    if @club_on(from, crediting.loans_count_for) is some(club) {
+    if @club_credited(from, crediting) is some(club) {
       if clubs.has(club) { total += until - from }
     } else if crediting.academy_counts {
       total += days_at(@academy, Span { start: from, end: until }, clubs)

@@ -1,38 +1,42 @@
 // The careers that a player would have if he stayed, joined, went on loan or left.
 part of career
 
+// Whether he has the other's birth and academy spells, and its clubs on every day before `day`.
+pub spec fn Career.has_past_of(self, other: Career, day: Day) -> Bool {
+  @born == other.born and @academy == other.academy and every earlier: Day {
+    earlier >= day or @clubs_on(earlier) == other.clubs_on(earlier)
+  }
+}
+
+spec fn Career.clubs_on(self, day: Int) -> (Str?, Str?) {
+  (@registered_with(day), @playing_for(day))
+}
+
+// Whether he's the club's own player, and isn't lent out.
+spec fn Career.is_settled_at(self, club: Str, day: Int) -> Bool {
+  @registered_with(day) == club and @playing_for(day) == club
+}
+
 // The career that he'd have if he stayed with `club` from `day` on, whatever transfers have been
 // agreed. A loan that's under way, to or from that club, runs its course first, with the same
 // parent club. After that, he's only away on days when he's due to be its own and lent out.
 pub fn Career.staying_at(self, club: Str, day: Day) -> Career {
-  // The past is left as it was.
-  claim result.born == @born and result.academy == @academy
-  claim every earlier: Day {
-    every credit: LoanCredit {
-      if earlier < day { result.club_on(earlier, credit) == @club_on(earlier, credit) }
-    }
-  }
+  claim result.has_past_of(self, day)
 
-  spec is_ours = @club_on(day, :parent) == club or @club_on(day, :borrower) == club
+  spec is_ours = @registered_with(day) == club or @playing_for(day) == club
   claim every later in day..forever {
     is_still_lent = is_ours and @is_on_one_loan(day, later)
-    is_our_own = @club_on(later, :parent) == club
-    every credit: LoanCredit {
-      if is_still_lent {
-        result.club_on(later, credit) == @club_on(day, credit)
-      } else {
-        is_our_own or result.club_on(later, credit) == club
-      }
+    is_our_own = @registered_with(later) == club
+    if is_still_lent {
+      result.clubs_on(later) == @clubs_on(day)
+    } else {
+      is_our_own or result.is_settled_at(club, later)
     }
   }
 
   // On any day when he's due to be the club's own, he's just where the dossier has him.
   claim every later in day..forever {
-    every credit: LoanCredit {
-      if @club_on(later, :parent) == club {
-        result.club_on(later, credit) == @club_on(later, credit)
-      }
-    }
+    if @registered_with(later) == club { result.clubs_on(later) == @clubs_on(later) }
   }
 
   // He has a club on every day from `day` on, so none of those goes to an academy.
@@ -48,7 +52,7 @@ pub fn Career.staying_at(self, club: Str, day: Day) -> Career {
   var registrations = cut_at(@registrations, day), from = day
   if @belongs_to(club, day) and spell_on(@loans, day) is some(loan) {
     from = @end_of_loan(loan.club, day)
-    parent = @club_on(day, :parent) else panic("every day of a loan has a parent club")
+    parent = @registered_with(day) else panic("every day of a loan has a parent club")
     registrations.push(Spell { club: parent, span: Span { start: day, end: from } })
   }
 
@@ -60,9 +64,9 @@ pub fn Career.staying_at(self, club: Str, day: Day) -> Career {
 
   // Until that loan ends, his parent and his borrower are those of `day`.
   prove every other: Day {
-    stayed.club_on(other, :parent)
+    stayed.registered_with(other)
       == if other < from {
-        @club_on(min(other, day), :parent)
+        @registered_with(min(other, day))
       } else if other < forever {
         some(club)
       } else {
@@ -71,8 +75,7 @@ pub fn Career.staying_at(self, club: Str, day: Day) -> Career {
   }
 
   prove every lent in day..from {
-    @loans.any(loan => loan.span.has(lent))
-      and @club_on(lent, :borrower) == @club_on(day, :borrower)
+    @loans.any(loan => loan.span.has(lent)) and @playing_for(lent) == @playing_for(day)
   }
 
   stayed
@@ -105,7 +108,7 @@ fn Career.loans_kept(self, club: Str, day: Day) -> List<Spell> {
     invariant @are_kept(kept, club, day, from)  // The days before `from` are settled.
 
     until = @next_change(from)
-    if @club_on(from, :parent) == club and spell_on(@loans, from) is some(loan) {
+    if @registered_with(from) == club and spell_on(@loans, from) is some(loan) {
       kept.push(Spell { club: loan.club, span: Span { start: from, end: until } })
     }
 
@@ -126,16 +129,8 @@ spec fn Career.are_kept(self, kept: [Spell], club: Str, day: Int, end: Int) -> B
 
 // The career that he'd have as `club`'s own player from `day` on. Any loan ends the day before.
 pub fn Career.joining(self, club: Str, day: Day) -> Career {
-  claim result.born == @born and result.academy == @academy
-  claim every earlier: Day {
-    every credit: LoanCredit {
-      if earlier < day { result.club_on(earlier, credit) == @club_on(earlier, credit) }
-    }
-  }
-
-  claim every later in day..forever {
-    every credit: LoanCredit { result.club_on(later, credit) == club }
-  }
+  claim result.has_past_of(self, day)
+  claim every later in day..forever { result.is_settled_at(club, later) }
 
   var registrations = cut_at(@registrations, day)
   registrations.push(Spell { club, span: Span { start: day, end: forever } })
@@ -146,17 +141,17 @@ pub fn Career.joining(self, club: Str, day: Day) -> Career {
 // unless he's registered with another club on each of its days.
 pub fn Career.with_loan(self, loan: Spell) -> Career? {
   claim (result is not none) == every day in loan.span.start..loan.span.end {
-    @club_on(day, :parent) is some(parent) and parent != loan.club
+    @registered_with(day) is some(parent) and parent != loan.club
   }
 
   claim if result is some(lent) {
     lent.born == @born and lent.academy == @academy and every day: Day {
-      lent.club_on(day, :parent) == @club_on(day, :parent)
+      lent.registered_with(day) == @registered_with(day)
         and if loan.span.has(day) {
-          lent.club_on(day, :borrower) == loan.club
+          lent.playing_for(day) == loan.club
         } else {
-          lent.club_on(day, :borrower)
-            == @club_on(day, if day < loan.span.start { :borrower } else { :parent })
+          lent.playing_for(day)
+            == if day < loan.span.start { @playing_for(day) } else { @registered_with(day) }
         }
     }
   }
@@ -169,13 +164,7 @@ pub fn Career.with_loan(self, loan: Spell) -> Career? {
 
 // The career that he'd have if he left `club` for good on `day`. Any loan ends the day before.
 pub fn Career.leaving(self, club: Str, day: Day) -> Career {
-  claim result.born == @born and result.academy == @academy
-  claim every earlier: Day {
-    every credit: LoanCredit {
-      if earlier < day { result.club_on(earlier, credit) == @club_on(earlier, credit) }
-    }
-  }
-
+  claim result.has_past_of(self, day)
   claim every later in day..forever { not result.belongs_to(club, later) }
 
   kept = @registrations.filter(spell => spell.club != club or spell.span.start < day)

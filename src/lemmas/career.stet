@@ -68,9 +68,9 @@ proof fn kept_loans_keep_their_days(career: Career, stayed: Career, club: Str, d
   require career.are_kept(stayed.loans, club, day, forever)
   claim every lent: Day {
     is_kept = career.loans.any(loan => loan.span.has(lent))
-      and (lent < day or career.club_on(lent, :parent) == club)
-    stayed.club_on(lent, :borrower)
-      == if is_kept { career.club_on(lent, :borrower) } else { stayed.club_on(lent, :parent) }
+      and (lent < day or career.registered_with(lent) == club)
+    stayed.playing_for(lent)
+      == if is_kept { career.playing_for(lent) } else { stayed.registered_with(lent) }
   } by {
     prove every loan in career.loans {
       not loan.span.has(lent) or is_at(career.loans, loan.club, lent)

@@ -38,14 +38,12 @@ proof fn more_days_more_credit(
   more: Career,
   more_at: [Text],
 ) {
-  crediting = rules.crediting()
-
   require every day in served.start..served.end {
-    not less.is_credited(day, less_at, crediting) or more.is_credited(day, more_at, crediting)
+    not rules.gives_day(less, day, less_at) or rules.gives_day(more, day, more_at)
   }
 
-  claim range_list(served.start, served.end).count(day => less.is_credited(day, less_at, crediting))
-    <= range_list(served.start, served.end).count(day => more.is_credited(day, more_at, crediting))
+  claim range_list(served.start, served.end).count(day => rules.gives_day(less, day, less_at))
+    <= range_list(served.start, served.end).count(day => rules.gives_day(more, day, more_at))
   claim rules.entire_seasons_in(served, less, less_at)
     <= rules.entire_seasons_in(served, more, more_at)
 
@@ -71,18 +69,19 @@ proof fn same_days_same_credit(
   clubs: [Text],
   on: Day,
 ) {
-  loans = rules.loans_count_for
-
-  require other.born == player.born and other.academy == player.academy
-  require every day: Day {
-    day >= on or other.club_on(day, loans) == player.club_on(day, loans)
-  }
-
+  require other.has_past_of(player, on)
   claim rules.credit(other, clubs, on) == rules.credit(player, clubs, on)
 
   served = rules.age_window(player.born).before(on)
   more_days_more_credit(rules, served, player, clubs, other, clubs)
   more_days_more_credit(rules, served, other, clubs, player, clubs)
+}
+
+proof fn training_ends_with_the_window(rules: Definition, player: Career, clubs: [Text], on: Day) {
+  last = min(rules.age_window(player.born).end, on)
+  claim rules.is_trained_at(player, clubs, on) == rules.is_trained_at(player, clubs, last)
+
+  prove rules.credit(player, clubs, on) == rules.credit(player, clubs, last)
 }
 
 // Whether his training at `clubs` becomes enough on this date, which is after the day `on`.
