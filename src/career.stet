@@ -5,7 +5,7 @@ part career/records, career/crediting, career/futures, lemmas/career
 import time { Date }
 import ./calendar { Day, Span, forever }
 import ./spells {
-  Spell, are_apart, are_in_order, cut_at, days_at, is_at, is_counted, next_boundary,
+  Spell, are_apart, are_in_order, cut_at, days_at, is_at, is_at_any, next_boundary,
   overlaps_count_the_days, spell_on,
 }
 
@@ -74,7 +74,7 @@ pub fn Career.is_registered_throughout(self, club: Str, span: Span) -> Bool {
 
   prove every day in span.start..span.end {
     range_list(span.start, span.end)[day - span.start] == day
-      and is_counted(@registrations, day, each => [club].has(each))
+      and is_at_any(@registrations, day, each => [club].has(each))
         == (@registered_with(day) == club)
   }
 

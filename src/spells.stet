@@ -5,6 +5,7 @@ import ./calendar { Day, Span, forever }
 
 pub data Spell { club: Text, span: Span }
 
+// No two share a day.
 pub spec fn are_apart(spells: [Spell]) -> Bool {
   every i in 0..spells.size {
     every j in 0..i { spells[j].span.overlap(spells[i].span).size() == 0 }
@@ -19,12 +20,13 @@ pub spec fn are_in_order(spells: [Spell]) -> Bool {
   }
 }
 
-pub spec fn is_at(spells: [Spell], club: Str, day: Int) -> Bool {
-  spells.any(spell => spell.club == club and spell.span.has(day))
+// Whether, on this day, he's in a spell at a club for which `counts` is true.
+pub spec fn is_at_any(spells: [Spell], day: Int, counts: fn(Str) -> Bool) -> Bool {
+  spells.any(spell => spell.span.has(day) and counts(spell.club))
 }
 
-pub spec fn is_counted(spells: [Spell], day: Int, counts: fn(Str) -> Bool) -> Bool {
-  spells.any(spell => spell.span.has(day) and counts(spell.club))
+pub spec fn is_at(spells: [Spell], day: Int, club: Str) -> Bool {
+  is_at_any(spells, day, each => each == club)
 }
 
 // The position of the first spell that isn't over by `day`.
@@ -43,6 +45,7 @@ pub fn spell_on(spells: [Spell], day: Int) -> read Spell? {
   if spell.span.has(day) { spell } else { none }
 }
 
+// The first day after `day` on which a spell starts or ends.
 pub fn next_boundary(spells: [Spell], day: Day) -> Day {
   require day < forever
   proved require are_in_order(spells)
@@ -60,7 +63,7 @@ pub fn next_boundary(spells: [Spell], day: Day) -> Day {
 pub fn days_at(spells: [Spell], span: Span, clubs: [Text]) -> Int {
   proved require are_in_order(spells)
   claim result == range_list(span.start, span.end)
-    .count(day => is_counted(spells, day, club => clubs.has(club)))
+    .count(day => is_at_any(spells, day, club => clubs.has(club)))
 
   later = spells[first_not_over(spells, span.start)..]
   during = later[..later.partition_point(spell => spell.span.start < span.end)]
@@ -75,14 +78,15 @@ pub fn days_at(spells: [Spell], span: Span, clubs: [Text]) -> Int {
   }
 
   prove every day in span.start..span.end {
-    is_counted(during, day, club => clubs.has(club))
-      == is_counted(spells, day, club => clubs.has(club))
+    is_at_any(during, day, club => clubs.has(club))
+      == is_at_any(spells, day, club => clubs.has(club))
   }
 
   proof overlaps_count_the_days(during, span, club => clubs.has(club))
   total
 }
 
+// What there is of the spells before `day`.
 pub fn cut_at(spells: [Spell], day: Day) -> List<Spell> {
   spells
     .filter(spell => spell.span.start < day)

@@ -1,53 +1,13 @@
 // The careers that a player would have if he stayed, joined, went on loan or left.
 part of career
 
-// Whether he has the other's birth and academy spells, and its clubs on every day before `day`.
-pub spec fn Career.has_past_of(self, other: Career, day: Day) -> Bool {
-  @born == other.born and @academy == other.academy and every earlier: Day {
-    earlier >= day or @clubs_on(earlier) == other.clubs_on(earlier)
-  }
-}
-
-spec fn Career.clubs_on(self, day: Int) -> (Str?, Str?) {
-  (@registered_with(day), @playing_for(day))
-}
-
-// Whether he's the club's own player, and isn't lent out.
-spec fn Career.is_settled_at(self, club: Str, day: Int) -> Bool {
-  @registered_with(day) == club and @playing_for(day) == club
-}
-
 // The career that he'd have if he stayed with `club` from `day` on, whatever transfers have been
 // agreed. A loan that's under way, to or from that club, runs its course first, with the same
 // parent club. After that, he's only away on days when he's due to be its own and lent out.
 pub fn Career.staying_at(self, club: Str, day: Day) -> Career {
   claim result.has_past_of(self, day)
-
-  spec is_ours = @registered_with(day) == club or @playing_for(day) == club
-  claim every later in day..forever {
-    is_still_lent = is_ours and @is_on_one_loan(day, later)
-    is_our_own = @registered_with(later) == club
-    if is_still_lent {
-      result.clubs_on(later) == @clubs_on(day)
-    } else {
-      is_our_own or result.is_settled_at(club, later)
-    }
-  }
-
-  // On any day when he's due to be the club's own, he's just where the dossier has him.
-  claim every later in day..forever {
-    if @registered_with(later) == club { result.clubs_on(later) == @clubs_on(later) }
-  }
-
-  // He has a club on every day from `day` on, so none of those goes to an academy.
-  claim every later in day..forever {
-    every crediting: Crediting {
-      every clubs: List<Text> {
-        result.is_credited(later, clubs, crediting)
-          == result.is_credited(later, clubs, Crediting { ..crediting, academy_counts: false })
-      }
-    }
-  }
+  claim every later in day..forever { result.stays_on(later, self, club, day) }
+  claim every later in day..forever { result.gives_no_academy(later) }
 
   var registrations = cut_at(@registrations, day), from = day
   if @belongs_to(club, day) and spell_on(@loans, day) is some(loan) {
@@ -61,37 +21,14 @@ pub fn Career.staying_at(self, club: Str, day: Day) -> Career {
   proof kept_loans_have_parents(self, loans, registrations, club, from)
   stayed = Career { ..self, registrations, loans }
   proof kept_loans_keep_their_days(self, stayed, club, from)
-
-  // Until that loan ends, his parent and his borrower are those of `day`.
-  prove every other: Day {
-    stayed.registered_with(other)
-      == if other < from {
-        @registered_with(min(other, day))
-      } else if other < forever {
-        some(club)
-      } else {
-        none
-      }
-  }
-
-  prove every lent in day..from {
-    @loans.any(loan => loan.span.has(lent)) and @playing_for(lent) == @playing_for(day)
-  }
-
+  proof one_loan_has_one_borrower(self, day, from)
   stayed
-}
-
-// Whether he's on loan to the same club on every day from `first` through `last`.
-spec fn Career.is_on_one_loan(self, first: Int, last: Int) -> Bool {
-  any loan in @loans {
-    loan.span.has(first) and every day in first..last + 1 { is_at(@loans, loan.club, day) }
-  }
 }
 
 // The first day from `day` on when he isn't on loan to `club`. Back-to-back loans are one loan.
 fn Career.end_of_loan(self, club: Str, day: Day) -> Day {
-  claim result >= day and not is_at(@loans, club, result)
-  claim every lent in day..result { is_at(@loans, club, lent) }
+  claim result >= day and not is_at(@loans, result, club)
+  claim every lent in day..result { is_at(@loans, lent, club) }
 
   var end = day
   while spell_on(@loans, end) is some(loan) and loan.club == club { end = loan.span.end }
@@ -116,15 +53,6 @@ fn Career.loans_kept(self, club: Str, day: Day) -> List<Spell> {
   }
 
   kept
-}
-
-spec fn Career.are_kept(self, kept: [Spell], club: Str, day: Int, end: Int) -> Bool {
-  are_in_order(kept) and every borrower: Text {
-    every lent: Int {
-      is_kept = lent < day or (lent < end and is_at(@registrations, club, lent))
-      is_at(kept, borrower, lent) == (is_kept and is_at(@loans, borrower, lent))
-    }
-  }
 }
 
 // The career that he'd have as `club`'s own player from `day` on. Any loan ends the day before.
@@ -173,4 +101,59 @@ pub fn Career.leaving(self, club: Str, day: Day) -> Career {
   })
 
   Career { ..self, registrations, loans: cut_at(@loans, day) }
+}
+
+// Whether he has the other's birth and academy spells, and its clubs on every day before `day`.
+pub spec fn Career.has_past_of(self, other: Career, day: Day) -> Bool {
+  @born == other.born and @academy == other.academy and every earlier: Day {
+    earlier >= day or @clubs_on(earlier) == other.clubs_on(earlier)
+  }
+}
+
+spec fn Career.clubs_on(self, day: Int) -> (Str?, Str?) {
+  (@registered_with(day), @playing_for(day))
+}
+
+// Whether he's the club's own player, and isn't lent out.
+spec fn Career.is_settled_at(self, club: Str, day: Int) -> Bool {
+  @registered_with(day) == club and @playing_for(day) == club
+}
+
+// Whether he's in the right place on `later`, given that `planned` stays at `club` from `day` on.
+spec fn Career.stays_on(self, later: Int, planned: Career, club: Str, day: Int) -> Bool {
+  is_ours = planned.registered_with(day) == club or planned.playing_for(day) == club
+  is_still_lent = is_ours and planned.is_on_one_loan(day, later)
+  is_our_own = planned.registered_with(later) == club
+
+  // On any day when he's due to be the club's own, he's just where the dossier has him.
+  (not is_our_own or @clubs_on(later) == planned.clubs_on(later))
+    and (not is_still_lent or @clubs_on(later) == planned.clubs_on(day))
+    and (is_our_own or is_still_lent or @is_settled_at(club, later))
+}
+
+// Whether he's on loan to the same club on every day from `first` through `last`.
+spec fn Career.is_on_one_loan(self, first: Int, last: Int) -> Bool {
+  any loan in @loans {
+    loan.span.has(first) and every day in first..last + 1 { is_at(@loans, day, loan.club) }
+  }
+}
+
+// Whether this day goes to the same clubs, whether or not academies count.
+spec fn Career.gives_no_academy(self, day: Int) -> Bool {
+  every crediting: Crediting {
+    every clubs: List<Text> {
+      @is_credited(day, clubs, crediting)
+        == @is_credited(day, clubs, Crediting { ..crediting, academy_counts: false })
+    }
+  }
+}
+
+// Whether `kept` has his loans before `day`, and those up to `end` while he's `club`'s own.
+spec fn Career.are_kept(self, kept: [Spell], club: Str, day: Int, end: Int) -> Bool {
+  are_in_order(kept) and every borrower: Text {
+    every lent: Int {
+      is_kept = lent < day or (lent < end and is_at(@registrations, lent, club))
+      is_at(kept, lent, borrower) == (is_kept and is_at(@loans, lent, borrower))
+    }
+  }
 }

@@ -73,7 +73,9 @@ fn checked_spell(born: Date, club: Str, from: Date, to: Date?) -> Spell {
   Spell { club, span: Span.of_dates(from, to) }
 }
 
-// Returns the clubs of two spells that overlap, and the first day that they share.
+// Returns the clubs of two spells that overlap, and the first day that they share. This compares
+// every pair, because the refusal names the first clash in the order that the spells were given.
+// Sorting them would find the earliest by date, which may be another.
 fn first_clash(spells: [Spell]) -> (Text, Text, Date)? {
   claim (result is none) == are_apart(spells)
 
@@ -98,6 +100,8 @@ fn in_order(take spells: List<Spell>) -> List<Spell> {
 }
 
 // Puts academy spells in order, and joins those that overlap. Fails if two clubs share a day.
+// Unlike `first_clash`, this sorts them, as it has to for joining, and because an attendance
+// register has a spell for each day. So its refusal names the earliest clash by date.
 fn academy_stays(take spells: List<Spell>) -> List<Spell> {
   proved require spells.all(spell => spell.span.start < spell.span.end)
   claim succeeds == agree(old spells)
@@ -111,8 +115,8 @@ fn academy_stays(take spells: List<Spell>) -> List<Spell> {
 
     if edit stays.last() is some(last) and spell.span.start < last.span.end {
       if last.club != spell.club {
-        prove is_at(stays, last.club, spell.span.start)
-        prove is_at(spells, last.club, spell.span.start)
+        prove is_at(stays, spell.span.start, last.club)
+        prove is_at(spells, spell.span.start, last.club)
         prove not agree(spells)
         fail Flaw.in_two_academies(last.club, spell.club, Date.from_day_number(spell.span.start))
       }
@@ -182,6 +186,6 @@ spec fn agree(spells: [Spell]) -> Bool {
 
 spec fn have_same_days(spells: [Spell], others: [Spell]) -> Bool {
   every club: Text {
-    every day: Int { is_at(spells, club, day) == is_at(others, club, day) }
+    every day: Int { is_at(spells, day, club) == is_at(others, day, club) }
   }
 }

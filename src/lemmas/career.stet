@@ -3,7 +3,7 @@ part of career
 
 spec fn days_with_parent(loan: Spell, registrations: [Spell]) -> Int {
   range_list(loan.span.start, loan.span.end)
-    .count(day => is_counted(registrations, day, club => club != loan.club))
+    .count(day => is_at_any(registrations, day, club => club != loan.club))
 }
 
 proof fn a_full_count_misses_no_day(loan: Spell, registrations: [Spell]) {
@@ -12,7 +12,7 @@ proof fn a_full_count_misses_no_day(loan: Spell, registrations: [Spell]) {
 
   days = range_list(loan.span.start, loan.span.end)
   prove every day in days {
-    is_counted(registrations, day, club => club != loan.club)
+    is_at_any(registrations, day, club => club != loan.club)
       == has_parent_on(day, loan, registrations)
   }
 
@@ -34,7 +34,7 @@ proof fn same_days_agree(stays: [Spell], spells: [Spell]) {
     every other in spells {
       day = max(one.span.start, other.span.start)
       not (one.span.has(day) and other.span.has(day))
-        or (is_at(stays, one.club, day) and is_at(stays, other.club, day))
+        or (is_at(stays, day, one.club) and is_at(stays, day, other.club))
     }
   }
 }
@@ -58,8 +58,8 @@ proof fn kept_loans_have_parents(
   prove every loan in kept {
     every lent in loan.span.start..loan.span.end { has_parent_on(lent, loan, registrations) }
   } by {
-    prove is_at(kept, loan.club, lent)
-    prove lent >= day or is_at(cut_at(career.loans, day), loan.club, lent)
+    prove is_at(kept, lent, loan.club)
+    prove lent >= day or is_at(cut_at(career.loans, day), lent, loan.club)
   }
 }
 
@@ -73,11 +73,19 @@ proof fn kept_loans_keep_their_days(career: Career, stayed: Career, club: Str, d
       == if is_kept { career.playing_for(lent) } else { stayed.registered_with(lent) }
   } by {
     prove every loan in career.loans {
-      not loan.span.has(lent) or is_at(career.loans, loan.club, lent)
+      not loan.span.has(lent) or is_at(career.loans, lent, loan.club)
     }
 
     prove every loan in stayed.loans {
-      not loan.span.has(lent) or is_at(stayed.loans, loan.club, lent)
+      not loan.span.has(lent) or is_at(stayed.loans, lent, loan.club)
     }
+  }
+}
+
+proof fn one_loan_has_one_borrower(career: Career, day: Day, end: Day) {
+  require end <= day or career.is_on_one_loan(day, end - 1)
+  claim every lent in day..end {
+    career.loans.any(loan => loan.span.has(lent))
+      and career.playing_for(lent) == career.playing_for(day)
   }
 }

@@ -10,19 +10,19 @@ pub proof fn overlaps_count_the_days(spells: [Spell], span: Span, counts: fn(Str
   require are_apart(spells)
 
   days = range_list(span.start, span.end)
-  claim days_overlapping(spells, span, counts) == days.count(day => is_counted(spells, day, counts))
+  claim days_overlapping(spells, span, counts) == days.count(day => is_at_any(spells, day, counts))
 
   if spells.last() is some(last) {
     earlier = spells[..spells.size - 1]
     overlaps_count_the_days(earlier, span, counts)
     days_in_both(last.span, span.start, span.end)
     prove every day in days {
-      Int(is_counted(spells, day, counts))
-        == Int(is_counted(earlier, day, counts)) + Int(counts(last.club) and last.span.has(day))
+      Int(is_at_any(spells, day, counts))
+        == Int(is_at_any(earlier, day, counts)) + Int(counts(last.club) and last.span.has(day))
     }
 
-    prove days.count(day => is_counted(spells, day, counts))
-      == days.count(day => is_counted(earlier, day, counts))
+    prove days.count(day => is_at_any(spells, day, counts))
+      == days.count(day => is_at_any(earlier, day, counts))
         + days.count(day => counts(last.club) and last.span.has(day))
   }
 }
