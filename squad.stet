@@ -7,6 +7,7 @@ import unicode
 import ./src/calendar
 import ./src/career { Career }
 import ./src/departures { Listing }
+import ./src/entries { Entry }
 import ./src/lists
 import ./src/places
 import ./src/plans
@@ -37,6 +38,8 @@ pub type Lend = plans.Lend
 pub type Release = plans.Release
 
 // The parts of an answer.
+pub type Review = entries.Review
+pub type Impact = entries.Impact
 pub type Flaw = career.Flaw
 pub type Standing = standing.Standing
 pub type Presence = standing.Presence
@@ -146,9 +149,6 @@ pub type Squad {
     every _, player in @careers { player.born.day_number() <= entry.assessor.on }
   }
 
-// The club's entry in one competition.
-type Entry { competition: Text, assessor: Assessor, limits: Limits, list: List<Text> }
-
 // Fails with a Problem.
 pub fn Squad.new(dossier: Dossier) -> Squad fails Problem {
   claim never panics
@@ -163,8 +163,9 @@ pub fn Squad.new(dossier: Dossier) -> Squad fails Problem {
   }
 
   claim if succeeds {
-    result.entries.size == dossier.competitions.size
-      and every at, entry in result.entries { entry.is_for(dossier.competitions[at], dossier) }
+    result.entries.size == dossier.competitions.size and every at, entry in result.entries {
+      is_entry_for(entry, dossier.competitions[at], dossier)
+    }
   }
 
   if dossier.competitions.is_empty() { fail Problem.no_competitions }
@@ -235,16 +236,16 @@ spec fn are_careers_of(careers: Map<Text, Career>, players: [Player]) -> Bool {
   }
 }
 
-spec fn Entry.is_for(self, competition: Competition, dossier: Dossier) -> Bool {
-  @competition == competition.name
-    and @limits == competition.limits
-    and @list == competition.list
-    and @assessor.training == competition.training
-    and @assessor.exemptions == competition.exemptions
-    and @assessor.on == dossier.as_of.day_number()
-    and @assessor.home.club == dossier.club
+spec fn is_entry_for(entry: Entry, competition: Competition, dossier: Dossier) -> Bool {
+  entry.competition == competition.name
+    and entry.limits == competition.limits
+    and entry.list == competition.list
+    and entry.assessor.training == competition.training
+    and entry.assessor.exemptions == competition.exemptions
+    and entry.assessor.on == dossier.as_of.day_number()
+    and entry.assessor.home.club == dossier.club
     and every club: Text {
-      @assessor.home.local_clubs.has(club)
+      entry.assessor.home.local_clubs.has(club)
         == dossier.is_member(club, competition.training.associations)
     }
 }
@@ -308,7 +309,7 @@ fn career_of(player: Player, known_clubs: Set<Text>) -> Career {
 
 fn entry_in(competition: Competition, dossier: Dossier, careers: Map<Text, Career>) -> Entry {
   spec associations = competition.training.associations
-  claim if succeeds { result.is_for(competition, dossier) }
+  claim if succeeds { is_entry_for(result, competition, dossier) }
   claim succeeds
     == (associations.all(name => dossier.associations.has(name))
       and dossier.is_member(dossier.club, associations)
@@ -357,9 +358,6 @@ fn entry_in(competition: Competition, dossier: Dossier, careers: Map<Text, Caree
   }
 }
 
-// `standings` has every player in the dossier, whether or not he's on the list.
-pub data Review { competition: Text, standings: Map<Text, Standing>, verdict: Verdict }
-
 // One review for each competition, in the dossier's order.
 pub fn Squad.reviews(self) -> List<Review> {
   claim never panics
@@ -369,10 +367,6 @@ pub fn Squad.reviews(self) -> List<Review> {
 
   @entries.map(entry => entry.review(@careers))
 }
-
-// What adding one of the dossier's players to a competition's list would do. `verdict` is on the
-// list as it stands, but for his own absence, and `signing` is his standing once he has joined.
-pub data Impact { competition: Text, verdict: Verdict, signing: Standing, outcome: Outcome }
 
 pub data NoSuchPlayer { name: Text }
 
@@ -394,36 +388,6 @@ pub fn Squad.try_signing(self, name: Str) -> List<Impact> fails NoSuchPlayer {
   player = @careers.get(name) else fail NoSuchPlayer { name }
   reviews = @reviews()
   List.filled_by(reviews.size, at => @entries[at].impact(reviews[at].verdict, name, player))
-}
-
-fn Entry.impact(self, verdict: Verdict, name: Str, player: Career) -> Impact {
-  claim @is_impact_of(result, verdict, name, player)
-
-  signing = @assessor.assess(name, player.joining(@assessor.home.club, @assessor.on))
-  outcome = signings.outcome(verdict, signing)
-  Impact { competition: @competition, verdict: verdict.excusing(name), signing, outcome }
-}
-
-spec fn Entry.is_impact_of(
-  self,
-  impact: Impact,
-  verdict: Verdict,
-  name: Str,
-  player: Career,
-) -> Bool {
-  impact.competition == @competition
-    and impact.verdict == verdict.excusing(name)
-    and impact.signing.player == name
-    and impact.signing.presence is :at_club  // The proofs in signings.stet ask for this.
-    and @assessor.is_true_of(impact.signing, player.joining(@assessor.home.club, @assessor.on))
-    and impact.outcome == signings.outcome(verdict, impact.signing)
-}
-
-// Whether the list would pass with him on it.
-pub fn Impact.is_clear(self) -> Bool {
-  claim result == (@verdict.breaches.size == 0 and @outcome is not :forces_off(_) | :no_place)
-
-  @verdict.is_passed() and @outcome.has_room()
 }
 
 // What would come of a plan. `reviews` are those of the dossier with its moves recorded.
@@ -565,41 +529,4 @@ fn Squad.free_to_leave(self, plan: Plan) -> List<Text> {
   }
 
   @careers.keys().filter(name => plans.may_leave(plan, name))
-}
-
-fn Entry.review(self, careers: Map<Text, Career>) -> Review {
-  // A place is given on the strength of the player's own career.
-  claim every seat in result.verdict.sheet.seats { @is_label_of(careers, seat.player, seat.label) }
-  claim @is_answered_by(result, careers)
-
-  var standings = Map<Text, Standing>()
-  for name, player in careers {
-    invariant every _, each in standings { @is_label_of(careers, each.player, each.label) }
-    invariant every key, each in standings { @is_standing_of(careers, key, each) }
-    invariant every key: Text {
-      standings.has(key) == (careers.has(key) and not _rest.has(key))
-    }
-
-    standings[name] = @assessor.assess(name, player)
-  }
-
-  list = @list.map(name => standings.get(name) else panic("every listed name has been checked"))
-  Review { competition: @competition, standings, verdict: lists.judge(@limits, list) }
-}
-
-spec fn Entry.is_label_of(self, careers: Map<Text, Career>, name: Str, label: Label) -> Bool {
-  careers.get(name) is some(player) and @assessor.has_earned(player, label)
-}
-
-// Each player has his own standing, and the verdict is on this competition's own list and limits.
-spec fn Entry.is_answered_by(self, review: Review, careers: Map<Text, Career>) -> Bool {
-  review.competition == @competition
-    and (every name: Text { review.standings.has(name) == careers.has(name) })
-    and (every name, given in review.standings { @is_standing_of(careers, name, given) })
-    and @list.all(name => review.standings.has(name))
-    and review.verdict == lists.judge(@limits, @list.map(name => review.standings[name]))
-}
-
-spec fn Entry.is_standing_of(self, careers: Map<Text, Career>, name: Str, given: Standing) -> Bool {
-  given.player == name and careers.get(name) is some(player) and @assessor.is_true_of(given, player)
 }

@@ -2,11 +2,12 @@
 import printf
 import unicode
 import ./departures { Departures }
+import ./entries { Impact, Review }
 import ./lists { Breach, Verdict }
 import ./places { Place }
 import ./plans { LendingCost }
 import ./signings { Outcome }
-import ../squad { Appraisal, Impact, Review }
+import ../squad { Appraisal }
 import ./standing { Standing }
 import ./training { Credit, Milestone }
 
