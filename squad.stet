@@ -1,21 +1,23 @@
 // The library's way in: checks what the analysts supply, and reviews it for each competition.
 pub module
 
-import json { Json }
 import time { Date }
-import unicode
 import ./src/calendar
 import ./src/career { Career }
 import ./src/departures { Listing }
+import ./src/dossiers
 import ./src/entries { Entry }
 import ./src/lists
 import ./src/places
 import ./src/plans
 import ./src/signings
-import ./src/standing { Assessor }
-import ./src/training { Home }
+import ./src/standing
+import ./src/training
 
 // The parts of a dossier.
+pub type Dossier = dossiers.Dossier
+pub type Player = dossiers.Player
+pub type Competition = dossiers.Competition
 pub type Registration = career.Registration
 pub type Loan = career.Loan
 pub type AcademySpell = career.AcademySpell
@@ -40,6 +42,8 @@ pub type Release = plans.Release
 // The parts of an answer.
 pub type Review = entries.Review
 pub type Impact = entries.Impact
+pub type Problem = dossiers.Problem
+pub type Section = dossiers.Section
 pub type Flaw = career.Flaw
 pub type Standing = standing.Standing
 pub type Presence = standing.Presence
@@ -57,73 +61,6 @@ pub type LendingCost = plans.LendingCost
 pub type Goal = plans.Goal
 pub type Departures = departures.Departures
 pub type PlanProblem = plans.PlanProblem
-
-pub data Dossier {
-  club: Text,
-  as_of: Date,
-  associations: Map<Text, List<Text>>,  // The clubs in each one.
-  players: List<Player>,                // The squad, and anyone whom the club might sign.
-  competitions: List<Competition>,
-}
-
-pub data Player {
-  name: Text,
-  born: Date,
-  registrations: List<Registration>,
-  loans: List<Loan> = [],
-  academy: List<AcademySpell> = [],
-}
-
-pub data Competition {
-  name: Text,
-  limits: Limits,
-  training: Definition,
-  exemptions: List<Exemption> = [],
-  list: List<Text>,
-}
-
-pub Dossier is Json
-
-// The kinds of name that a dossier declares.
-pub type Section = players | clubs | associations | competitions
-
-// Why a dossier was refused. Every name has to be declared, or a misspelled club would silently
-// cost a player his training.
-pub type Problem =
-  | no_competitions
-  | blank_name(among: Section)
-  | declared_twice(name: Text)
-  | unknown_club(club: Text, named_by: Text)
-  | unknown_association(association: Text, competition: Text)
-  | unknown_player(player: Text, competition: Text)
-  | club_is_not_local(club: Text, competition: Text)
-  | short_season(competition: Text, from: MonthDay, to: MonthDay)
-  | age_without_days(competition: Text, from_age: Int)
-  | not_born_yet(player: Text, born: Date)
-  | bad_career(player: Text, flaw: Flaw)
-
-pub Problem is Shown {
-  fn text(self) -> Text {
-    match self {
-      :no_competitions => "the dossier has no competitions"
-      :blank_name(section) => "one of the {section.name} has a blank name"
-      :declared_twice(name) => "{name} is declared twice"
-      :unknown_club(club, named_by) => "{named_by}: {club} isn't in any of the associations"
-      :unknown_association(name, competition) =>
-        "{competition}: {name} isn't one of the associations"
-      :unknown_player(name, competition) => "{competition}: {name} isn't one of the players"
-      :club_is_not_local(club, competition) =>
-        "{competition}: its associations must include that of {club}"
-      :short_season(competition, from, to) =>
-        "{competition}: entire_seasons from {from} to {to} are shorter than the minimum of "
-          + "{training.min_season_days} days"
-      :age_without_days(competition, age) =>
-        "{competition}: an exemption with from_age {age} needs unbroken_days_at_club above 0"
-      :not_born_yet(player, born) => "{player}: born on {born}, which is after as_of"
-      :bad_career(player, flaw) => "{player}: {flaw}"
-    }
-  }
-}
 
 // A dossier that has been checked, so that reviewing it can't fail.
 pub type Squad {
@@ -153,209 +90,19 @@ pub type Squad {
 pub fn Squad.new(dossier: Dossier) -> Squad fails Problem {
   claim never panics
   claim terminates
-  claim succeeds == dossier.is_sound()
-  claim if succeeds { are_careers_of(result.careers, dossier.players) }
+  claim succeeds == dossiers.is_sound(dossier)
   claim if succeeds {
-    result.club == dossier.club and result.as_of == dossier.as_of and every club: Text {
-      result.known_clubs.has(club)
-        == dossier.associations.values().flat_map(members => members).has(club)
-    }
+    result.club == dossier.club
+      and result.as_of == dossier.as_of
+      and dossiers.are_clubs_of(result.known_clubs, dossier)
+      and dossiers.are_careers_of(result.careers, dossier.players)
+      and dossiers.are_entries_of(result.entries, dossier)
   }
 
-  claim if succeeds {
-    result.entries.size == dossier.competitions.size and every at, entry in result.entries {
-      is_entry_for(entry, dossier.competitions[at], dossier)
-    }
-  }
-
-  if dossier.competitions.is_empty() { fail Problem.no_competitions }
-
-  clubs = dossier.associations.values().flat_map(members => members)
-  check_names(:associations, dossier.associations.keys())
-  check_names(:clubs, clubs)
-  check_names(:players, dossier.players.map(player => player.name))
-  check_names(:competitions, dossier.competitions.map(competition => competition.name))
-
-  known_clubs = Set.of(clubs)
-  if not known_clubs.has(dossier.club) { fail Problem.unknown_club(dossier.club, "club") }
-  var careers = Map<Text, Career>()
-  for at, player in dossier.players {
-    invariant are_careers_of(careers, dossier.players[..at])
-
-    if player.born > dossier.as_of { fail Problem.not_born_yet(player.name, player.born) }
-    careers[player.name] = career_of(player, known_clubs)
-  }
-
-  prove every name: Text {
-    careers.has(name) == dossier.players.map(player => player.name).has(name)
-  }
-
-  var entries = List<Entry>()
-  for competition in dossier.competitions { entries.push(entry_in(competition, dossier, careers)) }
+  known_clubs = dossiers.check_declarations(dossier)
+  careers = dossiers.careers_of(dossier, known_clubs)
+  entries = dossiers.entries_of(dossier, careers)
   Squad { club: dossier.club, as_of: dossier.as_of, known_clubs, careers, entries }
-}
-
-// There's a competition, every name is declared, and only once, no season is too short, no
-// exemption has an age without days, every player has been born, and no career contradicts itself.
-spec fn Dossier.is_sound(self) -> Bool {
-  clubs = @associations.values().flat_map(members => members)
-  players = @players.map(player => player.name)
-  not @competitions.is_empty()
-    and are_distinct(@associations.keys())
-    and are_distinct(clubs)
-    and are_distinct(players)
-    and are_distinct(@competitions.map(competition => competition.name))
-    and clubs.has(@club)
-    and (every player in @players {
-      player.born <= @as_of
-        and player.registrations.all(each => clubs.has(each.club))
-        and player.loans.all(each => clubs.has(each.club))
-        and player.academy.all(each => clubs.has(each.club))
-        and career.is_consistent(player.born, player.registrations, player.loans, player.academy)
-    })
-    and every competition in @competitions {
-      competition.training.associations.all(name => @associations.has(name))
-        and @is_member(@club, competition.training.associations)
-        and competition.list.all(name => players.has(name))
-        and competition.training.has_no_short_season()
-        and competition.exemptions.all(each => each.from_age == 0 or each.unbroken_days_at_club > 0)
-    }
-}
-
-// Each name has visible characters, and those differ from any other's by more than case.
-spec fn are_distinct(names: [Text]) -> Bool {
-  opaque
-
-  names.all(name => not key_of(name).is_empty()) and names.all_distinct(name => key_of(name))
-}
-
-spec fn are_careers_of(careers: Map<Text, Career>, players: [Player]) -> Bool {
-  careers.keys() == players.map(player => player.name) and every player in players {
-    careers.get(player.name) is some(found)
-      and found.is_made_from(player.born, player.registrations, player.loans, player.academy)
-  }
-}
-
-spec fn is_entry_for(entry: Entry, competition: Competition, dossier: Dossier) -> Bool {
-  entry.competition == competition.name
-    and entry.limits == competition.limits
-    and entry.list == competition.list
-    and entry.assessor.training == competition.training
-    and entry.assessor.exemptions == competition.exemptions
-    and entry.assessor.on == dossier.as_of.day_number()
-    and entry.assessor.home.club == dossier.club
-    and every club: Text {
-      entry.assessor.home.local_clubs.has(club)
-        == dossier.is_member(club, competition.training.associations)
-    }
-}
-
-spec fn Dossier.is_member(self, club: Str, associations: [Text]) -> Bool {
-  any name in associations {
-    @associations.get(name) is some(members) and members.has(club)
-  }
-}
-
-// Names that differ only in case, spacing or invisible characters are repeats, or one player could
-// be listed twice.
-fn check_names(section: Section, names: [Text]) {
-  claim succeeds == are_distinct(names)
-
-  if names.any(name => key_of(name).is_empty()) { fail Problem.blank_name(section) }
-  var seen = Set<Text>()
-  for at, name in names {
-    invariant every key: Text {
-      seen.has(key) == names[..at].any(each => key_of(each) == key)
-    }
-
-    if not seen.add(key_of(name)) { fail Problem.declared_twice(name) }
-  }
-}
-
-// The filter comes first, so that nothing is left between a letter and its accent.
-fn key_of(name: Str) -> Text {
-  claim never panics
-  claim terminates
-
-  unicode.name_key(Text.from_chars(name.char_list().filter(c => is_visible(c))))
-}
-
-fn is_visible(c: Char) -> Bool {
-  not (c.is_space() or unicode.category(c) is :control or unicode.is_default_ignorable(c))
-}
-
-fn career_of(player: Player, known_clubs: Set<Text>) -> Career {
-  claim if succeeds {
-    result.is_made_from(player.born, player.registrations, player.loans, player.academy)
-  }
-
-  claim succeeds
-    == (player.registrations.all(each => known_clubs.has(each.club))
-      and player.loans.all(each => known_clubs.has(each.club))
-      and player.academy.all(each => known_clubs.has(each.club))
-      and career.is_consistent(player.born, player.registrations, player.loans, player.academy))
-
-  clubs = player.registrations.map(each => each.club)
-    + player.loans.map(each => each.club)
-    + player.academy.map(each => each.club)
-  for club in clubs {
-    if not known_clubs.has(club) { fail Problem.unknown_club(club, player.name) }
-  }
-
-  Career.new(player.born, player.registrations, player.loans, player.academy) catch flaw {
-    fail Problem.bad_career(player.name, flaw)
-  }
-}
-
-fn entry_in(competition: Competition, dossier: Dossier, careers: Map<Text, Career>) -> Entry {
-  spec associations = competition.training.associations
-  claim if succeeds { is_entry_for(result, competition, dossier) }
-  claim succeeds
-    == (associations.all(name => dossier.associations.has(name))
-      and dossier.is_member(dossier.club, associations)
-      and competition.list.all(name => careers.has(name))
-      and competition.training.has_no_short_season()
-      and competition.exemptions.all(each => each.from_age == 0 or each.unbroken_days_at_club > 0))
-  claim if succeeds { competition.exemptions.all(each => each.waits_for_age()) }
-
-  if competition.training.entire_seasons is some(rule) and rule.is_too_short() {
-    fail Problem.short_season(competition.name, rule.from, rule.to)
-  }
-
-  for exemption in competition.exemptions {
-    if exemption.has_age_without_days() {
-      fail Problem.age_without_days(competition.name, exemption.from_age)
-    }
-  }
-
-  var local_clubs = List<Text>()
-  for name in competition.training.associations {
-    local_clubs.extend(
-      dossier.associations.get(name) else fail Problem.unknown_association(name, competition.name)
-    )
-  }
-
-  if not local_clubs.has(dossier.club) {
-    fail Problem.club_is_not_local(dossier.club, competition.name)
-  }
-
-  for name in competition.list {
-    if not careers.has(name) { fail Problem.unknown_player(name, competition.name) }
-  }
-
-  assessor = Assessor {
-    training: competition.training,
-    exemptions: competition.exemptions,
-    home: Home { club: dossier.club, local_clubs },
-    on: dossier.as_of.day_number(),
-  }
-
-  Entry {
-    competition: competition.name,
-    assessor,
-    limits: competition.limits,
-    list: competition.list,
-  }
 }
 
 // One review for each competition, in the dossier's order.

@@ -2,7 +2,10 @@
 import time { Date }
 import ./calendar { Day, MonthDay, Span }
 import ./career { AcademySpell, Loan, Registration }
-import ./standing { Standing }
+import ./dossiers { Competition, Dossier, Player }
+import ./places { Limits }
+import ../squad { Squad }
+import ./standing { Exemption, Standing }
 import ./training { Credit, Definition, Home, Label }
 
 pub fn date(text: Str) -> Date { Date.read(text) else panic("that isn't a date") }
@@ -62,4 +65,45 @@ pub fn can_all_be_seated(labels: [Label], club: Int, local: Int, open: Int) -> B
   (club > 0 and label is :club_trained and can_all_be_seated(rest, club - 1, local, open))
     or (local > 0 and label is not :not_local and can_all_be_seated(rest, club, local - 1, open))
     or (open > 0 and can_all_be_seated(rest, club, local, open - 1))
+}
+
+// Al had his training in Wales, which only the League counts as local. Bo is 19.
+pub fn sample_dossier() -> Dossier {
+  league = Competition {
+    name: "League",
+    limits: Limits { places: 1, reserved: 1 },
+    training: Definition { ..three_years(), associations: ["England", "Wales"] },
+    exemptions: [Exemption { born_from: date("2005-01-01") }],
+    list: ["Al", "Bo"],
+  }
+
+  cup = Competition {
+    name: "Cup",
+    limits: Limits { places: 2, reserved: 1 },
+    training: three_years(),
+    list: ["Al", "Bo"],
+  }
+
+  al = [registered("Valley", "2014-07-01", "2022-06-30"), registered("Town", "2022-07-01")]
+  Dossier {
+    club: "Town",
+    as_of: date("2026-09-01"),
+    associations: Map.of_pairs([("England", ["Town", "City"]), ("Wales", ["Valley"])]),
+    players: [
+      Player { name: "Al", born: date("2000-01-01"), registrations: al },
+      Player {
+        name: "Bo",
+        born: date("2007-01-01"),
+        registrations: [registered("Town", "2024-07-01")],
+      },
+    ],
+    competitions: [league, cup],
+  }
+}
+
+// Checks the sample once this change is made to it.
+pub fn changed(change: fn(edit Dossier)) -> Squad {
+  var dossier = sample_dossier()
+  change(edit dossier)
+  Squad.new(dossier)
 }
