@@ -4,9 +4,10 @@ pub module
 import time { Date }
 import ./src/calendar
 import ./src/career { Career }
-import ./src/departures { Listing }
+import ./src/departures
 import ./src/dossiers
 import ./src/entries { Entry }
+import ./src/lending
 import ./src/lists
 import ./src/places
 import ./src/plans
@@ -57,8 +58,8 @@ pub type Sheet = places.Sheet
 pub type Seat = places.Seat
 pub type Place = places.Place
 pub type Outcome = signings.Outcome
-pub type LendingCost = plans.LendingCost
-pub type Goal = plans.Goal
+pub type LendingCost = lending.LendingCost
+pub type Goal = lending.Goal
 pub type Departures = departures.Departures
 pub type PlanProblem = plans.PlanProblem
 
@@ -157,7 +158,11 @@ pub fn Squad.try_plan(self, plan: Plan) -> Appraisal fails PlanProblem {
 
   // Releasing the suggested players brings every list within its limits, and no fewer would.
   claim if succeeds and @after(plan) returns changed {
-    departures.is_true_of(result.departures, changed.listings(result.reviews), @free_to_leave(plan))
+    departures.is_true_of(
+      result.departures,
+      entries.listings(changed.entries, result.reviews),
+      plans.free_to_leave(plan, @careers),
+    )
   }
 
   // Nobody whom we keep, sign or borrow is suggested to leave.
@@ -171,8 +176,11 @@ pub fn Squad.try_plan(self, plan: Plan) -> Appraisal fails PlanProblem {
   reviews = changed.reviews()
   Appraisal {
     reviews,
-    lending_costs: @lending_costs(plan, changed),
-    departures: departures.find(changed.listings(reviews), @free_to_leave(plan)),
+    lending_costs: lending.costs(plan, @entries, @careers, changed.careers),
+    departures: departures.find(
+      entries.listings(changed.entries, reviews),
+      plans.free_to_leave(plan, @careers),
+    ),
   }
 }
 
@@ -181,99 +189,23 @@ pub fn Appraisal.is_clear(self) -> Bool { @reviews.all(review => review.verdict.
 
 spec fn Squad.allows(self, plan: Plan) -> Bool {
   plans.is_coherent(plan, @careers, @known_clubs, @entries.map(entry => entry.competition))
-    and plan.moves.all(move => plans.is_possible(move, @careers[move.player()], @club, @as_of))
+    and plans.are_possible(plan.moves, @careers, @club, @as_of)
 }
 
 // Whether this is the squad `before`, with the plan's moves recorded and nothing else changed.
 spec fn Squad.records(self, plan: Plan, before: Squad) -> Bool {
-  @careers.keys() == before.careers.keys()
-    and before.has_careers_after(@careers, plan.moves)
-    and @entries.size == before.entries.size
-    and every at, entry in before.entries {
-      @entries[at] == Entry { ..entry, list: @entries[at].list }
-        and plans.is_list_after(@entries[at].list, plan, entry.competition, entry.list)
-    }
-}
-
-spec fn Squad.has_careers_after(self, careers: Map<Text, Career>, moves: [Move]) -> Bool {
-  every name, after in careers {
-    @careers.get(name) is some(before)
-      and after.born == before.born
-      and after.academy == before.academy
-      and (after == before or moves.any(move => move.player() == name))
-      and moves.all(
-        move => move.player() != name or plans.is_recorded(move, before, after, @club, @as_of)
-      )
-  }
+  plans.are_recorded(plan.moves, before.careers, @careers, before.club, before.as_of)
+    and plans.are_entries_after(@entries, plan, before.entries)
 }
 
 fn Squad.after(self, plan: Plan) -> Squad {
   claim succeeds == @allows(plan)
   claim if succeeds { result.records(plan, self) }
 
-  plans.check_names(plan, @careers, @known_clubs, @entries.map(entry => entry.competition))
-  var careers = @careers
-  for at, move in plan.moves {
-    invariant every name: Text { careers.has(name) == @careers.has(name) }
-    invariant careers.keys() == @careers.keys()
-    invariant @has_careers_after(careers, plan.moves[..at])
-    invariant plan.moves[..at].all(
-      each => plans.is_possible(each, @careers[each.player()], @club, @as_of)
-    )
-
-    careers[move.player()] = plans.career_after(move, @careers[move.player()], @club, @as_of)
+  plans.check_coherent(plan, @careers, @known_clubs, @entries.map(entry => entry.competition))
+  Squad {
+    ..self,
+    careers: plans.careers_after(plan, @careers, @club, @as_of),
+    entries: plans.entries_after(plan, @entries),
   }
-
-  entries = @entries.map(entry => Entry {
-    ..entry,
-    list: plans.list_after(plan, entry.competition, entry.list),
-  })
-
-  Squad { ..self, careers, entries }
-}
-
-fn Squad.lending_costs(self, plan: Plan, changed: Squad) -> List<LendingCost> {
-  proved require plan.moves.all(
-    move => @careers.has(move.player()) and changed.careers.has(move.player())
-  )
-
-  lent = plan.moves.filter(move => move is :lend(_))
-  @entries.flat_map(entry => lent.flat_map(move => {
-    name = move.player()
-    prove changed.careers.has(name)  // This keeps the proof that a plan never panics quick.
-    before = entry.assessor.assess(name, @careers[name])
-    after = entry.assessor.assess(name, changed.careers[name])
-    plans.lending_costs(entry.competition, name, before.forecast, after.forecast)
-  }))
-}
-
-// Each competition's limits and list, with the standings that its review gives.
-fn Squad.listings(self, reviews: [Review]) -> List<Listing> {
-  proved require reviews.size == @entries.size
-  proved require every at, entry in @entries { entry.is_answered_by(reviews[at], @careers) }
-
-  // These are the lists that the verdicts are on.
-  claim result.size == reviews.size and every at, listing in result {
-    reviews[at].verdict == lists.judge(listing.limits, listing.list)
-      and listing.limits == @entries[at].limits
-      and listing.list == @entries[at].list.map(name => reviews[at].standings[name])
-  }
-
-  List.filled_by(reviews.size, at => Listing {
-    limits: @entries[at].limits,
-    list: @entries[at].list.map(name => reviews[at].standings[name]),
-  })
-}
-
-// Those who may be suggested to leave, in the dossier's order.
-fn Squad.free_to_leave(self, plan: Plan) -> List<Text> {
-  claim result.all_distinct(name => name)
-  claim every name: Text {
-    result.has(name)
-      == (@careers.has(name)
-        and not plan.keep.has(name)
-        and plan.moves.all(move => move.player() != name))
-  }
-
-  @careers.keys().filter(name => plans.may_leave(plan, name))
 }

@@ -4,10 +4,11 @@ import sim
 import time { Date }
 import ./career { AcademySpell, Loan, LoanCredit, Registration }
 import ./departures { Departures }
+import ./lending { Goal, LendingCost }
 import ./lists { Breach, Verdict }
 import ./model { Allowance, Birth, CarriedOn, Club, Fixtures, History, Rules, Schooling, Stretch }
 import ./places { Limits, Place }
-import ./plans { Borrow, Goal, Lend, LendingCost, Move, Plan, Release, Sign }
+import ./plans { Borrow, Lend, Move, Plan, Release, Sign }
 import ./samples { can_all_be_seated, date }
 import ./signings { Outcome }
 import ../squad { Appraisal, Competition, Dossier, Impact, Player, Review, Squad }

@@ -1,5 +1,6 @@
 // The club's entry in one competition, and what comes of reviewing it or adding a signing to it.
 import ./career { Career }
+import ./departures { Listing }
 import ./lists { Verdict }
 import ./places { Limits }
 import ./signings { Outcome }
@@ -40,12 +41,34 @@ pub spec fn Entry.is_answered_by(self, review: Review, careers: Map<Text, Career
   review.competition == @competition
     and (every name: Text { review.standings.has(name) == careers.has(name) })
     and (every name, given in review.standings { @is_standing_of(careers, name, given) })
-    and @list.all(name => review.standings.has(name))
+    and @is_judged_in(review)
+}
+
+spec fn Entry.is_judged_in(self, review: Review) -> Bool {
+  @list.all(name => review.standings.has(name))
     and review.verdict == lists.judge(@limits, @list.map(name => review.standings[name]))
 }
 
 spec fn Entry.is_standing_of(self, careers: Map<Text, Career>, name: Str, given: Standing) -> Bool {
   given.player == name and careers.get(name) is some(player) and @assessor.is_true_of(given, player)
+}
+
+// Each competition's limits and list, with the standings that its review gives.
+pub fn listings(entries: [Entry], reviews: [Review]) -> List<Listing> {
+  proved require reviews.size == entries.size
+  proved require every at, entry in entries { entry.is_judged_in(reviews[at]) }
+
+  // These are the lists that the verdicts are on.
+  claim result.size == reviews.size and every at, listing in result {
+    reviews[at].verdict == lists.judge(listing.limits, listing.list)
+      and listing.limits == entries[at].limits
+      and listing.list == entries[at].list.map(name => reviews[at].standings[name])
+  }
+
+  List.filled_by(reviews.size, at => Listing {
+    limits: entries[at].limits,
+    list: entries[at].list.map(name => reviews[at].standings[name]),
+  })
 }
 
 // What adding one of the dossier's players to a competition's list would do. `verdict` is on the

@@ -3,8 +3,8 @@ import json { Json }
 import time { Date }
 import ./calendar { Day, Span, forever }
 import ./career { Career }
+import ./entries { Entry }
 import ./spells { Spell }
-import ./training { Milestone }
 
 // `keep` names the players who won't be let go.
 pub data Plan { moves: List<Move>, keep: List<Text> = [] }
@@ -88,8 +88,14 @@ fn Move.only_lists(self) -> List<Text>? {
   }
 }
 
-// Fails with a PlanProblem if a name isn't declared, or the plan contradicts itself.
-pub fn check_names(plan: Plan, careers: Map<Text, Career>, clubs: Set<Text>, competitions: [Text]) {
+// Fails with a PlanProblem if a name isn't declared, a player has a second move, or one who's kept
+// is lent or released.
+pub fn check_coherent(
+  plan: Plan,
+  careers: Map<Text, Career>,
+  clubs: Set<Text>,
+  competitions: [Text],
+) {
   claim succeeds == is_coherent(plan, careers, clubs, competitions)
 
   for player in plan.keep {
@@ -145,8 +151,60 @@ spec fn Move.is_declared(
   }
 }
 
+// Everyone's career once the moves are made. Fails with a PlanProblem if one can't be made.
+pub fn careers_after(
+  plan: Plan,
+  before: Map<Text, Career>,
+  club: Str,
+  as_of: Date,
+) -> Map<Text, Career> {
+  proved require plan.moves.all(move => before.has(move.player()))
+  proved require plan.moves.all_distinct(move => move.player())
+  claim succeeds == are_possible(plan.moves, before, club, as_of)
+  claim if succeeds { are_recorded(plan.moves, before, result, club, as_of) }
+
+  var careers = before
+  for at, move in plan.moves {
+    invariant every name: Text { careers.has(name) == before.has(name) }
+    invariant are_recorded(plan.moves[..at], before, careers, club, as_of)
+    invariant are_possible(plan.moves[..at], before, club, as_of)
+
+    careers[move.player()] = career_after(move, before[move.player()], club, as_of)
+  }
+
+  careers
+}
+
+pub spec fn are_possible(
+  moves: [Move],
+  careers: Map<Text, Career>,
+  club: Str,
+  as_of: Date,
+) -> Bool {
+  moves.all(
+    move => careers.get(move.player()) is some(player) and is_possible(move, player, club, as_of)
+  )
+}
+
+// Whether each of these moves is recorded, and nothing else has changed.
+pub spec fn are_recorded(
+  moves: [Move],
+  before: Map<Text, Career>,
+  after: Map<Text, Career>,
+  club: Str,
+  as_of: Date,
+) -> Bool {
+  after.keys() == before.keys() and every name, now in after {
+    before.get(name) is some(was)
+      and now.born == was.born
+      and now.academy == was.academy
+      and (now == was or moves.any(move => move.player() == name))
+      and moves.all(move => move.player() != name or is_recorded(move, was, now, club, as_of))
+  }
+}
+
 // His career once `club` has made this move. Fails with a PlanProblem if it can't be made.
-pub fn career_after(move: Move, before: Career, club: Str, as_of: Date) -> Career {
+fn career_after(move: Move, before: Career, club: Str, as_of: Date) -> Career {
   claim succeeds == is_possible(move, before, club, as_of)
   claim if succeeds {
     result.born == before.born
@@ -178,7 +236,7 @@ pub fn career_after(move: Move, before: Career, club: Str, as_of: Date) -> Caree
   }
 }
 
-pub spec fn is_possible(move: Move, player: Career, club: Str, as_of: Date) -> Bool {
+spec fn is_possible(move: Move, player: Career, club: Str, as_of: Date) -> Bool {
   opaque
 
   today = as_of.day_number()
@@ -195,7 +253,7 @@ pub spec fn is_possible(move: Move, player: Career, club: Str, as_of: Date) -> B
 }
 
 // The days before `as_of` are as they were, and each later one is as the move says.
-pub spec fn is_recorded(move: Move, before: Career, after: Career, club: Str, as_of: Date) -> Bool {
+spec fn is_recorded(move: Move, before: Career, after: Career, club: Str, as_of: Date) -> Bool {
   opaque
 
   every day: Day {
@@ -222,8 +280,27 @@ fn loan_span(player: Str, as_of: Date, to: Date) -> Span {
   Span.of_dates(as_of, to)
 }
 
+// The club's entries once the moves are made. Only their lists change.
+pub fn entries_after(plan: Plan, before: [Entry]) -> List<Entry> {
+  claim are_entries_after(result, plan, before)
+  claim every at, entry in result {
+    entry.list.all(
+      name => before[at].list.has(name) or plan.moves.any(move => move.player() == name)
+    )
+  }
+
+  before.map(entry => Entry { ..entry, list: list_after(plan, entry.competition, entry.list) })
+}
+
+pub spec fn are_entries_after(after: [Entry], plan: Plan, before: [Entry]) -> Bool {
+  after.size == before.size and every at, entry in before {
+    after[at] == Entry { ..entry, list: after[at].list }
+      and is_list_after(after[at].list, plan, entry.competition, entry.list)
+  }
+}
+
 // A competition's list once the moves are made.
-pub fn list_after(plan: Plan, competition: Str, list: [Text]) -> List<Text> {
+fn list_after(plan: Plan, competition: Str, list: [Text]) -> List<Text> {
   claim every name in result {
     list.has(name) or plan.moves.any(move => move.player() == name)
   }
@@ -237,7 +314,7 @@ pub fn list_after(plan: Plan, competition: Str, list: [Text]) -> List<Text> {
 }
 
 // Those who stay keep their order, and those who are added follow in the plan's.
-pub spec fn is_list_after(after: [Text], plan: Plan, competition: Str, before: [Text]) -> Bool {
+spec fn is_list_after(after: [Text], plan: Plan, competition: Str, before: [Text]) -> Bool {
   opaque
 
   staying = before.filter(
@@ -262,38 +339,17 @@ fn Move.joins(self, competition: Str) -> Bool {
   names.has(competition)
 }
 
-// Whether he may be suggested to leave as well.
-pub fn may_leave(plan: Plan, player: Str) -> Bool {
-  not plan.keep.has(player) and plan.moves.all(move => move.player() != player)
-}
+// Those who may be suggested to leave as well, in the dossier's order.
+pub fn free_to_leave(plan: Plan, careers: Map<Text, Career>) -> List<Text> {
+  claim result.all_distinct(name => name)
+  claim every name: Text {
+    result.has(name)
+      == (careers.has(name)
+        and not plan.keep.has(name)
+        and plan.moves.all(move => move.player() != name))
+  }
 
-// What a loan may keep a player from becoming. Either label makes him locally trained.
-pub table Goal    | title: Str {
-  locally_trained | "locally trained"
-  club_trained    | "club-trained"
-}
-
-// A loan puts off the date on which he'd reach a goal. With no `from`, he no longer would.
-pub data LendingCost {
-  competition: Text,
-  player: Text,
-  goal: Goal = :club_trained,
-  from: Date?,
-  instead_of: Date,
-}
-
-// Compares his forecasts without the loan and with it. Each label that he was due has its own cost,
-// so one who was going straight to club-trained has just that.
-pub fn lending_costs(
-  competition: Str,
-  player: Str,
-  before: [Milestone],
-  after: [Milestone],
-) -> List<LendingCost> {
-  before.filter_map(due => {
-    goal: Goal = if due.label is :club_trained { :club_trained } else { :locally_trained }
-    from = after.first_where(each => goal is :locally_trained or each.label is :club_trained)?.on
-    if from is some(date) and date <= due.on { return none }
-    LendingCost { competition, player, goal, from, instead_of: due.on }
+  careers.keys().filter(name => {
+    not plan.keep.has(name) and plan.moves.all(move => move.player() != name)
   })
 }

@@ -3,9 +3,9 @@ import printf
 import unicode
 import ./departures { Departures }
 import ./entries { Impact, Review }
+import ./lending { LendingCost }
 import ./lists { Breach, Verdict }
 import ./places { Place }
-import ./plans { LendingCost }
 import ./signings { Outcome }
 import ../squad { Appraisal }
 import ./standing { Standing }
