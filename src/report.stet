@@ -7,7 +7,7 @@ import ./lending { LendingCost }
 import ./lists { Breach, Verdict }
 import ./places { Place }
 import ./signings { Outcome }
-import ../squad { Appraisal }
+import ./squads { Appraisal }
 import ./standing { Standing }
 import ./training { Credit, Milestone }
 

@@ -1,4 +1,9 @@
-import ./src/samples { changed, date, loaned, month_day, registered, sample_dossier }
+import ./career { LoanCredit, Registration }
+import ./dossiers { Competition, Player }
+import ./places { Limits }
+import ./samples { changed, date, loaned, month_day, registered, sample_dossier }
+import ./standing { Exemption }
+import ./training { Definition, EntireSeasons }
 
 test "one squad passes in one competition and fails in another" {
   [league, cup] = Squad.new(sample_dossier()).reviews() else panic("there are two competitions")
