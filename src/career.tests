@@ -1,12 +1,4 @@
-import ./samples { date, day, loaned, registered, schooled, span }
-
-fn career_of(
-  registrations: [Registration],
-  loans: [Loan] = [],
-  academy: [AcademySpell] = [],
-) -> Career {
-  Career.new(date("2004-05-10"), registrations, loans, academy)
-}
+import ./samples { career_of, date, day, loaned, registered, schooled, span }
 
 // Neither of these counts academies.
 const to_parent = Crediting { loans_count_for: :parent, academy_counts: false }
@@ -53,9 +45,9 @@ test "a history that contradicts itself is refused" {
     "Town",
     date("2021-01-02"),
   )
-  expect career_of([registered("Town", "2004-05-09")]) fails Flaw.starts_before_birth(
+  expect career_of([registered("Town", "2000-03-09")]) fails Flaw.starts_before_birth(
     "Town",
-    date("2004-05-09"),
+    date("2000-03-09"),
   )
   expect career_of([town, registered("City", "2021-06-30")]) fails Flaw.registered_twice(
     "Town",

@@ -7,9 +7,9 @@ import ./departures { Departures }
 import ./lending { Goal, LendingCost }
 import ./lists { Breach, Verdict }
 import ./model { Allowance, Birth, CarriedOn, Club, Fixtures, History, Rules, Schooling, Stretch }
-import ./places { Limits, Place }
+import ./places { Place }
 import ./plans { Borrow, Lend, Move, Plan, Release, Sign }
-import ./samples { can_all_be_seated, date }
+import ./samples { can_all_be_seated, date, limits_of }
 import ./signings { Outcome }
 import ../squad { Appraisal, Competition, Dossier, Impact, Player, Review, Squad }
 import ./standing { Standing }
@@ -86,11 +86,7 @@ fn dossier_of(histories: [History], cups: [Cup], as_of: Date) -> Dossier {
     players: List.filled_by(names.size, at => model.player_of(names[at], histories[at])),
     competitions: cups.map(cup => Competition {
       name: cup.name,
-      limits: Limits {
-        places: cup.club + cup.local + cup.open,
-        reserved: cup.club + cup.local,
-        reserved_for_club_trained: cup.club,
-      },
+      limits: limits_of(cup.club, cup.local, cup.open),
       training: model.definition_of(cup.rules),
       exemptions: model.exemptions_of(cup.rules),
       list: cup.list.map(at => names[at]),

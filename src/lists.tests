@@ -1,6 +1,4 @@
-import ./samples { senior }
-
-const one_of_each = Limits { places: 3, reserved: 2, reserved_for_club_trained: 1 }
+import ./samples { one_of_each, senior }
 
 test "a short list passes, with its reserved places empty" {
   verdict = judge(one_of_each, [senior("Al", :not_local)])

@@ -322,14 +322,14 @@ fn assessor_of(rules: Rules, today: Date) -> Assessor {
   }
 }
 
-fn career_of(history: History) -> Career {
+fn career_from(history: History) -> Career {
   sam = player_of("Sam", history)
   Career.new(sam.born, sam.registrations, sam.loans, sam.academy)
 }
 
 // The refusal has to name two clubs whose academies he's in on the day that it gives.
 fn expect_clash(history: History) {
-  _ = career_of(history) catch flaw {
+  _ = career_from(history) catch flaw {
     :in_two_academies(first, second, on) = flaw else panic("he has no other flaw")
     spells = player_of("Sam", history).academy.filter(spell => spell.from <= on <= spell.to)
     clubs = spells.map(spell => spell.club)
@@ -344,7 +344,7 @@ test "a standing is what a day-by-day diary shows" (drawn: History, rules: Rules
   // A drawn clash is refused, and then mended so that the rest is still assessed.
   history = without_clashes(drawn)
   if history != drawn { expect_clash(drawn) }
-  player = career_of(history)
+  player = career_from(history)
 
   // A drawn day seldom falls in a short loan, so both ends of the first few stretches are tried
   // too.

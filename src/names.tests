@@ -1,7 +1,7 @@
 import sim
 import ./dossiers { Competition, Player, Section }
 import ./samples { sample_dossier }
-import ../squad { Squad }
+import ./squads { Squad }
 
 // Unicode's White_Space, Cc and Default_Ignorable_Code_Point, as the first and last of each range.
 const unseen: List<(Int, Int)> = [

@@ -1,4 +1,4 @@
-import ./samples { can_all_be_seated }
+import ./samples { Few, can_all_be_seated, limits_of }
 
 const european = Limits { places: 25, reserved: 8, reserved_for_club_trained: 4 }
 
@@ -25,21 +25,13 @@ test "a list is shorter by each reserved place that it can't fill" {
   expect european_sheet(1, 9, 30).empty_reserved() == 3
 }
 
-type Few = Int where 0 <= it <= 2
-
 test "a player is turned away only if no arrangement has room" (
   club: Few,
   local: Few,
   open: Few,
   labels: List<Label>,
 ) {
-  limits = Limits {
-    places: club + local + open,
-    reserved: club + local,
-    reserved_for_club_trained: club,
-  }
-
-  var sheet = Sheet.new(limits)
+  var sheet = Sheet.new(limits_of(club, local, open))
   for at, label in labels {
     has_room = can_all_be_seated(sheet.seats.map(seat => seat.label) + [label], club, local, open)
     sheet.offer("player {at}", label)

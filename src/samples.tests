@@ -1,10 +1,10 @@
 // Short ways to write the values that tests need, and a search that several of them share.
 import time { Date }
 import ./calendar { Day, MonthDay, Span }
-import ./career { AcademySpell, Loan, Registration }
+import ./career { AcademySpell, Career, Loan, Registration }
 import ./dossiers { Competition, Dossier, Player }
 import ./places { Limits }
-import ../squad { Squad }
+import ./squads { Squad }
 import ./standing { Exemption, Standing }
 import ./training { Credit, Definition, Home, Label }
 
@@ -27,6 +27,15 @@ pub fn loaned(club: Str, from: Str, to: Str) -> Loan {
 
 pub fn schooled(club: Str, from: Str, to: Str) -> AcademySpell {
   AcademySpell { club, from: date(from), to: date(to) }
+}
+
+// He's born on 2000-03-10, so he turns 15 on 2015-03-10, and 21 on 2021-03-10.
+pub fn career_of(
+  registrations: [Registration],
+  loans: [Loan] = [],
+  academy: [AcademySpell] = [],
+) -> Career {
+  Career.new(date("2000-03-10"), registrations, loans, academy)
 }
 
 pub fn town() -> Home { Home { club: "Town", local_clubs: ["Town", "City"] } }
@@ -57,6 +66,16 @@ pub fn senior(player: Str, label: Label) -> Standing {
     forecast: [],
   }
 }
+
+// A number of places that's small enough for a drawn list to fill.
+pub type Few = Int where 0 <= it <= 2
+
+// The limits of a list with these numbers of club, local and open places.
+pub fn limits_of(club: Int, local: Int, open: Int) -> Limits {
+  Limits { places: club + local + open, reserved: club + local, reserved_for_club_trained: club }
+}
+
+pub const one_of_each = limits_of(1, 1, 1)
 
 // Tries every way to hand out these numbers of club, local and open places.
 pub fn can_all_be_seated(labels: [Label], club: Int, local: Int, open: Int) -> Bool {

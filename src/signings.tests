@@ -1,6 +1,4 @@
-import ./samples { senior }
-
-const one_of_each = Limits { places: 3, reserved: 2, reserved_for_club_trained: 1 }
+import ./samples { Few, limits_of, one_of_each, senior }
 
 fn outcome_of(limits: Limits, list: [Standing], signing: Standing) -> Outcome {
   outcome(lists.judge(limits, list), signing)
@@ -39,8 +37,6 @@ test "nobody can make way if every place is reserved" {
   expect outcome_of(all_reserved, [senior("Al", :club_trained)], senior("Zed", :not_local))
     == :no_place
 }
-
-type Few = Int where 0 <= it <= 2
 
 type Name = Int where 0 <= it <= 11
 
@@ -98,12 +94,7 @@ test "the outcome is what judging the new lists would show" (
   open: Few,
   names: List<Named>,
 ) {
-  limits = Limits {
-    places: club + local + open,
-    reserved: club + local,
-    reserved_for_club_trained: club,
-  }
-
+  limits = limits_of(club, local, open)
   for proposed in [list_of(names), list_of(names.map(named => Named { ..named, quirk: none }))] {
     for named in proposed { expect_outcome_by_judging(limits, proposed, named) }
     for label in Label.all {

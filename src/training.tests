@@ -1,13 +1,5 @@
-import ./career { AcademySpell, Loan, Registration }
-import ./samples { date, day, loaned, month_day, registered, schooled, span, three_years, town }
-
-// He turns 15 on 2015-03-10, and 21 on 2021-03-10.
-fn career_of(
-  registrations: [Registration],
-  loans: [Loan] = [],
-  academy: [AcademySpell] = [],
-) -> Career {
-  Career.new(date("2000-03-10"), registrations, loans, academy)
+import ./samples {
+  career_of, date, day, loaned, month_day, registered, schooled, span, three_years, town,
 }
 
 fn label_of(rules: Definition, player: Career, on: Str = "2030-01-01") -> Label {
