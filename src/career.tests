@@ -1,4 +1,4 @@
-import ./samples { career_of, date, day, loaned, registered, schooled, span }
+import ./samples { career_of, date, day, loaned, registered, in_academy, span }
 
 // Neither of these counts academies.
 const to_parent = Crediting { loans_count_for: :parent, academy_counts: false }
@@ -115,15 +115,15 @@ fn shares(career: Career, loans_count_for: LoanCredit = :borrower) -> List<Int> 
 
 test "a day at one club counts once, however many spells cover it" {
   academy = [
-    schooled("Town", "2021-01-01", "2021-01-20"),
-    schooled("Town", "2021-01-11", "2021-02-10"),
+    in_academy("Town", "2021-01-01", "2021-01-20"),
+    in_academy("Town", "2021-01-11", "2021-02-10"),
   ]
   expect shares(career_of([registered("Town", "2021-02-01", "2021-02-28")], [], academy))
     == [59, 0, 59]
 }
 
 test "a registration or a loan keeps its day from another club's academy" {
-  january = [schooled("Town", "2021-01-01", "2021-01-31")]
+  january = [in_academy("Town", "2021-01-01", "2021-01-31")]
   expect shares(career_of([registered("City", "2021-01-11", "2021-01-20")], [], january))
     == [21, 10, 31]
   expect shares(career_of([registered("Porto", "2021-01-11", "2021-01-20")], [], january))
@@ -132,7 +132,7 @@ test "a registration or a loan keeps its day from another club's academy" {
   lent = career_of(
     [registered("Town", "2021-01-01", "2021-01-31")],
     [loaned("City", "2021-01-11", "2021-01-20")],
-    [schooled(each("Town", "City"), "2021-01-01", "2021-01-31")],
+    [in_academy(each("Town", "City"), "2021-01-01", "2021-01-31")],
   )
   expect shares(lent, :borrower) == [21, 10, 31]
   expect shares(lent, :parent) == [31, 0, 31]
@@ -140,15 +140,15 @@ test "a registration or a loan keeps its day from another club's academy" {
 
 test "two academies may follow each other, but can't share a day" {
   town: List<AcademySpell> = [
-    schooled("Town", "2021-01-01", "2021-01-31"),
-    schooled("Town", "2021-01-05", "2021-01-10"),
+    in_academy("Town", "2021-01-01", "2021-01-31"),
+    in_academy("Town", "2021-01-05", "2021-01-10"),
   ]
-  expect shares(career_of([], [], [schooled("City", "2021-02-01", "2021-02-10")] + town))
+  expect shares(career_of([], [], [in_academy("City", "2021-02-01", "2021-02-10")] + town))
     == [31, 10, 41]
 
   // It makes no difference that a registration has the day.
   from = each("2021-01-02", "2021-01-20", "2021-01-31")
-  academy = [schooled("City", from, "2021-02-10")] + town
+  academy = [in_academy("City", from, "2021-02-10")] + town
   expect career_of([registered("Porto", "2020-01-01")], [], academy) fails Flaw.in_two_academies(
     "Town",
     "City",
@@ -158,7 +158,7 @@ test "two academies may follow each other, but can't share a day" {
 
 test "an academy makes him nobody's player, and adds nothing to a run" {
   career = career_of([registered("Town", "2021-02-01")], academy: [
-    schooled("Town", "2021-01-01", "2021-01-31"),
+    in_academy("Town", "2021-01-01", "2021-01-31"),
   ])
   expect not career.belongs_to("Town", day("2021-01-31"))
   expect not career.is_registered_throughout("Town", span("2021-01-31", "2021-02-01"))

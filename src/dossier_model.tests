@@ -6,7 +6,9 @@ import ./career { AcademySpell, Loan, LoanCredit, Registration }
 import ./departures { Departures }
 import ./lending { Goal, LendingCost }
 import ./lists { Breach, Verdict }
-import ./model { Allowance, Birth, CarriedOn, Club, Fixtures, History, Rules, Schooling, Stretch }
+import ./model {
+  DrawnExemption, Birth, CarriedOn, Club, Fixtures, History, Rules, DrawnAcademySpell, Stretch,
+}
 import ./places { Place }
 import ./plans { Borrow, Lend, Move, Plan, Release, Sign }
 import ./samples { can_all_be_seated, date, limits_of }
@@ -35,12 +37,12 @@ fn drawn_history() -> History {
     birth: sim.one_of(Birth.all),
     stretches,
     has_no_end: Sim.below(10) > 0,
-    academy: List.filled_by(Sim.below(4), _ => drawn_schooling()),
+    academy: List.filled_by(Sim.below(4), _ => drawn_academy_spell()),
   })
 }
 
-fn drawn_schooling() -> Schooling {
-  Schooling {
+fn drawn_academy_spell() -> DrawnAcademySpell {
+  DrawnAcademySpell {
     club: sim.one_of(Club.all),
     start: sim.one_of([0, Sim.below(1000)]),
     days: 1 + Sim.below(500),
@@ -55,9 +57,9 @@ fn drawn_rules() -> Rules {
     fixtures: sim.one_of(Fixtures.all),
     days: 300 + Sim.below(200),
     seasons: Sim.below(3),
-    loans: sim.one_of(LoanCredit.all),
-    counts_academy: Sim.below(2) == 0,
-    allowances: List.filled_by(Sim.below(2), _ => Allowance {
+    loans_count_for: sim.one_of(LoanCredit.all),
+    academy_counts: Sim.below(2) == 0,
+    exemptions: List.filled_by(Sim.below(2), _ => DrawnExemption {
       birth: sim.one_of(Birth.all),
       shift: Sim.below(2),
       unbroken_days: 1 + Sim.below(500),
@@ -224,14 +226,14 @@ test "academy time changes nothing but training, and only where it counts" (_run
   as_of = model.after(date("2004-03-01"), Sim.below(900))
   histories = names.map(_ => drawn_history())
   cup = drawn_cup("Cup")
-  cups = [false, true].map(counts_academy => Cup {
+  cups = [false, true].map(academy_counts => Cup {
     ..cup,
-    name: "Cup {counts_academy}",
-    rules: Rules { ..cup.rules, counts_academy },
+    name: "Cup {academy_counts}",
+    rules: Rules { ..cup.rules, academy_counts },
   })
 
-  unschooled = histories.map(history => History { ..history, academy: [] })
-  without = Squad.new(dossier_of(unschooled, cups, as_of)).reviews()
+  never_in_academy = histories.map(history => History { ..history, academy: [] })
+  without = Squad.new(dossier_of(never_in_academy, cups, as_of)).reviews()
   reviews = Squad.new(dossier_of(histories, cups, as_of)).reviews()
   expect without[1] == Review { ..without[0], competition: "Cup true" }
   expect reviews[0] == without[0]
@@ -477,7 +479,7 @@ test "entering a stay or a loan as several back-to-back spells changes no answer
   as_of = model.after(date("2004-03-01"), Sim.below(900))
   cups = [drawn_cup("League"), drawn_cup("Cup")]
   var histories = names.map(_ => drawn_history())
-  histories[0].academy.push(drawn_schooling())  // This one may clash.
+  histories[0].academy.push(drawn_academy_spell())  // This one may clash.
   dossier = dossier_of(histories, cups, as_of)
   plans = names.map(name => Plan { moves: [drawn_move(name, as_of)] })
   expect answers_to(in_pieces(dossier), plans) == answers_to(dossier, plans)

@@ -1,4 +1,4 @@
-import ./samples { changed, date, loaned, month_day, sample_dossier, schooled, three_years }
+import ./samples { changed, date, loaned, month_day, sample_dossier, in_academy, three_years }
 import ./training { EntireSeasons }
 
 test "a name that isn't declared is refused" {
@@ -11,7 +11,7 @@ test "a name that isn't declared is refused" {
     d => d.players[1].loans.push(loaned("Porto", "2025-01-01", "2025-06-30"))
   ) fails Problem.unknown_club("Porto", "Bo")
   expect changed(
-    d => d.players[1].academy.push(schooled("Porto", "2020-01-01", "2020-06-30"))
+    d => d.players[1].academy.push(in_academy("Porto", "2020-01-01", "2020-06-30"))
   ) fails Problem.unknown_club("Porto", "Bo")
   expect changed(d => d.competitions[1].list.push("Cy")) fails Problem.unknown_player("Cy", "Cup")
   expect changed(

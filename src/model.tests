@@ -19,14 +19,14 @@ pub data Stretch { parent: Club?, borrower: Club?, days: Length, carries_on: Car
 pub type CarriedOn = nothing | registration | loan
 
 // A spell in an academy, which starts so many days after his birth, whatever else he's doing.
-pub data Schooling { club: Club, start: Offset, days: Length }
+pub data DrawnAcademySpell { club: Club, start: Offset, days: Length }
 
 // With `has_no_end`, the registration of the last stretch goes on for good.
 pub data History {
   birth: Birth,
   stretches: List<Stretch>,
   has_no_end: Bool,
-  academy: List<Schooling>,
+  academy: List<DrawnAcademySpell>,
 }
 
 data Page { date: Date, parent: Club?, playing: Club?, academy: Club? = none }
@@ -53,21 +53,21 @@ pub data Rules {
   fixtures: Fixtures,
   days: Length,
   seasons: Years,
-  loans: LoanCredit,
-  counts_academy: Bool,
-  allowances: List<Allowance>,
+  loans_count_for: LoanCredit,
+  academy_counts: Bool,
+  exemptions: List<DrawnExemption>,
   counts_foreign: Bool,
-} where allowances.size <= 2
+} where exemptions.size <= 2
 
 fn Rules.local_clubs(self) -> List<Club> {
   if @counts_foreign { [:ours, :local, :foreign] } else { [:ours, :local] }
 }
 
 // An exemption, whose date of birth is within a day of one that a player may have.
-pub data Allowance { birth: Birth, shift: Shift, unbroken_days: Length?, from_age: Years }
+pub data DrawnExemption { birth: Birth, shift: Shift, unbroken_days: Length?, from_age: Years }
 pub type Shift = Int where -1 <= it <= 1
 
-fn Allowance.born_from(self) -> Date { after(date(@birth.text), @shift) }
+fn DrawnExemption.born_from(self) -> Date { after(date(@birth.text), @shift) }
 
 pub fn after(day: Date, days: Int) -> Date { day.plus_days(days) else panic("the diary is short") }
 
@@ -91,7 +91,7 @@ fn settled(stretches: [Stretch]) -> List<Stretch> {
 
 // Leaves out each academy spell that has a day of an earlier one at another club.
 pub fn without_clashes(history: History) -> History {
-  var academy = List<Schooling>(), clubs = Map<Int, Club>()
+  var academy = List<DrawnAcademySpell>(), clubs = Map<Int, Club>()
   for spell in history.academy {
     days = List.filled_by(spell.days, at => spell.start + at)
     if days.any(day => clubs.get(day) is some(club) and club != spell.club) { continue }
@@ -155,8 +155,8 @@ fn credits(pages: [Page], rules: Rules, clubs: [Club]) -> List<Credit> {
       :seasons => first_season <= season_on(page.date, starts) <= last_season
     }
 
-    signed_for = if rules.loans is :parent { page.parent } else { page.playing }
-    club = if rules.counts_academy and signed_for is none { page.academy } else { signed_for }
+    signed_for = if rules.loans_count_for is :parent { page.parent } else { page.playing }
+    club = if rules.academy_counts and signed_for is none { page.academy } else { signed_for }
     counts = is_in_window and club is some(known) and clubs.has(known)
     today = (page.date.month, page.date.day)
     is_unbroken = counts and (is_unbroken or today == (first.month, first.day))
@@ -207,13 +207,13 @@ fn forecast(pages: [Page], rules: Rules, on: Int) -> List<Milestone> {
   milestones
 }
 
-fn is_exempt(pages: [Page], allowance: Allowance, on: Int) -> Bool {
+fn is_exempt(pages: [Page], exemption: DrawnExemption, on: Int) -> Bool {
   born = pages[0].date
-  if born < allowance.born_from() { return false }
-  needed = allowance.unbroken_days else return true
+  if born < exemption.born_from() { return false }
+  needed = exemption.unbroken_days else return true
   var run = 0
   for page in pages[..on] {
-    counts = page.playing == :ours and age_on(page.date, born) >= allowance.from_age
+    counts = page.playing == :ours and age_on(page.date, born) >= exemption.from_age
     run = if counts { run + 1 } else { 0 }
     if run == needed { return true }
   }
@@ -245,7 +245,7 @@ fn standing_in(pages: [Page], name: Str, rules: Rules, today: Date) -> Standing 
     player: name,
     presence,
     label: labels(pages, rules)[on],
-    is_exempt: rules.allowances.any(allowance => is_exempt(pages, allowance, on)),
+    is_exempt: rules.exemptions.any(exemption => is_exempt(pages, exemption, on)),
     club_credit: credits(pages, rules, [:ours])[on],
     local_credit: credits(pages, rules, rules.local_clubs())[on],
     forecast: forecast(pages, rules, on),
@@ -300,16 +300,16 @@ pub fn definition_of(rules: Rules) -> Definition {
     season_starts: month_day(rules.fixtures.starts),
     days: rules.days,
     entire_seasons,
-    loans_count_for: rules.loans,
-    academy_counts: rules.counts_academy,
+    loans_count_for: rules.loans_count_for,
+    academy_counts: rules.academy_counts,
   }
 }
 
 pub fn exemptions_of(rules: Rules) -> List<Exemption> {
-  rules.allowances.map(allowance => Exemption {
-    born_from: allowance.born_from(),
-    unbroken_days_at_club: allowance.unbroken_days else 0,
-    from_age: u8(allowance.from_age),
+  rules.exemptions.map(exemption => Exemption {
+    born_from: exemption.born_from(),
+    unbroken_days_at_club: exemption.unbroken_days else 0,
+    from_age: u8(exemption.from_age),
   })
 }
 

@@ -25,7 +25,7 @@ pub fn loaned(club: Str, from: Str, to: Str) -> Loan {
   Loan { club, from: date(from), to: date(to) }
 }
 
-pub fn schooled(club: Str, from: Str, to: Str) -> AcademySpell {
+pub fn in_academy(club: Str, from: Str, to: Str) -> AcademySpell {
   AcademySpell { club, from: date(from), to: date(to) }
 }
 

@@ -1,5 +1,5 @@
 import ./samples {
-  career_of, date, day, loaned, month_day, registered, schooled, span, three_years, town,
+  career_of, date, day, loaned, month_day, registered, in_academy, span, three_years, town,
 }
 
 fn label_of(rules: Definition, player: Career, on: Str = "2030-01-01") -> Label {
@@ -134,7 +134,7 @@ test "a forecast stops at the end of the calendar" {
 
 test "academy days add to his days and fill out a season, only where they count" {
   player = career_of([registered("Town", "2019-01-01", "2019-05-25")], academy: [
-    schooled("Town", "2018-08-15", "2018-12-31"),
+    in_academy("Town", "2018-08-15", "2018-12-31"),
   ])
   on = day("2030-01-01")
   expect by_seasons().credit(player, ["Town"], on) == Credit { days: 145, seasons: 0 }
@@ -144,10 +144,10 @@ test "academy days add to his days and fill out a season, only where they count"
 
 test "a forecast ignores academy days from the date of the check on" {
   rules = Definition { ..three_years(), academy_counts: true }
-  ours = career_of([], academy: [schooled("Town", "2016-07-01", "2020-06-30")])
+  ours = career_of([], academy: [in_academy("Town", "2016-07-01", "2020-06-30")])
   expect forecast_of(rules, ours, "2017-09-01") == ["club_trained 2019-07-01"]
 
-  theirs = career_of([], academy: [schooled("City", "2016-07-01", "2020-06-30")])
+  theirs = career_of([], academy: [in_academy("City", "2016-07-01", "2020-06-30")])
   expect forecast_of(rules, theirs, "2017-09-01")
     == ["association_trained 2019-07-01", "club_trained 2020-08-31"]
 
@@ -155,7 +155,7 @@ test "a forecast ignores academy days from the date of the check on" {
   lent = career_of(
     [registered("Town", "2016-07-01")],
     [loaned("Porto", "2018-01-01", "2018-01-31")],
-    [schooled("Town", "2016-07-01", "2020-06-30")],
+    [in_academy("Town", "2016-07-01", "2020-06-30")],
   )
   expect forecast_of(rules, lent, "2018-01-01") == ["club_trained 2019-08-01"]
 }
