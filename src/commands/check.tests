@@ -65,6 +65,18 @@ test "a forecast allows for the loans that we've booked, and for extensions" wit
   expect_case("check/booked_loans", "check in", exit_code: 0)
 }
 
+test "only a loan that's under way runs on past his transfer" with scenarios {
+  expect_case("check/loans_past_transfer", "check in", exit_code: 0)
+}
+
+test "a birthday on 29 February is on 1 March in a common year" with scenarios {
+  expect_case("check/leap_day_birthdays", "check in", exit_code: 0)
+}
+
+test "a loan of one day keeps him off a list, or breaks his unbroken stay" with scenarios {
+  expect_case("check/loans_and_exemptions", "check in", exit_code: 1)
+}
+
 test "a season of 180 days counts, even across season_starts" with scenarios {
   expect run_on(with_season("09-01", "02-27"), "signing in 'Kai Mensah'").stdout
     .contains("By staying, Kai Mensah is club-trained from 2027-02-28.")
@@ -81,6 +93,10 @@ test "check counts academy time toward training, and toward nothing else" with s
     ("one_at_a_time", 0),
   )
   expect_case("check/academy_{name}", "check in", u8(exit_code))
+}
+
+test "a registration or a loan keeps its days from an academy" with scenarios {
+  expect_case("check/academy_around_registration", "check in", exit_code: 1)
 }
 
 test "one academy's spells may overlap, and change nothing where they don't count" with scenarios {

@@ -79,3 +79,7 @@ test "a repeated or absent name is a breach that nobody is asked to leave for" w
   outcome = run_plan(without_luc().replace(`"list": [`, names), plan_of(""))
   expect outcome.exit_code == 1 and outcome.stdout.ends_with("\nPlan: in breach\n")
 }
+
+test "lists and keep may repeat a name, and empty lists add him to none" with scenarios {
+  expect_case("plan/repeats_and_empty_lists", "plan in moves", exit_code: 1)
+}

@@ -48,6 +48,13 @@ test "a mistake in the dossier is explained, and nothing is judged" with scenari
     == refusal(mistake.message)
 }
 
+test "of two clashes, the first in the file is named, and not the earliest" with scenarios {
+  expect_refusal(
+    dossier_of("refusals/two_clashes"),
+    "Al: registered with both Town and City on 2022-06-30",
+  )
+}
+
 test "a dossier with no competitions is refused" with scenarios {
   (start, _) = example.cut_text(`"competitions"`)
   expect_refusal(start + `"competitions": []}`, "the dossier has no competitions")

@@ -45,6 +45,14 @@ test "signing says when he's already listed, or no place could be his" with scen
   )
 }
 
+test "a list that's over its limits is measured by those who have places" with scenarios {
+  expect_case("signing/already_over_limits", "signing in Zed", exit_code: 1)
+}
+
+test "signing a lent player ends his loan, and cancels one that's booked" with scenarios {
+  expect_case("signing/brought_back", "signing in Bo", exit_code: 0)
+}
+
 test "naming a signing before he has joined is a breach for check, and not for signing"
     with scenarios {
   named = without_luc().replace(`"list": [`, `"list": ["Ben Carver", `)
