@@ -2,11 +2,9 @@
 # Runs `plan` in the built program, $PROGRAM, where ten must leave and few sets of ten will do. Each
 # player counts toward about as many limits as any other, so there's no obvious choice.
 import itertools
-import json
-import os
 import random
-import subprocess
-import time
+
+from program import run_plan, spell, write_dossier
 
 # A player's level on a list is how many of its three limits he counts toward: 0 if it doesn't name
 # him, 1 if he's club-trained, 2 if he's association-trained, and 3 otherwise.
@@ -16,14 +14,14 @@ LEVELS = list(itertools.product(range(4), repeat=4))
 # Each competition's window is a different year of his life, so his labels are independent.
 def player(number, levels):
     spells = [
-        {"club": ["Porto", "Town", "City", "Porto"][level], "from": f"{year}-01-01", "to": f"{year}-12-31"}
+        spell(["Porto", "Town", "City", "Porto"][level], f"{year}-01-01", f"{year}-12-31")
         for year, level in enumerate(levels, 2015)
     ]
-    registrations = spells + [{"club": "Town", "from": "2020-01-01"}]
+    registrations = spells + [spell("Town", "2020-01-01")]
     return {"name": f"P{number}", "born": "2000-01-01", "registrations": registrations}
 
 
-def dossier(squad, excess):
+def write_squad(squad, excess):
     competitions = []
     for cup in range(4):
         most = [sum(each[cup] > limit for each in squad) - excess[cup][limit] for limit in range(3)]
@@ -45,23 +43,7 @@ def dossier(squad, excess):
             },
             "list": [f"P{number}" for number, each in enumerate(squad) if each[cup] > 0],
         })
-    return {
-        "club": "Town",
-        "as_of": "2026-09-01",
-        "associations": {"England": ["Town", "City"], "Abroad": ["Porto"]},
-        "players": [player(number, levels) for number, levels in enumerate(squad)],
-        "competitions": competitions,
-    }
-
-
-def run_plan(moves, seconds):
-    with open("plan.json", "w") as file:
-        json.dump({"moves": moves}, file)
-    start = time.monotonic()
-    command = [os.environ["PROGRAM"], "plan", "crowded.json", "plan.json"]
-    outcome = subprocess.run(command, capture_output=True, text=True, timeout=120)
-    assert time.monotonic() - start < seconds, f"it took {time.monotonic() - start:.1f} s"
-    return outcome
+    write_dossier([player(number, levels) for number, levels in enumerate(squad)], competitions)
 
 
 # The excess is just what ten of them count toward. Nobody counts toward more than they do, so no
@@ -71,19 +53,16 @@ def try_squad(size, total, seed, seconds):
     squad = draw.choices([each for each in LEVELS if sum(each) == total], k=size)
     ten = draw.sample(range(size), 10)
     excess = [[sum(squad[at][cup] > limit for at in ten) for limit in range(3)] for cup in range(4)]
-    with open("crowded.json", "w") as file:
-        json.dump(dossier(squad, excess), file)
+    write_squad(squad, excess)
 
-    outcome = run_plan([], seconds)
-    assert outcome.returncode == 1, outcome.stderr
-    fewest, among = outcome.stdout.splitlines()[-2:]
+    fewest, among = run_plan([], exit_code=1, seconds=seconds).splitlines()[-2:]
     assert fewest.startswith("  Fewest to leave: 10, such as "), fewest
     leavers = fewest.split("such as ")[1].rstrip(".").split(", ")
     could_leave = among.split(": ")[1].rstrip(".").split(", ")
     assert set(leavers + [f"P{at}" for at in ten]) <= set(could_leave), among
 
-    released = run_plan([{"player": name, "move": "release"} for name in leavers], seconds)
-    assert released.returncode == 0, released.stdout
+    releases = [{"player": name, "move": "release"} for name in leavers]
+    run_plan(releases, exit_code=0, seconds=seconds)
 
 
 for seed in range(20):

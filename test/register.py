@@ -1,18 +1,13 @@
 #!/usr/bin/env python3
 # Runs each command of the built program, $PROGRAM, on academy attendance registers, which have a
 # spell for each day attended.
-import json
-import os
 import random
-import subprocess
 from datetime import date, timedelta
+
+from program import AS_OF, run, run_plan, spell, write_dossier
 
 # A command should take a few seconds at most. This leaves room for a slow and busy machine.
 SECONDS = 15
-
-
-def spell(club, first, last):
-    return {"club": club, "from": str(first), "to": str(last)}
 
 
 # Returns what `check` prints. The plan lends every boy.
@@ -29,27 +24,15 @@ def run_all(boys, academy_counts):
     exemption = {"born_from": "2005-01-01", "unbroken_days_at_club": 730}
     cup = {"limits": {"places": 25}, "training": training, "exemptions": [exemption], "list": []}
     names = [f"P{number}" for number in range(len(boys))]
-    with open("register.json", "w") as file:
-        json.dump({
-            "club": "Town",
-            "as_of": "2026-09-01",
-            "associations": {"England": ["Town", "City"], "Portugal": ["Porto"]},
-            "players": [{"name": name, **boy} for name, boy in zip(names, boys)],
-            "competitions": [{"name": f"Cup {number}", **cup} for number in range(4)],
-        }, file)
+    write_dossier(
+        [{"name": name, **boy} for name, boy in zip(names, boys)],
+        [{"name": f"Cup {number}", **cup} for number in range(4)],
+    )
 
-    with open("plan.json", "w") as file:
-        lend = {"move": "lend", "club": "Porto", "to": "2026-12-31"}
-        json.dump({"moves": [{"player": name, **lend} for name in names]}, file)
-
-    run("signing", "register.json", "P0")
-    run("plan", "register.json", "plan.json")
-    return run("check", "register.json")
-
-
-def run(*arguments):
-    command = [os.environ["PROGRAM"], *arguments]
-    return subprocess.check_output(command, text=True, timeout=SECONDS)
+    lend = {"move": "lend", "club": "Porto", "to": "2026-12-31"}
+    run("signing", "P0", exit_code=0, seconds=SECONDS)
+    run_plan([{"player": name, **lend} for name in names], exit_code=0, seconds=SECONDS)
+    return run("check", exit_code=0, seconds=SECONDS)
 
 
 # Each row's days at the club, and at local clubs.
@@ -70,7 +53,7 @@ for clubs, counted in [
 ]:
     boy = {
         "born": "2008-09-01",
-        "registrations": [{"club": "Town", "from": "2026-09-01"}],
+        "registrations": [spell("Town", AS_OF)],
         "academy": [spell(clubs[at % len(clubs)], day, day) for at, day in enumerate(days)],
     }
     assert days_in(run_all([boy] * 100, academy_counts=False)) == [[0, 0]] * 400
@@ -81,7 +64,7 @@ for clubs, counted in [
 # local clubs. His spells are in no order, and some are repeated. On each day, there's this chance
 # that he's registered, and then he may be on loan.
 def drawn_boy(rng, chance):
-    born, as_of = date(2008, 9, 1), date(2026, 9, 1)
+    born, as_of = date(2008, 9, 1), date.fromisoformat(AS_OF)
     boy = {"born": str(born), "registrations": [], "loans": [], "academy": []}
     credited = []
     for day in (born + timedelta(number) for number in range(22 * 365)):
@@ -97,7 +80,7 @@ def drawn_boy(rng, chance):
 
         credited.append(club)
 
-    boy["registrations"].append({"club": "Town", "from": str(as_of)})
+    boy["registrations"].append(spell("Town", as_of))
     for spells in boy["registrations"], boy["loans"], boy["academy"]:
         rng.shuffle(spells)
 
