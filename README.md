@@ -1,51 +1,100 @@
 # Squad Registration Check
 
-A library, and a small command, that works out which footballers count as locally trained and tests
-one squad against the rules of several competitions. It reports breaches, places that must stay
-empty, young players who will qualify by staying, whether a signing would force someone off, and
-what would come of a whole transfer plan.
+Many football competitions reserve places on a squad list for locally trained players, and each has
+its own idea of who counts. This library, with its small command, works that out from the players'
+youth careers, and tests one club's lists against the rules of several competitions. It also tells
+the club's analysts whether a signing would force someone off, and what would come of a whole
+transfer plan. No real competition's rules are built in, so you supply them.
 
-## The command
-Build it with `stet build`, and then:
+## A first check
+You describe the club, its players and the competitions in a file called a *dossier*. This is all of
+[examples/town.json](examples/town.json). The Cup allows three players, and reserves two of those
+places for players who had 1,095 days at English clubs between the ages of 15 and 21.
 
-    tmp/main check examples/northbridge.json
+```json
+{
+  "club": "Town",
+  "as_of": "2026-09-01",
+  "associations": {"England": ["Town"], "Portugal": ["Porto"]},
+  "players": [
+    {"name": "Al", "born": "2000-01-01",
+     "registrations": [{"club": "Town", "from": "2014-07-01"}]},
+    {"name": "Bo", "born": "2007-01-01",
+     "registrations": [{"club": "Town", "from": "2024-07-01"}]},
+    {"name": "Cy", "born": "2000-01-01",
+     "registrations": [{"club": "Porto", "from": "2014-07-01", "to": "2022-06-30"},
+                       {"club": "Town", "from": "2022-07-01"}]}
+  ],
+  "competitions": [
+    {"name": "Cup",
+     "limits": {"places": 3, "reserved": 2},
+     "training": {"associations": ["England"], "from_age": 15, "to_age": 21,
+                  "window": "birthdays", "days": 1095, "loans_count_for": "borrower"},
+     "list": ["Al", "Bo", "Cy"]}
+  ]
+}
+```
+
+Build the command with `stet build`, and then check the dossier:
+
+    tmp/main check examples/town.json
+
+It prints this:
+
+```text
+Cup: in breach
+  Breach: too many players who aren't locally trained (2, and the limit is 1).
+  Left without a place: Cy.
+  Places: 2 of 3 filled, and 0 free for anyone.
+  Must stay empty: 1 (1 reserved for locally trained).
+  By staying, Bo is club-trained from 2027-07-01.
+
+  Player  Label                At the club  At local clubs  Place
+  Al      club-trained         2,192 days   2,192 days      reserved for locally trained
+  Bo      not locally trained  792 days     792 days        open
+  Cy      not locally trained  0 days       0 days          NO PLACE
+```
+
+Only Al has had the training, so Bo and Cy both need the one open place, and Bo is named first. The
+other reserved place has to stay empty, though Bo could fill it next July.
+
+## Trying a signing or a plan
+These use [examples/northbridge.json](examples/northbridge.json), which is a larger dossier with two
+competitions. Neither command changes a file.
+
     tmp/main signing examples/northbridge.json "Nuno Faria"
     tmp/main plan examples/northbridge.json examples/summer.json
 
-`check` begins each competition like this, and goes on to a table of the players, with their labels,
-credited time and places. [test/check.out](test/check.out) has all of it.
+`signing` tries one more of the dossier's players on each list, and says whether he fits or who
+would have to make way. [test/signing.out](test/signing.out) has what it prints.
 
-    European Cup: in breach
-      Breach: too many players who aren't locally trained (5, and the limit is 4).
-      Left without a place: Théo Marchal.
-      Places: 6 of 8 filled, and 0 free for anyone.
-      Must stay empty: 2 (1 reserved for club-trained, 1 reserved for locally trained).
-      By staying, Kai Mensah is club-trained from 2027-05-26.
-
-"By staying" allows for the loans that are booked for our own players, and ignores any transfer.
-
-`signing` tries one more of the file's players on each list:
-
-    European Cup: Nuno Faria would force someone off
-      He is not locally trained.
-      One of these must go: Josh Okafor, Owen Pryce, Rui Matos, Luc Perrin.
-      Already in breach: too many players who aren't locally trained (5, and the limit is 4).
-      Already without a place: Théo Marchal.
-
-`plan` prints what `check` would once all of a plan's moves are made, and then its own verdict, what
-its loans cost in training, and who else must leave. No file is changed.
-
-    Plan: in breach
-      European Cup: Kai Mensah is club-trained from 2027-12-01 instead of 2027-05-26.
-      Fewest to leave: 1, such as Théo Marchal.
-      Could be among them: Owen Pryce, Luc Perrin, Théo Marchal.
+`plan` makes several moves together. It prints what `check` would once they're made, and then its
+own verdict, what its loans cost in training, and who else must leave. [test/plan.out](test/plan.out)
+has what it prints.
 
 The exit code is 0 if every list passes (and, for `signing`, has room for him), 1 if not, 2 if the
 input is refused and 3 if the output is lost.
 
+## Reading a report
+A list is in breach if it repeats a name, names someone who isn't playing for the club, or is over a
+limit. Each breach is given once, and a limit on a kind of player is only cited if some places are
+reserved against that kind. Places are given in the list's order, so the players named last are the
+first to miss out. Each player, or signing, gets the most restricted free place that he may fill.
+
+"By staying" is a forecast of the dates on which a player's label would change, soonest first, up to
+the end of the year 9999. It supposes that he's at the club from `as_of` on, whatever his contract
+says, and so it ignores transfers. It does allow for two kinds of loan:
+- A loan that's under way, to or from the club, runs its course first, along with any back-to-back
+  loans to the same club. That's so even if a transfer is due during it.
+- Any other loan counts for just the days on which the dossier has him registered with the club, so
+  one that runs past his transfer is cut short there.
+
+A signing is a permanent move on `as_of`, and never a loan or a later move. It ends any loan, and
+cancels any that's booked. So a borrowed player is bought and a lent one is brought back, and his
+forecast starts from there.
+
 ## The dossier
-The input is one JSON file. [examples/northbridge.json](examples/northbridge.json) is a small one,
-with made-up competitions. No real competition's rules are built in. A field with `?` is optional.
+A dossier is one JSON file. In these tables, a field with `?` is optional.
 
 | Field | Meaning |
 |-|-|
@@ -54,14 +103,17 @@ with made-up competitions. No real competition's rules are built in. A field wit
 | `players` | `name`, `born`, `registrations`, `loans`? and `academy`?, for the squad and any possible signings. There may be none. A birth after `as_of` is refused. A spell has `club`, `from` and `to`, and includes both dates. A registration may leave out `to`. |
 | `competitions` | `name`, `limits`, `training`, `exemptions`? and `list`, which is the proposed names and may be empty. A dossier with no competitions is refused. |
 
+### Names
 A name has to be used exactly as it's declared. Two players, clubs, associations or competitions are
 refused as declared twice if their names differ only in case, white space, control characters or
 invisible characters (Unicode's default ignorable ones). A name with nothing else in it is refused
 as blank. Accents tell names apart, though it doesn't matter whether an accented letter is typed as
 one character or two. **No other duplicate is detected**, so "Théo Marchal", "Theo Marchal" and
 "T. Marchal" are three players, and a look-alike letter from another alphabet makes a fourth. Case
-follows Unicode's default rules, so the Turkish `ı` and `İ` both differ from `i` and `I`.
+follows Unicode's default rules, even in Turkish names, where `ı` and `İ` both differ from `i` and
+`I`. So "Yıldız" and "YILDIZ" are two players.
 
+### Limits and training
 | In `limits` | Meaning |
 |-|-|
 | `places` | The size of a full list, such as 25. |
@@ -82,6 +134,7 @@ A player is *club-trained* if he has enough training at the club itself. Failing
 | `loans_count_for` | Whether a day on loan goes to the `parent` or the `borrower`. |
 | `academy_counts`? | Whether a day in a club's academy is a day of training at that club. The default is `false`. |
 
+### Academies
 A player's `academy` has his spells in clubs' academies, in any order. Like any spell, one is refused
 if its club is unknown, or if it ends before it starts or starts before his birth, even if no
 competition counts it. Its days from `as_of` on are ignored, even in a forecast. Being in the club's
@@ -91,8 +144,10 @@ released, or add to an exemption's unbroken stay.
 No day goes to two clubs, so **an academy only gets the days on which he's registered with no club**.
 A registration or a loan keeps its day, even at a club that isn't local. And **a player can't be in
 two clubs' academies on the same day**. Such a dossier is refused, with his name, both clubs and a
-day that they share, even if no competition would count that day. One club's spells may overlap.
+day that they share, even if no competition would count that day. One club's spells may overlap,
+and a day that he spends there under several spells counts once.
 
+### Exemptions
 A player who meets any one of the `exemptions` needs no place.
 
 | In an exemption | Meaning |
@@ -151,98 +206,42 @@ fn costly_competitions(dossier_json: Str, player: Str) -> List<Text> {
 ```
 
 ## What's proved, and what's only tested
-`Squad.new`, `reviews` and `try_signing` are proved to end, and never to panic, given enough memory.
-So is `try_plan`, given enough stack for a search that's ten players deep. The rules below are
-proved too, and what's only tested follows them. The proofs trust the claims of the standard
-library's sort. The numbers point to the rules in [NOTES.md](NOTES.md).
+The compiler proves the middle column for every input. The last column is only tested. The numbers
+are those of the rules in [NOTES.md](NOTES.md).
 
-- **Dossiers (8, 9).** `Squad.new` accepts a dossier exactly when it has a competition, every name
-  in it is declared once and isn't blank, each competition counts the club itself as local and has
-  no entire season shorter than 180 days in any year, no exemption has a `from_age` without days,
-  nobody is born after `as_of`, and no career contradicts itself, as by a day in two clubs'
-  academies. Each competition is judged on its own list and rules, on `as_of`, and each player on
-  his own records.
-- **Days (1).** No day is credited to two clubs in the same competition. A day goes to the club
-  whose registration covers it, or to the borrower where the competition says so. If the player is
-  registered nowhere and the competition counts academies, it goes to the academy that he was in.
-- **Academies (13, 14, 15).** Where academies don't count, a player's academy spells make no
-  difference to his days or his seasons. Where they do, no club loses a day that a registration or a
-  loan gave it, and a club only gains days that he spent in its academy. No academy gets a day from
-  `as_of` on, even in a forecast, and no signing or move changes his academy spells. Only a
-  registration or a loan makes him the club's player, or adds to an unbroken stay.
-- **Training (2).** The age window has exactly the dates that `window` describes, and none before
-  the player's birth. His credited days, and his entire seasons, are exactly those that he has served
-  in that window before `as_of`.
-- **Labels (4, 17).** A player has a label exactly when he has enough days or enough entire seasons
-  for it. He's exempt exactly when he's young enough for an exemption, and has had the unbroken stay
-  that it asks. No exemption covers him before he reaches its `from_age`.
-- **Places (3, 4).** A player fills at most one place on a list, and a reserved place is only filled
-  by a player whose own career earns the label for it. The places that must stay empty are the
-  reserved ones that those who hold a place can't fill.
-- **Lists (5).** A list passes exactly when its players are all at the club, are each named once and
-  keep within the limits. Whether or not it passes, each player who needs a place gets one, in the
-  list's order, unless no arrangement has room for him beside those who hold places. The rest are
-  named as left without one. The breaches are exactly the repeated names, the absent players and the
-  broken limits, except that a limit on a kind of player is only cited if some places are reserved
-  against that kind. No breach is given twice.
-- **Signings (6).** A signing is assessed on his own past, and as the club's own player from `as_of`
-  on. A new player is said to have room exactly when the list would pass with him on it, and he's
-  offered the most restricted free place that he may fill. If he has no room, dropping any one of
-  those who are named to make way is enough, and dropping any other one isn't. On a list that's
-  already in breach, this supposes that its repeats, its absent players and those who have no place
-  are struck off first.
-- **Forecasts (7).** A forecast has exactly the dates on which a player's label would change if he
-  stayed, soonest first, up to the end of the year 9999. "Staying" leaves his past as it was. A loan
-  to or from the club that's under way goes on for as long as he's lent to that borrower without a
-  break. On any day when the dossier has him registered with the club and lent out, he's on that
-  loan. On every other day from `as_of` on he's at the club, so later transfers are ignored.
-- **Plans (10).** `try_plan` accepts a plan exactly when its names are declared, nobody has two
-  moves, nobody in `keep` is lent or released, no loan ends before `as_of`, and each move meets its
-  condition. It judges the squad with just these changes: each moved player's days from `as_of` on
-  are as his move says, and the lists lose and gain names as described under "The plan".
-- **Who must leave (11, 12).** A plan says who must leave exactly when a list is over a limit.
-  Taking the suggested players off every list brings all within their limits, and no fewer of those
-  who may leave would. Nobody who's in `keep` or has a move is suggested, or named in "Could be among
-  them". "No departures would be enough" is said exactly when it wouldn't be enough for everyone to
-  leave who may, and "More than 10" exactly when that would be enough but no ten would.
-- **Exit codes.** The answer of `check` or `plan` is clear exactly when no list has a breach. That
-  of `signing` is clear exactly when each list has room for the player, and no breach but his own
-  absence. A command exits with 0 for a clear answer and 1 for any other. If writing the answer or
-  the help fails, it exits with 3.
+| Subject | Proved | Only tested |
+|-|-|-|
+| Dossiers (8, 9) | A dossier is accepted exactly when it meets the conditions on its names, dates, spells and competitions. | Which spellings are the same name, or blank. Which reason a refusal gives. |
+| Days (1) | No day goes to two clubs in one competition, and each goes to the club that its rule names. | |
+| Training (2) | A player is credited with exactly the days and entire seasons that he served in the age window, before `as_of`. | |
+| Academies (12) | Academy time only counts where the competition says so, and never from `as_of` on. It takes no day from any club, and doesn't make him the club's player. | That a whole report is the same either way, if there are no academy spells. |
+| Spells in pieces (13) | | That back-to-back spells get the same answers as a single one. |
+| Labels and exemptions (14) | A player has a label, or is exempt, exactly when he meets its conditions. No exemption covers him before its `from_age`. | |
+| Places (3, 4) | A player fills at most one place, and a reserved one only if his own career earns it. The count of places that must stay empty is exact. | |
+| Lists (5) | A list passes exactly when it has no breach, and its breaches are exactly those described above. Nobody is left out while some arrangement has room for him. | The order of the breaches. |
+| Signings (6) | He's said to fit exactly when the list would pass with him. Otherwise, dropping any one who's named is enough, and dropping anyone else isn't. Both suppose that wrong names, and those without a place, are struck off first. | |
+| Forecasts (7) | A forecast has exactly the dates on which his label would change by staying. | |
+| Plans (10) | A plan is accepted exactly when it meets the conditions above, and the squad is judged with just its moves made. | That a dossier that's edited to match gets the same answers. What loans cost. Which reason a refusal gives. |
+| Who must leave (11) | The suggested players are enough, and no fewer would be. Nobody who's kept or has a move is named. "No departures would be enough" and "More than 10" are said exactly when they're true. | Which of several smallest sets is shown, that "Could be among them" has exactly those who are in one, and the order of the names. |
+| The command | It exits with 0 for a clear answer, 1 for any other, and 3 if the answer or the help can't be written. | Reading the arguments and the JSON, with its defaults, and passing them to the library. The printed report, the order of its table, and the help. |
+| Crashes and hangs | `Squad.new`, `reviews`, `try_signing` and `try_plan` end, and never panic, given enough memory, and enough stack for a search ten players deep. | Speed. |
 
 The proofs start at a `Dossier` and a `Plan`, and end at the data that the library returns and the
-exit code. These are only tested, by example unless a model covers them:
-- Reading the arguments, the files and their JSON, with the defaults of optional fields, and `run`,
-  which passes them to the command and hands back its answer.
-- Which spellings count as the same name, or as blank (9). The test of what's ignored tries every
-  character, and whole names are drawn.
-- That a plan gets the same answers as a dossier that's edited to match it (10).
-- That a dossier with no academy spells gets the same whole report whether or not academies count
-  (13). It's proved that each day goes to the same club.
-- That entering an academy stay or a loan as back-to-back spells changes no answer (16).
-- Which reason a refused dossier or plan is given.
-- What a plan's loans cost in training.
-- Which of several smallest sets of leavers is shown, that "Could be among them" has exactly those
-  who are in one, and the order of the names in both.
-- The printed report, and the help's text.
-- The order of the players in the table, and of the breaches.
+exit code. They trust what the standard library claims of its own code, such as its sort. The ranges
+of a dossier's numbers, such as that no more places are reserved than there are, are checked at run
+time. A file that breaks one is refused, but a library user's code that builds such a value panics.
 
-The ranges of the numbers in a dossier, such as that no more places are reserved than there are, are
-checked at run time. A file that breaks one is refused, but a library user's code that builds such a
-value panics.
+The tests use written examples and randomly drawn dossiers. They compare the answers with a slow
+model that goes one day at a time, and with the answers for edited copies of the same dossier.
 
-Each player's results are compared with a model that goes one day at a time, on randomly drawn
-careers and rules. The reviews and signings of whole drawn dossiers are compared with that model and
-a search of every arrangement of places. Each signing is also compared with a check of the dossier
-in which his transfer is recorded. So is each drawn plan, and its departures with a check of every
-set of releases. Drawn dossiers are also compared with and without their academy spells, and with
-their stays and loans in pieces. Forecasts are compared with checks on the dates that they give.
+## Speed
+Each command takes a second or so on 5,000 players and four lists, or on an attendance register with
+over a thousand academy spells for each of 100 boys. The one search that can be slow is for who must
+leave. With sixty players on four lists it has taken a quarter of a second at most, but with 5,000
+evenly matched players it has taken 12 seconds, and more lists can take much longer.
 
-Speed is only tested. The largest test has 5,000 players on four lists, and each command takes about
-a second on it. Another has an attendance register, with 1,173 academy spells for each of 100 boys,
-which takes less. Ten drawn boys with thousands of spells of every kind take up to two seconds.
-
-How long it takes to find who must leave is only measured. With sixty players on four lists and ten
-to leave, it usually takes a few hundredths of a second, and took a quarter of a second on the worst
-squads that a search for slow ones found. With 5,000 players who are as evenly matched, it has taken
-up to 12 seconds. More lists can take much longer.
+## Working on the code
+Start at [src/squads.stet](src/squads.stet), which has the library's calls. Each file begins by
+saying what it's for, and src/lemmas holds only steps of proofs. The top of
+[src/main.tests](src/main.tests) says where a new test of the command belongs. To check a change,
+run `stet prove --thorough`, and then `stet test --thorough --scripts`.

@@ -9,6 +9,8 @@ import server/scenarios { CommandResult, run_command }
 
 pub const example: Str = embed "../examples/northbridge.json"
 pub const example_checked: Str = embed "../test/check.out"
+const readme: Str = embed "../README.md"
+const first_example: Str = embed "../examples/town.json"
 const case_files = embed "../test/cases/"
 
 // Runs a command on a machine where the file `in` holds the dossier, and `moves` holds any plan.
@@ -64,6 +66,12 @@ pub fn with_zed(born: Str) -> Text {
 // The example with these spells in the academy of Nuno Faria, who was born on 2001-10-09.
 pub fn with_academy(spells: Str) -> Text {
   example.replace(`"born": "2001-10-09",`, `"born": "2001-10-09", "academy": [` + spells + "],")
+}
+
+test "README.md shows a whole dossier, and all that check prints for it" with scenarios {
+  outcome = run_on(first_example, "check in")
+  expect readme.contains("```json\n{first_example}```\n")
+  expect readme.contains("```text\n{outcome.stdout}```\n") and outcome.exit_code == 1
 }
 
 test "help is printed, and exits with 0" with scenarios {

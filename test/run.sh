@@ -1,5 +1,5 @@
 #!/bin/sh
-# Runs the built program, $PROGRAM, on the example in README.md.
+# Runs the built program, $PROGRAM, on the larger example in README.md.
 set -eu
 here=$(dirname "$0")
 example=$here/../examples/northbridge.json
