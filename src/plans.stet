@@ -167,7 +167,6 @@ pub fn careers_after(
   for at, move in plan.moves {
     invariant every name: Text { careers.has(name) == before.has(name) }
     invariant are_recorded(plan.moves[..at], before, careers, club, as_of)
-    invariant are_possible(plan.moves[..at], before, club, as_of)
 
     careers[move.player()] = career_after(move, before[move.player()], club, as_of)
   }

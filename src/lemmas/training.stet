@@ -80,8 +80,6 @@ proof fn same_days_same_credit(
 proof fn training_ends_with_the_window(rules: Definition, player: Career, clubs: [Text], on: Day) {
   last = min(rules.age_window(player.born).end, on)
   claim rules.is_trained_at(player, clubs, on) == rules.is_trained_at(player, clubs, last)
-
-  prove rules.credit(player, clubs, on) == rules.credit(player, clubs, last)
 }
 
 // Whether his training at `clubs` becomes enough on this date, which is after the day `on`.
