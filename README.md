@@ -219,11 +219,11 @@ are those of the rules in [NOTES.md](NOTES.md).
 | Labels and exemptions (14) | A player has a label, or is exempt, exactly when he meets its conditions. No exemption covers him before its `from_age`. | |
 | Places (3, 4) | A player fills at most one place, and a reserved one only if his own career earns it. The count of places that must stay empty is exact. | |
 | Lists (5) | A list passes exactly when it has no breach, and its breaches are exactly those described above. Nobody is left out while some arrangement has room for him. | The order of the breaches. |
-| Signings (6) | He's said to fit exactly when the list would pass with him. Otherwise, dropping any one who's named is enough, and dropping anyone else isn't. Both suppose that wrong names, and those without a place, are struck off first. | |
+| Signings (6) | A new player is said to have room exactly when the list would pass with him. Otherwise, dropping any one who's named is enough, and dropping anyone else isn't. Both suppose that wrong names, and those without a place, are struck off first. | |
 | Forecasts (7) | A forecast has exactly the dates on which his label would change by staying. | |
 | Plans (10) | A plan is accepted exactly when it meets the conditions above, and the squad is judged with just its moves made. | That a dossier that's edited to match gets the same answers. What loans cost. Which reason a refusal gives. |
 | Who must leave (11) | The suggested players are enough, and no fewer would be. Nobody who's kept or has a move is named. "No departures would be enough" and "More than 10" are said exactly when they're true. | Which of several smallest sets is shown, that "Could be among them" has exactly those who are in one, and the order of the names. |
-| The command | It exits with 0 for a clear answer, 1 for any other, and 3 if the answer or the help can't be written. | Reading the arguments and the JSON, with its defaults, and passing them to the library. The printed report, the order of its table, and the help. |
+| The command | An answer has exit code 0 if every list passes (and has room for any signing), and 1 if not. The code is 3 if the answer or the help can't be written. | Reading the arguments and the JSON, with its defaults, and passing them to the library. The printed report, the order of its table, and the help. |
 | Crashes and hangs | `Squad.new`, `reviews`, `try_signing` and `try_plan` end, and never panic, given enough memory, and enough stack for a search ten players deep. | Speed. |
 
 The proofs start at a `Dossier` and a `Plan`, and end at the data that the library returns and the
@@ -241,7 +241,7 @@ leave. With sixty players on four lists it has taken a quarter of a second at mo
 evenly matched players it has taken 12 seconds, and more lists can take much longer.
 
 ## Working on the code
-Start at [src/squads.stet](src/squads.stet), which has the library's calls. Each file begins by
+Start at [src/squads.stet](src/squads.stet), which has the library's calls. Each module begins by
 saying what it's for, and src/lemmas holds only steps of proofs. The top of
 [src/main.tests](src/main.tests) says where a new test of the command belongs. To check a change,
 run `stet prove --thorough`, and then `stet test --thorough --scripts`.
